@@ -1,0 +1,162 @@
+// Everything that the coach has written down. All that the page shows is worked out from this.
+import json { Json }
+import unicode
+import ./race { Race, RaceNumber, RowerId }
+
+pub const map_width = 1000
+pub const map_height = 660
+pub const longest_name = 24
+
+pub type Places = Int where 1 <= it <= 8
+
+// How far one race's margin may be from the truth, in hundredths of a second.
+pub type Allowance = Int where 0 <= it <= 500
+
+pub data Rower is Json {
+  name: Text,
+  // A rower who isn't up for selection takes no place in the boat, but her races still link others.
+  is_candidate: Bool = true,
+}
+
+// Where the middle of a name box is on the map.
+pub data Spot is Json { x: Int, y: Int } where 0 <= x <= map_width and 0 <= y <= map_height
+
+pub table Refusal | message: Str {
+  blank_name      | "Give the rower a name."
+  long_name       | "That name is too long for its box. Use 24 letters or fewer."
+  name_taken      | "There's already a rower with that name."
+  same_rower      | "A swap needs two different rowers."
+  unknown_rower   | "That rower is no longer on the sheet."
+  unknown_race    | "That race is no longer on the sheet."
+}
+
+pub type Sheet {
+  pub title: Text = "",
+  pub places: Places = 4,
+  pub allowance: Allowance = 50,
+  pub readonly rowers: Map<RowerId, Rower> = Map(),
+  pub readonly races: Map<RaceNumber, Race> = Map(),
+  pub readonly spots: Map<RowerId, Spot> = Map(),
+  next_rower: RowerId = 1,
+  next_race: RaceNumber = 1,
+}
+  // Every arrow joins two different rowers who are on the sheet, and every rower has a box.
+  claim every _, race in @races {
+    race.first != race.second and @rowers.has(race.first) and @rowers.has(race.second)
+  }
+  claim every id, _ in @rowers { @spots.has(id) and id < @next_rower }
+  claim every number, _ in @races { number < @next_race }
+
+pub Sheet is Json
+
+pub fn Sheet.new() -> Sheet { Sheet {} }
+
+pub fn Sheet.name(self, id: RowerId) -> Str { @rowers[id].name }
+
+pub fn Sheet.add_rower(edit self, rower: Rower, spot: Spot) -> RowerId {
+  claim if fails { identical(self, old self) } else { @rowers.get(result) == rower }
+  claim every id, other in old @rowers { @rowers.get(id) == other }
+  claim identical(@races, old @races)
+
+  id = @next_rower
+  @check_name(id, rower.name)
+  @next_rower += 1
+  @spots[id] = spot
+  @rowers[id] = rower
+  id
+}
+
+pub fn Sheet.amend_rower(edit self, id: RowerId, rower: Rower) {
+  claim if fails { identical(self, old self) } else { @rowers.get(id) == rower }
+  claim identical(@races, old @races)
+
+  if not @rowers.has(id) { fail Refusal.unknown_rower }
+  @check_name(id, rower.name)
+  @rowers[id] = rower
+}
+
+fn Sheet.check_name(self, id: RowerId, name: Str) {
+  if unicode.trim(name).is_empty() { fail Refusal.blank_name }
+  if name.char_count() > longest_name { fail Refusal.long_name }
+  key = unicode.name_key(name)
+  if @rowers.any((other, rower) => other != id and unicode.name_key(rower.name) == key) {
+    fail Refusal.name_taken
+  }
+}
+
+pub fn Sheet.move_box(edit self, id: RowerId, spot: Spot) {
+  claim identical(self, Sheet { ..old self, spots: @spots })
+  claim if @rowers.has(id) { @spots.get(id) == spot }
+  claim every other, was in old @spots { other == id or @spots.get(other) == was }
+
+  if @rowers.has(id) { @spots[id] = spot }
+}
+
+// A rower's races go with her, and nobody else's do.
+pub fn Sheet.remove_rower(edit self, id: RowerId) {
+  claim not @rowers.has(id)
+  claim every other, rower in old @rowers { other == id or @rowers.get(other) == rower }
+  claim every number, race in old @races {
+    if race.involves(id) { not @races.has(number) } else { @races.get(number) == race }
+  }
+
+  @races.retain((_, race) => not race.involves(id))
+  @rowers.retain((other, _) => other != id)
+  @spots.retain((other, _) => other != id)
+}
+
+pub fn Sheet.add_race(edit self, race: Race) -> RaceNumber {
+  claim if fails { identical(self, old self) } else { @races.get(result) == race }
+  claim every number, other in old @races { @races.get(number) == other }
+
+  @check_pair(race)
+  number = @next_race
+  @next_race += 1
+  @races[number] = race
+  number
+}
+
+pub fn Sheet.amend_race(edit self, number: RaceNumber, race: Race) {
+  claim if fails { identical(self, old self) } else { @races.get(number) == race }
+  claim every other, was in old @races { other == number or @races.get(other) == was }
+
+  if not @races.has(number) { fail Refusal.unknown_race }
+  @check_pair(race)
+  @races[number] = race
+}
+
+fn Sheet.check_pair(self, race: Race) {
+  if race.first == race.second { fail Refusal.same_rower }
+  if not @rowers.has(race.first) or not @rowers.has(race.second) { fail Refusal.unknown_rower }
+}
+
+// Moves one end of an arrow. The rower `to` takes over the seats, and so the times, of `from`.
+pub fn Sheet.reconnect(edit self, number: RaceNumber, from: RowerId, to: RowerId) {
+  claim if fails { identical(self, old self) }
+  claim if succeeds and (old @races).get(number) is some(was) {
+    @races.get(number)
+      == if was.first == from { Race { ..was, first: to } } else { Race { ..was, second: to } }
+  }
+
+  var race = copy (@races.get(number) else fail Refusal.unknown_race)
+  if not race.involves(from) { fail Refusal.unknown_rower }
+  if race.first == from { race.first = to } else { race.second = to }
+  @amend_race(number, race)
+}
+
+// Sets a race aside, or counts it again. Either way it keeps its times.
+pub fn Sheet.set_aside(edit self, number: RaceNumber, is_set_aside: Bool) {
+  claim identical(self, Sheet { ..old self, races: @races })
+  claim every other, was in old @races {
+    @races.get(other) == if other == number { Race { ..was, is_set_aside } } else { was }
+  }
+
+  if edit @races.get(number) is some(race) { race.is_set_aside = is_set_aside }
+}
+
+pub fn Sheet.remove_race(edit self, number: RaceNumber) {
+  claim not @races.has(number)
+  claim every other, was in old @races { other == number or @races.get(other) == was }
+
+  @races.retain((other, _) => other != number)
+}
