@@ -22,3 +22,51 @@ pub fn sheet_of(rowers: Int, races: [(RowerId, RowerId, Int)]) -> Sheet {
   for (first, second, margin) in races { _ = sheet.add_race(swap(first, second, margin)) }
   sheet
 }
+
+// With so few rowers, generated races often repeat a pair or close a loop.
+pub const small_squad = 6
+type SmallId = Int where 1 <= it <= small_squad
+type SmallMargin = Int where -400 <= it <= 400
+pub data Drawn { first: SmallId, second: SmallId, margin: SmallMargin, is_set_aside: Bool }
+
+// The slow models try every path, so a generated sheet has at most 14 races that count.
+pub fn generated_sheet(drawn: [Drawn]) -> Sheet {
+  var sheet = sheet_of(small_squad, [])
+  for race in drawn {
+    if sheet.races.count((_, other) => not other.is_set_aside) == 14 { break }
+    if race.first == race.second { continue }
+    number = sheet.add_race(swap(race.first, race.second, race.margin))
+    sheet.set_aside(number, race.is_set_aside)
+  }
+
+  sheet
+}
+
+pub data Route { races: List<Int>, lead: Int }
+
+// Every way from one rower to another that passes nobody twice, by trying them all.
+pub fn all_routes(
+  sheet: Sheet,
+  from: RowerId,
+  to: RowerId,
+  passed: List<RowerId> = [],
+) -> List<Route> {
+  if from == to { return [Route { races: [], lead: 0 }] }
+  var routes = List<Route>()
+  for number, race in sheet.races {
+    if race.is_set_aside or not race.involves(from) { continue }
+    arrow = race.outcome()
+    (next, lead) = if arrow.winner == from {
+      (arrow.loser, arrow.margin)
+    } else {
+      (arrow.winner, -arrow.margin)
+    }
+
+    if passed.has(next) { continue }
+    for rest in all_routes(sheet, next, to, passed: passed + [from]) {
+      routes.push(Route { races: [number] + rest.races, lead: lead + rest.lead })
+    }
+  }
+
+  routes
+}
