@@ -1,0 +1,62 @@
+import ./helpers { Drawn, all_routes, generated_sheet, sheet_of }
+
+fn stamped(rowers: Int, races: [(Int, Int, Int)]) -> List<(List<RaceNumber>, Int)> {
+  to_stamp(sheet_of(rowers, races).races, 50).map(round => (round.races().sorted(), round.lead()))
+}
+
+test "a loop is stamped only once it misses by more than its allowance, either way" {
+  expect stamped(3, [(1, 2, 200), (2, 3, 200), (1, 3, each(250, 400, 550))]).is_empty()
+  expect stamped(3, [(1, 2, 200), (2, 3, 200), (1, 3, each(249, 551))]) == [([1, 2, 3], 151)]
+}
+
+test "two races between the same pair are a loop" {
+  expect stamped(2, [(1, 2, 200), (2, 1, 100)]) == [([1, 2], 300)]
+  expect stamped(2, [(1, 2, 200), (2, 1, -180)]).is_empty()
+}
+
+test "a long loop is found, however many ways there are round it" {
+  var races: List<(Int, Int, Int)> = [(20, 1, 100)]
+  for rower in 1..20 {
+    races.extend([(rower, rower + 1, 100), (rower, rower + 1, 100)])
+  }
+
+  found = stamped(20, races)
+  expect not found.is_empty()
+    and found.all(((numbers, miss)) => numbers.size == 20 and miss == 2000)
+}
+
+test "each stamp is on a real loop, and no loop gets two" (
+  drawn: List<Drawn>,
+  allowance: Allowance,
+) {
+  sheet = generated_sheet(drawn)
+  found = to_stamp(sheet.races, allowance)
+  expect Set.of(found.map(round => round.races().sorted())).size == found.size
+  for round in found {
+    size = round.steps.size
+    expect Set.of(round.races()).size == size
+    expect Set.of(round.steps.map(step => step.from)).size == size
+    for at, step in round.steps {
+      expect chains.steps_of(sheet.races).has(step)
+      expect step.to == round.steps[(at + 1) % size].from
+    }
+  }
+}
+
+test "every failing loop shares a race with a stamp that's no longer" (
+  drawn: List<Drawn>,
+  allowance: Allowance,
+) {
+  sheet = generated_sheet(drawn)
+  found = to_stamp(sheet.races, allowance)
+  for number, race in sheet.races.filter((_, race) => not race.is_set_aside) {
+    arrow = race.outcome()
+    for route in all_routes(sheet, arrow.winner, arrow.loser) {
+      numbers = route.races + [number]
+      if (route.lead - arrow.margin).abs() <= numbers.size * allowance { continue }
+      expect found.any(
+        round => round.steps.size <= numbers.size and numbers.any(it => round.races().has(it))
+      )
+    }
+  }
+}
