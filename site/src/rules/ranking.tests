@@ -1,0 +1,50 @@
+import ./helpers { Drawn, generated_sheet, sheet_of, small_squad }
+
+test "a loop's miss is shared out among its races" {
+  ranking = Ranking(sheet_of(3, [(1, 2, 200), (2, 3, 200), (3, 1, -100)]))
+  expect (ranking.lead(1, 2), ranking.lead(2, 3), ranking.lead(3, 1)) == (100, 100, -200)
+}
+
+test "groups are ranked apart, and the largest comes first" {
+  ranking = Ranking(sheet_of(6, [(1, 2, -900), (4, 5, 100), (6, 4, 50)]))
+  expect ranking.groups.map(group => ranking.fastest_first(group)) == [[6, 4, 5], [2, 1], [3]]
+  expect ranking.lead(2, each(3, 4, 5, 6)) is none
+}
+
+test "setting aside the only link parts a group" {
+  var sheet = sheet_of(3, [(1, 2, 100), (2, 3, 100)])
+  expect Ranking(sheet).lead(1, 3) == 200
+  sheet.set_aside(2, true)
+  expect Ranking(sheet).lead(1, 3) is none
+}
+
+test "doubt grows along a chain, shrinks with repeats, and grows again if they disagree" {
+  line = Ranking(sheet_of(5, [(1, 2, 100), (2, 3, 100), (3, 4, 100), (4, 5, 100)]))
+  expect line.doubt(1, 2) == 50 and line.doubt(1, 5) == 100
+  expect Ranking(sheet_of(2, [(1, 2, 100); 4])).doubt(1, 2) == 25
+  expect Ranking(sheet_of(2, [(1, 2, 400), (1, 2, 0)])).doubt(1, 2) == 200
+}
+
+test "a race is suspected only if other races tell against it" {
+  triangle = [(1, 2, 100), (2, 3, 100), (1, 3, 900)]
+  round = Chain {
+    steps: chains.steps_of(sheet_of(3, triangle).races)
+      .filter(step => step.to == step.from % 3 + 1),
+  }
+
+  alone = sheet_of(3, triangle)
+  expect Ranking(alone).suspect(alone.races, round) is none
+  checked = sheet_of(4, triangle + [(1, 4, 100), (4, 3, 100)])
+  expect Ranking(checked).suspect(checked.races, round) == 3
+}
+
+// A fit is the least-squares one just when no rower did better overall than it predicts, or worse.
+test "each rower's margins add up to what the ranking predicts" (drawn: List<Drawn>) {
+  sheet = generated_sheet(drawn)
+  ranking = Ranking(sheet)
+  for rower in 1..=small_squad {
+    hers = chains.steps_of(sheet.races).filter(step => step.from == rower)
+    surplus = hers.sum(step => step.lead - (ranking.lead(rower, step.to) else panic("unranked")))
+    expect surplus.abs() <= hers.size  // Each lead is rounded to a hundredth.
+  }
+}
