@@ -1,0 +1,94 @@
+// Who has a place in the boat as the results stand, and which swap would best settle the last one.
+import ./race { RowerId }
+import ./ranking { Ranking }
+import ./sheet { Places, Sheet }
+
+pub table Verdict | label: Str {
+  seated          | "In the boat"
+  undecided       | "Undecided"
+  out             | "Out"
+}
+
+pub fn candidates_on(sheet: Sheet) -> List<RowerId> {
+  sheet.rowers.filter((_, rower) => rower.is_candidate).keys()
+}
+
+// Counts from 1 within the rower's own group. Rowers who are level share a rank.
+pub fn rank(ranking: Ranking, candidates: [RowerId], rower: RowerId) -> Int {
+  candidates.count(other => ranking.is_ahead(other, rower)) + 1
+}
+
+// Where a rower would come if she lost to everyone who's level with her or not linked to her.
+fn worst_rank(ranking: Ranking, candidates: [RowerId], rower: RowerId) -> Int {
+  candidates.count(other => not ranking.is_ahead(rower, other))
+}
+
+pub fn verdict(ranking: Ranking, candidates: [RowerId], places: Places, rower: RowerId) -> Verdict {
+  if worst_rank(ranking, candidates, rower) <= places { return :seated }
+  if rank(ranking, candidates, rower) > places { :out } else { :undecided }
+}
+
+// Those who have a place, in the order of `candidates`.
+pub fn seated(ranking: Ranking, candidates: [RowerId], places: Places) -> List<RowerId> {
+  claim result.size <= places
+
+  crew = candidates.filter(rower => verdict(ranking, candidates, places, rower) == :seated)
+
+  // Whichever of them is furthest behind is ahead of none of the rest, so they all count against
+  // her.
+  spec last = crew.max_by(rower => ranking.gap(rower))
+  prove if last is some(slowest) { crew.size <= worst_rank(ranking, candidates, slowest) }
+  crew
+}
+
+// `holder` is ahead by `lead`, give or take `doubt`.
+pub data Contest { holder: RowerId, challenger: RowerId, lead: Int, doubt: Int }
+
+pub fn Contest.is_close(self) -> Bool { @lead <= @doubt }
+
+pub type Advice =
+  // There are no more candidates than places.
+  | room_for_all
+  // No chain links these two, and the last place can't be given until one does.
+  | link(RowerId, RowerId)
+  // `last_place` is between the last rower in and the first one out. `swap` is the one to race.
+  | settle(last_place: Contest, swap: Contest)
+
+pub fn advise(ranking: Ranking, candidates: [RowerId], places: Places) -> Advice {
+  if candidates.size <= places { return :room_for_all }
+  orders = candidates_by_group(ranking, candidates)
+  order = orders[0]
+  if orders.get(1) is some(apart) { return :link(order[min(places, order.size) - 1], apart[0]) }
+  last_place = contest(ranking, order[places - 1], order[places])
+  :settle(last_place, likeliest_upset(ranking, order[..places], order[places..]))
+}
+
+// Each group's candidates, fastest first. The group that has the most of them comes first.
+pub fn candidates_by_group(ranking: Ranking, candidates: [RowerId]) -> List<List<RowerId>> {
+  orders =
+    ranking.groups.map(group => ranking.fastest_first(group).filter(it => candidates.has(it)))
+  orders.filter(order => not order.is_empty()).sorted_by(order => -order.size)
+}
+
+fn contest(ranking: Ranking, holder: RowerId, challenger: RowerId) -> Contest {
+  lead = ranking.lead(holder, challenger) else panic("a contest is within one group")
+  Contest { holder, challenger, lead, doubt: ranking.doubt(holder, challenger) }
+}
+
+// The pair, one in the boat and one out of it, whose order one more race is likeliest to overturn.
+fn likeliest_upset(ranking: Ranking, inside: [RowerId], outside: [RowerId]) -> Contest {
+  contests = inside.flat_map(holder => outside.map(other => contest(ranking, holder, other)))
+  likeliest = contests.min_by(pair => {
+    shift = typical_shift(ranking, pair)
+    (F64(pair.lead) / shift, -shift)
+  })
+
+  likeliest else panic("someone is in the boat, and someone isn't")
+}
+
+// How far one more race would typically move a pair's lead, as a multiple of one race's error. It's
+// large if only a long chain links them, and small if they've already been well tested.
+fn typical_shift(ranking: Ranking, pair: Contest) -> F64 {
+  variance = ranking.variance(pair.holder, pair.challenger)
+  variance / (1.0 + variance).sqrt()
+}

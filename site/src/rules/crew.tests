@@ -1,0 +1,58 @@
+import ./helpers { Drawn, generated_sheet, sheet_of }
+
+fn verdicts(sheet: Sheet, places: Places) -> List<Verdict> {
+  candidates = candidates_on(sheet)
+  candidates.map(rower => verdict(Ranking(sheet), candidates, places, rower))
+}
+
+fn advice(sheet: Sheet, places: Places) -> Advice {
+  advise(Ranking(sheet), candidates_on(sheet), places)
+}
+
+test "the fastest rowers take the places, and the two at the cut race next" {
+  sheet = sheet_of(4, [(1, 2, 300), (2, 3, 40), (3, 4, 300)])
+  close = Contest { holder: 2, challenger: 3, lead: 40, doubt: 50 }
+  expect verdicts(sheet, 2) == [:seated, :seated, :out, :out]
+  expect advice(sheet, 2) == :settle(close, close)
+  expect advice(sheet, each(4, 8)) == :room_for_all
+  expect advice(Sheet(), 1) == :room_for_all
+}
+
+test "a dead heat for the last place gives it to neither" {
+  expect verdicts(sheet_of(3, [(1, 2, 300), (2, 3, 0)]), 2) == [:seated, :undecided, :undecided]
+}
+
+test "a rower whom no chain reaches keeps the last place open, until she's linked" {
+  sheet = sheet_of(4, [(1, 2, 300), (2, 3, 300)])
+  expect verdicts(sheet, 2) == [:seated, :undecided, :out, :undecided]
+  expect advice(sheet, 2) == :link(2, 4)
+  expect advice(sheet_of(3, []), 2) == :link(1, 2)
+}
+
+test "a challenger who has hardly been tested comes before one who has lost four times" {
+  sheet = sheet_of(3, [(1, 2, 50), (1, 2, 50), (1, 2, 50), (1, 2, 50), (2, 3, 30)])
+  :settle(last_place, swap) = advice(sheet, 1) else panic("they're all linked")
+  expect last_place == Contest { holder: 1, challenger: 2, lead: 50, doubt: 25 }
+  expect swap == Contest { holder: 1, challenger: 3, lead: 80, doubt: 56 }  // 50 × √(¼ + 1)
+}
+
+test "nobody is seated over a faster rower, and the advice is about the cut" (
+  drawn: List<Drawn>,
+  places: Places,
+) {
+  sheet = generated_sheet(drawn)
+  (ranking, candidates) = (Ranking(sheet), candidates_on(sheet))
+  crew = seated(ranking, candidates, places)
+  for rower in crew {
+    expect candidates.all(other => crew.has(other) or not ranking.is_ahead(other, rower))
+  }
+
+  match advice(sheet, places) {
+    :room_for_all => expect crew == candidates
+    :link(one, other) => expect ranking.lead(one, other) is none and crew.size < places
+    :settle(last_place, swap) => {
+      expect (crew.size == places) == (last_place.lead > 0)
+      expect not crew.has(swap.challenger) and (crew.has(swap.holder) or swap.lead == 0)
+    }
+  }
+}
