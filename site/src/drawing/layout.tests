@@ -1,0 +1,43 @@
+import ../rules/helpers { sheet_of }
+
+fn arrows(spots: [Spot], races: [(Int, Int, Int)]) -> List<Arrow> {
+  var drawn = sheet_of(spots.size, races)
+  for at, spot in spots { drawn.move_box(at + 1, spot) }
+  Layout(drawn.spots, drawn.races).arrows
+}
+
+const left = Spot { x: 100, y: 300 }
+const right = Spot { x: 900, y: 300 }
+
+test "an arrow runs from the edge of the winner's box to the edge of the loser's" {
+  curve = arrows([left, right], [(1, 2, -100)])[0].line.curve
+  expect curve.start.distance(Point { x: 812.0, y: 300.0 }) < 1.0
+  expect curve.end.distance(Point { x: 188.0, y: 300.0 }) < 1.0
+  expect curve.heading().abs() == 180.0
+}
+
+test "two arrows between one pair keep apart, whichever way they point" {
+  drawn = arrows([left, right], [(1, 2, 100), (1, 2, each(100, -100))])
+  expect drawn[0].line.curve.at(0.5).distance(drawn[1].line.curve.at(0.5)) > label_width
+}
+
+test "an arrow goes round a box that's in its way" {
+  middle = Spot { x: 500, y: 300 }
+  curve = arrows([left, right, middle], [(1, 2, 100)])[0].line.curve
+  expect not box_at(middle).has(curve.at(F64(each(0..100)) / 100.0))
+}
+
+test "the labels of arrows that cross don't cover each other" {
+  spots = [left, right, Spot { x: 500, y: 50 }, Spot { x: 500, y: 550 }]
+  drawn = arrows(spots, [(1, 2, 100), (3, 4, 100)])
+  expect drawn[0].line.label.distance(drawn[1].line.label) > label_height
+}
+
+test "every label is on the map, even if the boxes are on top of each other" (
+  one: Spot,
+  other: Spot,
+) {
+  for arrow in arrows([one, each(one, other)], [(1, 2, 100), (2, 1, 50), (1, 2, 0)]) {
+    expect whole_map.has(arrow.line.label) and arrow.line.curve.heading().is_finite()
+  }
+}
