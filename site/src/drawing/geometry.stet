@@ -70,3 +70,8 @@ fn Curve.exit_from(self, area: Area) -> F64 {
 
   outside
 }
+
+// The curve as SVG writes it.
+pub fn Curve.path(self) -> Text {
+  "M {@start.x} {@start.y} Q {@control.x} {@control.y} {@end.x} {@end.y}"
+}

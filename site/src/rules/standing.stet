@@ -1,0 +1,40 @@
+// How each rower stands, as the map and the tables show it.
+import ./crew { Verdict }
+import ./race { RowerId }
+import ./ranking { Ranking }
+import ./sheet { Sheet }
+
+pub data Standing {
+  // Such as "3". If the candidates are in several groups it's "B3", so that nobody reads across
+  // them.
+  rank: Text = "–",
+  // It's none for a rower who isn't up for selection.
+  verdict: Verdict? = none,
+}
+
+pub fn Standing.label(self) -> Text {
+  if @verdict is some(verdict) { verdict.label } else { "Not up for selection" }
+}
+
+pub fn of_everyone(sheet: Sheet, ranking: Ranking) -> Map<RowerId, Standing> {
+  candidates = crew.candidates_on(sheet)
+  is_split = crew.candidates_by_group(ranking, candidates).size > 1
+  var standings = Map.of(sheet.rowers.keys(), rower => (rower, Standing {}))
+  for at, group in ranking.groups {
+    letter = if is_split { group_letter(at) } else { "" }
+    for rower in candidates.filter(rower => group.members.has(rower)) {
+      edit standing = standings[rower]
+      standing.verdict = crew.verdict(ranking, candidates, sheet.places, rower)
+      if group.members.size > 1 {
+        standing.rank = "{letter}{crew.rank(ranking, candidates, rower)}"
+      }
+    }
+  }
+
+  standings
+}
+
+// A to Z, and then AA, BB and so on.
+pub fn group_letter(position: Int) -> Text {
+  "{Char(u8(position % 26) + 'A')}".repeat(position / 26 + 1)
+}

@@ -1,0 +1,10 @@
+// Phrases that several parts of the page use.
+import ./race { Outcome }
+import ./sheet { Sheet }
+import ./stopwatch { seconds }
+
+pub fn result(sheet: Sheet, outcome: Outcome) -> Text {
+  (winner, loser) = (sheet.name(outcome.winner), sheet.name(outcome.loser))
+  if outcome.margin == 0 { return "{winner} and {loser} were level" }
+  "{winner} beat {loser} by {seconds(outcome.margin)}"
+}

@@ -1,0 +1,47 @@
+// A race on the map. Lines and labels are drawn apart, so that no line crosses out a label.
+import ../drawing/layout { Arrow, label_height, label_width }
+import ../rules/stopwatch { seconds }
+import ../rules/wording
+import ../state/desk
+
+pub view ArrowLine(arrow: Arrow) {
+  curve = arrow.line.curve
+
+  <g id="arrow-{arrow.number}" class="arrow" class.aside={arrow.is_set_aside}>
+    <path class="shaft" d={curve.path()}/>
+    if arrow.outcome.margin > 0 {
+      <path
+        class="head"
+        d="M 2 0 L -15 -7 L -11 0 L -15 7 Z"
+        transform="translate({curve.end.x} {curve.end.y}) rotate({curve.heading()})"
+      />
+    }
+  </g>
+}
+
+pub view ArrowLabel(arrow: Arrow) {
+  margin = arrow.outcome.margin
+
+  <g
+    id="race-{arrow.number}"
+    class="label"
+    class.aside={arrow.is_set_aside}
+    transform="translate({arrow.line.label.x} {arrow.line.label.y})"
+    role="img"
+    aria-label="Race {arrow.number}: {wording.result(desk.sheet, arrow.outcome)}"
+  >
+    <rect
+      x={-label_width / 2.0}
+      y={-label_height / 2.0}
+      width={label_width}
+      height={label_height}
+      rx="4"
+    />
+    <text class="caption" y="-5">
+      if arrow.is_set_aside { "SET ASIDE" } else { "RACE {arrow.number}" }
+    </text>
+    <text class="margin" y="13">
+      if margin == 0 { "level" } else { {seconds(margin)} }
+    </text>
+  </g>
+}

@@ -1,0 +1,13 @@
+.box { color: var(--ink); }
+.box.spare { color: var(--pencil); }
+
+.outline, .rank-cell { fill: white; stroke: currentColor; stroke-width: 1.5; }
+.seated .rank-cell { fill: var(--ink); }
+.undecided .rank-cell { fill: var(--amber); }
+.spare .outline, .spare .rank-cell { fill: var(--paper); stroke-width: 1; }
+
+text { fill: currentColor; text-anchor: middle; }
+.rank { font-size: 16px; font-weight: 700; }
+.seated .rank { fill: white; }
+.name { font: 700 15px var(--typewriter); }
+.name.long { font-size: 13px; }
