@@ -18,7 +18,7 @@
   --radius: 3px;
 }
 
-body { background: #2f4047; }
+html, body { background: #2f4047; }
 
 .paper {
   max-width: 88rem;
@@ -28,4 +28,36 @@ body { background: #2f4047; }
   color: var(--ink);
   background: var(--paper);
   box-shadow: 0 2px 18px #0007;
+}
+
+.spread {
+  display: grid;
+  grid-template-columns: minmax(0, 1fr) 21.5rem;
+  gap: 1.25rem 1.5rem;
+  align-items: start;
+  margin-top: 0.6rem;
+}
+
+.paper section, .paper aside { display: grid; grid-template-columns: minmax(0, 1fr); gap: 0.5rem; }
+.paper aside { gap: 0.9rem; }
+.paper p { margin: 0; }
+
+section > header, .buttons { display: flex; flex-wrap: wrap; align-items: center; gap: 0.35rem; }
+section > header { justify-content: space-between; }
+
+section > h2, section > header > h2 {
+  margin: 0;
+  font: 700 0.74rem/1.9rem var(--font-sans);
+  letter-spacing: 0.11em;
+  text-transform: uppercase;
+}
+
+section > h2 { border-bottom: 1px solid var(--ink); }
+
+@media (max-width: 60rem) {
+  .spread { grid-template-columns: minmax(0, 1fr); }
+}
+
+@media (max-width: 40rem) {
+  .paper { width: 100%; margin: 0; padding-inline: 0.75rem; }
 }

@@ -11,3 +11,52 @@ test "the first visit shows the sample squad, with each race's margin" {
     "1.5 s, 1.3 s, 3.1 s, 1.4 s, 2.6 s, 2.2 s, 2.4 s, 1.2 s, 0.9 s, 1.5 s, 4.9 s, 5.8 s, 2.0 s"
   expect tab.texts(css(".label .margin")).join(", ") == margins
 }
+
+// The sample's figures were worked out apart from this program, by relaxation.
+test "the boat and the next swap follow the number of places" {
+  tab = open_tab("/")
+  expect tab.texts(css("#boat li")) == ["Imogen Hale", "Maeve Doyle", "Priya Nair", "Tess Okafor"]
+  expect tab.texts(css("#next-swap p"))[..2] == [
+    "Tess Okafor ⇄ Freya Lind",
+    "Tess Okafor holds the last place from Freya Lind by 0.52 s, give or take 1.59 s. That's too close to call.",
+  ]
+
+  tab.type("Places in the boat", "1")
+  expect tab.texts(css("#boat li")) == ["Imogen Hale"] and tab.count(css("#boat .seat")) == 1
+  expect tab.texts(css("#next-swap p"))[..2] == [
+    "Imogen Hale ⇄ Priya Nair",
+    "Imogen Hale holds the last place from Priya Nair by 1.69 s, give or take 1.27 s. That looks safe.",
+  ]
+
+  tab.type("Places in the boat", "8")
+  expect tab.has_text(css("#next-swap"), "There's nothing to settle")
+}
+
+test "the particulars are saved, and can be undone and redone" {
+  tab = open_tab("/")
+  expect tab.is_disabled("Undo") and tab.is_disabled("Redo")
+  tab.type("Club and crew", "Second double")
+  tab.type("Places in the boat", "2")
+  tab.click("Undo")
+  expect tab.value("Places in the boat") == "4" and tab.value("Club and crew") == "Second double"
+  tab.press("ctrl+shift+z")
+  tab.reload()
+  expect tab.value("Places in the boat") == "2" and tab.value("Club and crew") == "Second double"
+}
+
+test "two tabs share the sheet, and neither can undo the other's work" {
+  (one, other) = (open_tab("/"), open_tab("/"))
+  one.type("Places in the boat", "2")
+  other.type("A race may be off by", "1.0 s")
+  expect one.is_disabled("Undo") and one.value("A race may be off by") == "100"
+  other.click("Undo")
+  expect one.value("Places in the boat") == "2" and one.value("A race may be off by") == "50"
+}
+
+test "work goes on when the browser can't save it" {
+  tab = open_tab("/")
+  tab.set_storage_full(true)
+  tab.type("Places in the boat", "2")
+  tab.type("A race may be off by", "1.0 s")
+  expect tab.count(css("#boat li")) == 2 and tab.value("A race may be off by") == "100"
+}

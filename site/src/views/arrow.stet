@@ -28,7 +28,7 @@ pub view ArrowLabel(arrow: Arrow) {
     class.aside={arrow.is_set_aside}
     transform="translate({arrow.line.label.x} {arrow.line.label.y})"
     role="img"
-    aria-label="Race {arrow.number}: {wording.result(desk.sheet, arrow.outcome)}"
+    aria-label="Race {arrow.number}: {wording.result(desk.current, arrow.outcome)}"
   >
     <rect
       x={-label_width / 2.0}

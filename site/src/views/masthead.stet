@@ -1,0 +1,53 @@
+// The top of the form, with the particulars that the coach fills in.
+import ../rules/sheet { Allowance, Places }
+import ../rules/stopwatch { seconds }
+import ../state/desk
+
+const usual_allowances: List<Int> = [0, 10, 20, 30, 50, 70, 100, 150, 200, 300]
+
+pub view Masthead() {
+  // A sheet from a file may have an allowance that isn't one of the usual ones.
+  allowances = Set.of(usual_allowances + [desk.current.allowance]).keys().sorted()
+
+  <header>
+    <hgroup>
+      <Crest/>
+      <p>"Crew selection form"</p>
+      <h1>"Seat Race Map"</h1>
+    </hgroup>
+    <label class="crew">
+      "Club and crew"
+      <input
+        maxlength="60"
+        value={desk.current.title}
+        on.change={desk.change(it => it.title = value.trim())}
+      />
+    </label>
+    <label>
+      "Places in the boat"
+      <select value={desk.current.places} on.change={desk.change(it => it.places = value)}>
+        for places in 1..=8 { <option value="{places}">"{places}"</option> }
+      </select>
+    </label>
+    <label>
+      "A race may be off by"
+      <select value={desk.current.allowance} on.change={desk.change(it => it.allowance = value)}>
+        for allowance in allowances { <option value="{allowance}">{seconds(allowance)}</option> }
+      </select>
+    </label>
+  </header>
+}
+
+// Crossed oars.
+view Crest() {
+  <svg viewBox="-30 -30 60 60" aria-hidden="true">
+    <circle r="28.5" fill="none" stroke="currentColor" stroke-width="1.5"/>
+    for angle in [-38, 38] {
+      <path
+        transform="rotate({angle})"
+        fill="currentColor"
+        d="M -1.2 24 V -6 L -4.5 -12 V -24 H 4.5 V -12 L 1.2 -6 V 24 Z"
+      />
+    }
+  </svg>
+}

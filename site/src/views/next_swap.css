@@ -1,0 +1,1 @@
+.pairing { color: var(--next); font: 700 1.35rem/1.2 var(--font-heading); }
