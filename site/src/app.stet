@@ -1,9 +1,12 @@
 import widgets/shortcuts { Command }
 import ./state/desk
+import ./state/forms
 import ./views/boat { Boat }
 import ./views/map { RaceMap }
 import ./views/masthead { Masthead }
 import ./views/next_swap { NextSwap }
+import ./views/race_form { RaceForm }
+import ./views/rower_form { RowerForm }
 import ./views/toolbar { Toolbar }
 
 type Shortcut = undo | redo
@@ -36,5 +39,16 @@ view Page() {
         <NextSwap/>
       </aside>
     </div>
+    <OpenForm/>
   </main>
+}
+
+view OpenForm() {
+  form = forms.open else return
+
+  match form {
+    :new_rower => <RowerForm id={none}/>
+    :rower(id) => <RowerForm id={id}/>
+    :race(start) => <RaceForm start={start}/>
+  }
 }

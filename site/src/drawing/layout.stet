@@ -84,7 +84,7 @@ fn Layout.take_clearest(edit self, choices: [Point], width: F64, height: F64) ->
   best.middle
 }
 
-fn kept_on_map(area: Area) -> Area {
+pub fn kept_on_map(area: Area) -> Area {
   x = area.middle.x.clamp(area.width / 2.0, whole_map.width - area.width / 2.0)
   y = area.middle.y.clamp(area.height / 2.0, whole_map.height - area.height / 2.0)
   Area { ..area, middle: Point { x, y } }

@@ -54,6 +54,14 @@ pub type Advice =
   // `last_place` is between the last rower in and the first one out. `swap` is the one to race.
   | settle(last_place: Contest, swap: Contest)
 
+pub fn Advice.pair(self) -> (RowerId, RowerId)? {
+  match self {
+    :room_for_all => none
+    :link(one, other) => (one, other)
+    :settle(_, swap) => (swap.holder, swap.challenger)
+  }
+}
+
 pub fn advise(ranking: Ranking, candidates: [RowerId], places: Places) -> Advice {
   if candidates.size <= places { return :room_for_all }
   orders = candidates_by_group(ranking, candidates)

@@ -30,6 +30,10 @@ pub fn Piece.lead(self) -> Int { @boat_b - @boat_a }
 // How much of its lead boat A lost by the swap. It's positive if `first` is the faster rower.
 pub fn Race.swing(self) -> Int { @before.lead() - @after.lead() }
 
+pub fn Race.times(self) -> List<Time> {
+  [@before.boat_a, @before.boat_b, @after.boat_a, @after.boat_b]
+}
+
 pub fn Race.involves(self, rower: RowerId) -> Bool { @first == rower or @second == rower }
 
 // The time that a rower spent racing, in one boat and then in the other.

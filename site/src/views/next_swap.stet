@@ -3,6 +3,7 @@ import ../rules/crew { Contest }
 import ../rules/race { RowerId }
 import ../rules/stopwatch { seconds }
 import ../state/desk
+import ../state/forms
 import ../state/results
 
 pub view NextSwap() {
@@ -23,6 +24,13 @@ pub view NextSwap() {
         <p>{describe_last_place(last_place)}</p>
         <p>{reason_for(swap, last_place)}</p>
       }
+    }
+    if results.advice.pair() is some((one, other)) {
+      <div class="buttons">
+        <button class="primary small" on.click={forms.record_race(one, other)}>
+          "Enter this swap's times"
+        </button>
+      </div>
     }
   </section>
 }

@@ -1,0 +1,13 @@
+import test_tabs { BrowserTab, css }
+
+// The times are boat A's and boat B's in the first piece, and then theirs in the second.
+pub fn type_times(tab: BrowserTab, times: [Str]) {
+  tab.type("Boat A, first piece", times[0])
+  tab.type("Boat B, first piece", times[1])
+  tab.type("Boat A, second piece", times[2])
+  tab.type("Boat B, second piece", times[3])
+}
+
+pub fn result_of(tab: BrowserTab, race: Int) -> Text { tab.name_of(css("#race-{race}")) }
+
+pub fn crew(tab: BrowserTab) -> List<Text> { tab.texts(css("#boat li")) }

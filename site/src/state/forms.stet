@@ -1,0 +1,16 @@
+// Which form is open over the sheet.
+import locale
+import ../rules/draft { RaceDraft }
+import ../rules/race { RowerId }
+
+pub type Form = new_rower | rower(RowerId) | race(RaceDraft)
+
+pub var open: Form? = none
+
+pub fn show(form: Form) { @open = form }
+
+pub fn close() { @open = none }
+
+pub fn record_race(first: RowerId?, second: RowerId?, purpose: draft.Purpose = :new) {
+  show(:race(RaceDraft { purpose, first, second, day: locale.local_date(Clock.now()) }))
+}

@@ -1,0 +1,144 @@
+// Takes the four times behind an arrow.
+import locale
+import widgets/dialog
+import ../rules/draft { Purpose, RaceDraft, looks_mistyped }
+import ../rules/race { RowerId }
+import ../rules/stopwatch
+import ../rules/wording
+import ../state/desk
+import ../state/forms
+
+pub view RaceForm(start: RaceDraft) {
+  var entry = start
+  var problem = ""
+
+  fn save() {
+    entered = @entry
+    race = entered.race() catch found {
+      @problem = found.message()
+      return
+    }
+
+    desk.change(it => { _ = entered.enter(race, edit it) }) catch refusal {
+      @problem = refusal.message
+      return
+    }
+
+    forms.close()
+  }
+
+  is_refused = not @problem.is_empty()
+
+  // A stray click outside this kind of dialog doesn't throw away what has been typed.
+  <dialog.AlertDialog aria-label={title_for(start.purpose)} on.close={forms.close()}>
+    <form on.submit={save()} on.input={@problem = ""}>
+      <h2>{title_for(start.purpose)}</h2>
+      <div class="pair">
+        <RowerField label="Starts in boat A" rower={edit @entry.first}/>
+        <RowerField label="Starts in boat B" rower={edit @entry.second}/>
+        <TimeField
+          label="Boat A, first piece"
+          rower={@entry.first}
+          typed={edit @entry.times[0]}
+          is_refused={is_refused}
+          autofocus={start.second is not none}
+        />
+        <TimeField
+          label="Boat B, first piece"
+          rower={@entry.second}
+          typed={edit @entry.times[1]}
+          is_refused={is_refused}
+        />
+        <p class="swap">"⇄ The two change boats"</p>
+        <TimeField
+          label="Boat A, second piece"
+          rower={@entry.second}
+          typed={edit @entry.times[2]}
+          is_refused={is_refused}
+        />
+        <TimeField
+          label="Boat B, second piece"
+          rower={@entry.first}
+          typed={edit @entry.times[3]}
+          is_refused={is_refused}
+        />
+      </div>
+      <p id="preview" role="status" class.danger={is_refused}>
+        if is_refused { {@problem} } else { {preview(@entry)} }
+      </p>
+      <div class="pair">
+        <label>"Date" <input type="date" value={edit @entry.day}/></label>
+        <label>"Note" <input maxlength="200" value={edit @entry.note}/></label>
+      </div>
+      if start.purpose is :rerun(earlier) {
+        <label>
+          <input type="checkbox" checked={edit @entry.replaces_earlier}/>
+          "Set race {earlier} aside, keeping its times"
+        </label>
+      }
+      <footer>
+        <button type="button" on.click={forms.close()}>"Cancel"</button>
+        <button class="primary">"Save"</button>
+      </footer>
+    </form>
+  </dialog.AlertDialog>
+}
+
+view RowerField(label: Str, edit rower: RowerId?) {
+  <label>
+    {label}
+    <select value={edit @rower}>
+      <option value="">"Choose a rower"</option>
+      for id in rowers_by_name() { <option value="{id}">{desk.current.name(id)}</option> }
+    </select>
+  </label>
+}
+
+view TimeField(label: Str, rower: RowerId?, edit typed: Text, is_refused: Bool, ...input) {
+  <label>
+    {label}
+    <input
+      class="time"
+      aria-label={label}
+      inputmode="decimal"
+      autocomplete="off"
+      placeholder="m:ss.s"
+      aria-invalid={is_refused and stopwatch.parse(@typed) is none}
+      value={edit @typed}
+      ...
+    />
+    <small>"with {name_of(rower) else "…"}"</small>
+  </label>
+}
+
+fn name_of(rower: RowerId?) -> Text? { desk.current.rowers.get(try rower)?.name }
+
+fn rowers_by_name() -> List<RowerId> {
+  var rowers = desk.current.rowers.keys()
+  locale.sort_by(edit rowers, id => desk.current.name(id))
+  rowers
+}
+
+fn title_for(purpose: Purpose) -> Text {
+  match purpose {
+    :new => "Record a race"
+    :amend(number) => "Edit race {number}"
+    :rerun(number) => "Rerun of race {number}"
+  }
+}
+
+fn preview(entry: RaceDraft) -> Text {
+  race = entry.race() catch _ {
+    return "Write each time as 3:24.6, or 3.24.6 on a number pad."
+  }
+
+  // Another tab may have removed one of the two while this form was open.
+  if name_of(race.first) is none or name_of(race.second) is none { return "" }
+  warning = if looks_mistyped(race) {
+    " Those times are far apart, so check them for a slip."
+  } else {
+    ""
+  }
+
+  "{wording.result(desk.current, race.outcome())}.{warning}"
+}

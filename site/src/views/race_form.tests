@@ -1,0 +1,53 @@
+import test_tabs { css, open_tab }
+import ../page_helpers { crew, result_of, type_times }
+
+with test_tabs
+
+test "racing the suggested swap can change the crew" {
+  tab = open_tab("/")
+  tab.click("Enter this swap's times")
+  expect tab.is_focused("Boat A, first piece")
+  expect tab.texts(css("dialog small"))
+    == ["with Tess Okafor", "with Freya Lind", "with Freya Lind", "with Tess Okafor"]
+
+  // Boat A wins by 1 s with Tess, and by 3.5 s with Freya.
+  type_times(tab, ["3:30", "3:31", "3:32.0", "215.5"])
+  expect tab.is_visible("Freya Lind beat Tess Okafor by 2.5 s.")
+  tab.click("Save")
+  expect result_of(tab, 14) == "Race 14: Freya Lind beat Tess Okafor by 2.5 s"
+  expect crew(tab) == ["Freya Lind", "Imogen Hale", "Maeve Doyle", "Priya Nair"]
+}
+
+test "each mistake in a race is explained, and a form that's abandoned leaves nothing" {
+  tab = open_tab("/")
+  tab.click("Record race")
+  tab.click("Save")
+  expect tab.is_visible("Choose the two rowers who swapped.")
+  tab.type("Starts in boat A", "Hana Sato")
+  tab.type("Starts in boat B", "Hana Sato")
+  tab.click("Save")
+  expect tab.is_visible("A swap needs two different rowers.")
+  tab.type("Starts in boat B", "Nell Ashby")
+  type_times(tab, ["3:30", "3:31", "3:32", ""])
+  tab.click("Save")
+  expect tab.is_visible("Enter all four times, and the arrow will follow.")
+  tab.type("Boat B, second piece", "3:75")
+  tab.click("Save")
+  expect tab.has_text(css("#preview"), "“3:75” isn't a time.")
+    and tab.count(css("[aria-invalid=true]")) == 1
+  tab.type("Boat B, second piece", "3.33")
+  expect tab.has_text(css("#preview"), "check them for a slip")
+  tab.press("escape")
+  expect tab.count(css(".arrow")) == 13 and tab.is_disabled("Undo")
+  tab.click("Record race")
+  expect tab.value("Boat A, first piece") == ""
+}
+
+test "a dead heat has no arrowhead" {
+  tab = open_tab("/")
+  tab.click("Enter this swap's times")
+  type_times(tab, ["3:30", "3:31", "3:40", "3:41"])
+  tab.press("enter")
+  expect result_of(tab, 14) == "Race 14: Tess Okafor and Freya Lind were level"
+  expect tab.count(css("#arrow-14 .head")) == 0 and tab.count(css("#arrow-1 .head")) == 1
+}
