@@ -61,3 +61,34 @@ section > h2 { border-bottom: 1px solid var(--ink); }
 @media (max-width: 40rem) {
   .paper { width: 100%; margin: 0; padding-inline: 0.75rem; }
 }
+
+.headline { font: 700 1.3rem/1.2 var(--font-heading); }
+.figure { font-family: var(--typewriter); white-space: nowrap; }
+.struck { color: var(--pencil); text-decoration: line-through; }
+
+/* Lines that have words on the left, and a figure or a link on the right. */
+.ledger { margin: 0; padding: 0; list-style: none; }
+
+.ledger > li {
+  display: flex;
+  justify-content: space-between;
+  align-items: baseline;
+  gap: 0.75rem;
+  margin: 0;
+  padding-block: 0.1rem;
+  border-bottom: 1px dotted var(--rule);
+}
+
+.ledger > li > :last-child { flex: none; }
+.ledger > .total { font-weight: 700; }
+
+.buttons > button:not(.primary, .ghost) {
+  border: 1px solid var(--rule);
+  color: var(--ink);
+  background: #fffb;
+}
+
+.buttons > button:not(.primary, .ghost, :disabled):hover { border-color: var(--ink); }
+
+dialog { color: var(--ink); background: var(--paper); }
+dialog h2 { font: 700 1.5rem var(--font-heading); }

@@ -1,4 +1,6 @@
 import widgets/shortcuts { Command }
+import widgets/toasts
+import ./state/choice
 import ./state/desk
 import ./state/forms
 import ./views/boat { Boat }
@@ -6,15 +8,19 @@ import ./views/map { RaceMap }
 import ./views/masthead { Masthead }
 import ./views/next_swap { NextSwap }
 import ./views/race_form { RaceForm }
+import ./views/race_slip { RaceSlip }
 import ./views/rower_form { RowerForm }
+import ./views/rower_slip { RowerSlip }
 import ./views/toolbar { Toolbar }
 
-type Shortcut = undo | redo
+type Shortcut = undo | redo | remove | cancel
 
 const commands = [
   Command { id: Shortcut.undo, label: "Undo", keys: "mod+z" },
   Command { id: Shortcut.redo, label: "Redo", keys: "mod+shift+z" },
   Command { id: Shortcut.redo, label: "Redo", keys: "mod+y" },
+  Command { id: Shortcut.remove, label: "Remove what's chosen", keys: "delete" },
+  Command { id: Shortcut.cancel, label: "Cancel", keys: "escape" },
 ]
 
 var listener = shortcuts.Listener()
@@ -23,6 +29,8 @@ fn press_key(event: KeyEvent) {
   match @listener.press(event, commands) else return {
     :undo => desk.step_back()
     :redo => desk.step_forward()
+    :remove => choice.remove_chosen()
+    :cancel => choice.clear()
   }
 }
 
@@ -35,12 +43,22 @@ view Page() {
         <RaceMap/>
       </section>
       <aside>
+        <ChosenSlip/>
         <Boat/>
         <NextSwap/>
       </aside>
     </div>
     <OpenForm/>
+    <toasts.ToastList/>
   </main>
+}
+
+view ChosenSlip() {
+  match choice.current {
+    :nothing => {}
+    :rower(id) => <RowerSlip id={id}/>
+    :race(number) => <RaceSlip number={number}/>
+  }
 }
 
 view OpenForm() {

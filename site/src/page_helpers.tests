@@ -11,3 +11,7 @@ pub fn type_times(tab: BrowserTab, times: [Str]) {
 pub fn result_of(tab: BrowserTab, race: Int) -> Text { tab.name_of(css("#race-{race}")) }
 
 pub fn crew(tab: BrowserTab) -> List<Text> { tab.texts(css("#boat li")) }
+
+pub fn choose(tab: BrowserTab, name: Str) { tab.click(css(".box", showing: name)) }
+
+pub fn slip_lines(tab: BrowserTab) -> List<Text> { tab.texts(css("#slip .ledger li")) }

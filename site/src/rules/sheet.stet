@@ -53,6 +53,10 @@ pub fn Sheet.new() -> Sheet { Sheet {} }
 
 pub fn Sheet.name(self, id: RowerId) -> Str { @rowers[id].name }
 
+pub fn Sheet.races_of(self, id: RowerId) -> List<RaceNumber> {
+  @races.filter((_, race) => race.involves(id)).keys()
+}
+
 pub fn Sheet.add_rower(edit self, rower: Rower, spot: Spot) -> RowerId {
   claim if fails { identical(self, old self) } else { @rowers.get(result) == rower }
   claim every id, other in old @rowers { @rowers.get(id) == other }

@@ -1,13 +1,14 @@
 // The sheet that's open. Every change to it is saved in the browser, and can be undone.
 import storage
 import extra/undo { History }
+import widgets/toasts
 import ../rules/sample
 import ../rules/sheet { Sheet }
 
 var history = History<Sheet>.new()
 
 // Undo would erase another tab's work, so the history ends whenever that arrives.
-live saved = storage.slot("sheet", sample.squad(), on.outside_change: @history.clear())
+live saved = storage.slot("sheet", sample.squad(), on.outside_change: forget_history())
 
 pub live current = @saved.value
 pub live can_undo = @history.can_undo()
@@ -17,17 +18,35 @@ pub live can_redo = @history.can_redo()
 pub fn change<E>(make_change: fn(edit Sheet) fails E) fails E {
   var changed = latest()
   @history.change(edit changed, make_change)
-  @saved.set(changed)
+  if changed != @current { save(changed) }
 }
 
 pub fn step_back() {
   var changed = latest()
-  if @history.undo(edit changed) { @saved.set(changed) }
+  if @history.undo(edit changed) { save(changed) }
 }
 
 pub fn step_forward() {
   var changed = latest()
-  if @history.redo(edit changed) { @saved.set(changed) }
+  if @history.redo(edit changed) { save(changed) }
+}
+
+// Tells of the change that has just been made. The offer ends at the next one, which it would undo
+// instead.
+pub action offer_undo(notice: Text) {
+  restart if running
+
+  if await toasts.show_with_button(notice, "Undo") { step_back() }
+}
+
+fn save(sheet: Sheet) {
+  @saved.set(sheet)
+  offer_undo.stop()
+}
+
+fn forget_history() {
+  @history.clear()
+  offer_undo.stop()
 }
 
 // A tab that has been asleep may not have heard of another's changes.

@@ -1,7 +1,8 @@
 // Which form is open over the sheet.
 import locale
 import ../rules/draft { RaceDraft }
-import ../rules/race { RowerId }
+import ../rules/race { RaceNumber, RowerId }
+import ./desk
 
 pub type Form = new_rower | rower(RowerId) | race(RaceDraft)
 
@@ -13,4 +14,9 @@ pub fn close() { @open = none }
 
 pub fn record_race(first: RowerId?, second: RowerId?, purpose: draft.Purpose = :new) {
   show(:race(RaceDraft { purpose, first, second, day: locale.local_date(Clock.now()) }))
+}
+
+pub fn rerun(number: RaceNumber) {
+  earlier = desk.current.races[number]
+  record_race(earlier.first, earlier.second, purpose: :rerun(number))
 }

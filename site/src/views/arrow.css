@@ -10,3 +10,13 @@
 .caption { font-size: 10px; letter-spacing: 0.08em; }
 .margin { font: italic 700 19px var(--font-heading); }
 .aside .margin { text-decoration: line-through; }
+
+.arrow, .label { cursor: pointer; }
+.label { outline: none; }
+.label:hover rect, .label:focus-visible rect { stroke: currentColor; stroke-width: 1.5; }
+
+/* The highlighter's stroke is always there, since it also makes a thin line easy to click. */
+.marker { fill: none; stroke: transparent; stroke-width: 18; stroke-linecap: round; }
+.marked .marker { stroke: var(--marker); }
+.label.marked rect { fill: var(--marker); }
+.marker, .label rect { transition: stroke 150ms, fill 150ms; }

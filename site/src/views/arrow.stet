@@ -2,12 +2,21 @@
 import ../drawing/layout { Arrow, label_height, label_width }
 import ../rules/stopwatch { seconds }
 import ../rules/wording
+import ../state/choice
 import ../state/desk
 
 pub view ArrowLine(arrow: Arrow) {
   curve = arrow.line.curve
 
-  <g id="arrow-{arrow.number}" class="arrow" class.aside={arrow.is_set_aside}>
+  <g
+    id="arrow-{arrow.number}"
+    class="arrow"
+    class.aside={arrow.is_set_aside}
+    class.marked={choice.marked_races.has(arrow.number)}
+    on.pointerdown={event.stop_propagation()}
+    on.click={choice.toggle(:race(arrow.number))}
+  >
+    <path class="marker" d={curve.path()}/>
     <path class="shaft" d={curve.path()}/>
     if arrow.outcome.margin > 0 {
       <path
@@ -21,14 +30,21 @@ pub view ArrowLine(arrow: Arrow) {
 
 pub view ArrowLabel(arrow: Arrow) {
   margin = arrow.outcome.margin
+  remark = if arrow.is_set_aside { ", set aside" } else { "" }
 
   <g
     id="race-{arrow.number}"
     class="label"
     class.aside={arrow.is_set_aside}
     transform="translate({arrow.line.label.x} {arrow.line.label.y})"
-    role="img"
-    aria-label="Race {arrow.number}: {wording.result(desk.current, arrow.outcome)}"
+    class.marked={choice.marked_races.has(arrow.number)}
+    role="button"
+    tabindex="0"
+    aria-label="Race {arrow.number}: {wording.result(desk.current, arrow.outcome)}{remark}"
+    on.pointerdown={event.stop_propagation()}
+    on.click={choice.toggle(:race(arrow.number))}
+    on.keydown.enter={choice.toggle(:race(arrow.number))}
+    on.keydown.space.prevent={choice.toggle(:race(arrow.number))}
   >
     <rect
       x={-label_width / 2.0}

@@ -11,3 +11,8 @@ text { fill: currentColor; text-anchor: middle; }
 .seated .rank { fill: white; }
 .name { font: 700 15px var(--typewriter); }
 .name.long { font-size: 13px; }
+
+.box { cursor: pointer; outline: none; }
+.box:hover .outline { stroke-width: 2.5; }
+.box:focus-visible .outline { stroke-width: 4.5; }
+.box[aria-pressed="true"] .outline { fill: var(--marker); }

@@ -2,6 +2,7 @@
 import ../drawing/layout { box_height, box_width }
 import ../rules/race { RowerId }
 import ../rules/sheet { Spot }
+import ../state/choice
 import ../state/results
 
 const left = -box_width / 2.0
@@ -22,8 +23,14 @@ pub view NameBox(id: RowerId, name: Str, spot: Spot) {
     class.undecided={standing.verdict == :undecided}
     class.spare={standing.verdict is none}
     transform="translate({spot.x} {spot.y})"
-    role="img"
+    role="button"
+    tabindex="0"
+    aria-pressed={choice.rowers.has(id)}
     aria-label="{name}: {standing.label()}"
+    on.pointerdown={event.stop_propagation()}
+    on.click={choice.toggle_rower(id)}
+    on.keydown.enter={choice.toggle_rower(id)}
+    on.keydown.space.prevent={choice.toggle_rower(id)}
   >
     <rect class="outline" x={left} y={top} width={box_width} height={box_height}/>
     <rect class="rank-cell" x={left} y={top} width={rank_width} height={box_height}/>

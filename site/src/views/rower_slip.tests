@@ -1,0 +1,41 @@
+import test_tabs { css, open_tab }
+import ../page_helpers { choose, crew, result_of, slip_lines }
+
+with test_tabs
+
+test "a rower's slip gives each race from her side" {
+  tab = open_tab("/")
+  choose(tab, "Hana Sato")
+  expect slip_lines(tab) == [
+    "Lost to Tess Okafor by 2.2 s Race 6",
+    "Lost to Freya Lind by 2.4 s Race 7",
+    "Beat Carys Bevan by 1.2 s Race 8",
+  ]
+  tab.press("escape")
+  expect not tab.is_visible(css("#slip"))
+}
+
+test "undo restores a removed rower with every link, even one that's set aside" {
+  tab = open_tab("/")
+  tab.type("Places in the boat", "5")
+  (saved, shown) = (tab.stored(:local, "sheet"), tab.texts(css("#map text")))
+  choose(tab, "Tess Okafor")
+  if each(true, false) { tab.click("Remove rower") } else { tab.press("delete") }
+  expect tab.is_visible("Removed Tess Okafor and 3 races.")
+  expect tab.count(css(".box")) == 9 and tab.count(css(".arrow")) == 10
+  tab.click(css(each(".toast button", ".buttons button"), text: "Undo"))
+  expect saved is not none and tab.stored(:local, "sheet") == saved
+  expect tab.texts(css("#map text")) == shown
+}
+
+test "a rower who isn't up for selection gives up her place, and keeps her races" {
+  tab = open_tab("/")
+  choose(tab, "Maeve Doyle")
+  tab.click("Edit rower")
+  tab.type("Name", "Maeve (injured)")
+  tab.click("Up for selection")
+  tab.click("Save")
+  expect crew(tab) == ["Freya Lind", "Imogen Hale", "Priya Nair", "Tess Okafor"]
+  expect tab.texts(css(".box .rank"))[..5] == ["1", "2", "–", "3", "4"]
+  expect result_of(tab, 4) == "Race 4: Maeve (injured) beat Tess Okafor by 1.4 s"
+}
