@@ -3,6 +3,7 @@ import widgets/toasts
 import ./state/choice
 import ./state/desk
 import ./state/forms
+import ./state/gesture
 import ./views/boat { Boat }
 import ./views/map { RaceMap }
 import ./views/masthead { Masthead }
@@ -26,7 +27,11 @@ const commands = [
 var listener = shortcuts.Listener()
 
 fn press_key(event: KeyEvent) {
-  match @listener.press(event, commands) else return {
+  shortcut = @listener.press(event, commands) else return
+
+  // In the middle of a drag, any shortcut just abandons it.
+  if gesture.grip is not none { return gesture.cancel() }
+  match shortcut {
     :undo => desk.step_back()
     :redo => desk.step_forward()
     :remove => choice.remove_chosen()

@@ -20,3 +20,5 @@
 .marked .marker { stroke: var(--marker); }
 .label.marked rect { fill: var(--marker); }
 .marker, .label rect { transition: stroke 150ms, fill 150ms; }
+
+.held { opacity: 0.3; }

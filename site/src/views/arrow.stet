@@ -4,6 +4,7 @@ import ../rules/stopwatch { seconds }
 import ../rules/wording
 import ../state/choice
 import ../state/desk
+import ../state/gesture
 
 pub view ArrowLine(arrow: Arrow) {
   curve = arrow.line.curve
@@ -13,6 +14,7 @@ pub view ArrowLine(arrow: Arrow) {
     class="arrow"
     class.aside={arrow.is_set_aside}
     class.marked={choice.marked_races.has(arrow.number)}
+    class.held={gesture.grip is some(:arrow_end(held, _, _)) and held == arrow.number}
     on.pointerdown={event.stop_propagation()}
     on.click={choice.toggle(:race(arrow.number))}
   >

@@ -2,19 +2,42 @@
 import extra/zoomable { Zoomable }
 import ../drawing/layout { Layout }
 import ../rules/sheet { map_height, map_width }
+import ../state/choice
 import ../state/desk
+import ../state/gesture
 import ./arrow { ArrowLabel, ArrowLine }
+import ./handles { EndHandles, LooseArrow, NewArrowHandle }
 import ./name_box { NameBox }
 
-live placed = Layout(desk.current.spots, desk.current.races)
+live placed = Layout(gesture.spots, desk.current.races)
 
 pub view RaceMap() {
-  <Zoomable label="Map of the swaps" most={4.0} class="frame">
-    <svg id="map" viewBox="0 0 {map_width} {map_height}" role="group" aria-label="Who beat whom">
+  // The frame takes over a press on bare paper, to pan with, so only it hears every release.
+  <Zoomable
+    label="Map of the swaps"
+    most={4.0}
+    class="frame"
+    on.pointerup={gesture.release(event)}
+    on.pointercancel={gesture.cancel()}
+  >
+    <svg
+      id="map"
+      viewBox="0 0 {map_width} {map_height}"
+      role="group"
+      aria-label="Who beat whom"
+      on.pointerdown={gesture.press(:paper, event)}
+      on.pointermove={gesture.move(event)}
+      on.touchmove={if gesture.is_holding { event.prevent_default() }}
+    >
       for arrow in @placed.arrows { <ArrowLine arrow={arrow}/> }
       for arrow in @placed.arrows { <ArrowLabel arrow={arrow}/> }
+      <LooseArrow/>
       for id, rower in desk.current.rowers key id {
-        <NameBox id={id} name={rower.name} spot={desk.current.spots[id]}/>
+        <NameBox id={id} name={rower.name} spot={gesture.spots[id]}/>
+        <NewArrowHandle id={id} spot={gesture.spots[id]}/>
+      }
+      for arrow in @placed.arrows {
+        if choice.current == :race(arrow.number) { <EndHandles arrow={arrow}/> }
       }
     </svg>
   </Zoomable>

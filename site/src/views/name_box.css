@@ -16,3 +16,5 @@ text { fill: currentColor; text-anchor: middle; }
 .box:hover .outline { stroke-width: 2.5; }
 .box:focus-visible .outline { stroke-width: 4.5; }
 .box[aria-pressed="true"] .outline { fill: var(--marker); }
+.box.held { cursor: grabbing; filter: drop-shadow(0 4px 5px #0005); }
+.box.target .outline { fill: var(--marker); stroke-width: 3.5; }

@@ -1,0 +1,117 @@
+import test_tabs { BrowserTab, css, open_tab, wait }
+import ../page_helpers { result_of, slip_lines, type_times }
+
+with test_tabs
+
+fn place_of(tab: BrowserTab, rower: Int) -> Text? {
+  tab.attribute(css("#rower-{rower}"), "transform")
+}
+
+// Presses on something and carries it to a point of the map, without letting go.
+fn carry(tab: BrowserTab, selector: Str, x: F64, y: F64) {
+  tab.hover(css(selector))
+  tab.pointer_down()
+  tab.point_at(css("#map"), x, y)
+}
+
+test "dragging a box moves it and its arrows, changes no result, and is undone in one step" {
+  tab = open_tab("/")
+  (figures, shaft) =
+    (tab.texts(css("#map text, aside")), tab.attribute(css("#arrow-4 .shaft"), "d"))
+  tab.point_at(css("#map"), 150.0, 390.0)
+  tab.pointer_down()
+  tab.point_at(css("#map"), 400.0, 100.0)
+  tab.point_at(css("#map"), 430.0, 345.0)
+  tab.pointer_up()
+  expect place_of(tab, 4) == "translate(400 340)"
+  expect tab.attribute(css("#arrow-4 .shaft"), "d") != shaft
+  expect tab.texts(css("#map text, aside")) == figures
+  tab.click("Undo")
+  expect place_of(tab, 4) == "translate(120 385)" and tab.is_disabled("Undo")
+}
+
+test "a drag that's interrupted changes nothing" {
+  tab = open_tab("/")
+  carry(tab, "#rower-4", 400.0, 340.0)
+  tab.press(each("escape", "ctrl+z"))
+  tab.pointer_up()
+  tab.finger_down(css("#map"), 120.0, 385.0)
+  tab.finger_move(css("#map"), 120.0, 500.0)
+  expect place_of(tab, 4) == "translate(120 500)"
+  tab.cancel_touch()
+  expect place_of(tab, 4) == "translate(120 385)" and tab.is_disabled("Undo")
+  expect not tab.is_visible(css("#slip"))
+  tab.tap(css("#rower-4"))
+  expect tab.is_visible(css("#slip"))
+}
+
+test "a box follows the pointer when the map is zoomed, and the arrow keys move it too" {
+  tab = open_tab("/")
+  tab.click("Zoom in")
+  wait(1s)
+  tab.point_at(css("#map"), 630.0, 255.0)
+  tab.pointer_down()
+  tab.point_at(css("#map"), 500.0, 300.0)
+  tab.pointer_up()
+  expect place_of(tab, 5) == "translate(500 300)"
+  tab.press_in(css("#rower-5"), "up")
+  expect place_of(tab, 5) == "translate(500 280)"
+}
+
+test "an arrow points the way that its times say, and not the way that it was drawn" {
+  tab = open_tab("/")
+  carry(tab, "#handle-4", 120.0, 605.0)
+  expect tab.texts(css(".target .name")) == ["Nell Ashby"]
+  tab.pointer_up()
+  type_times(tab, ["3:31", "3:30", "3:30", "3:30"])
+  tab.click("Save")
+  expect result_of(tab, 14) == "Race 14: Nell Ashby beat Tess Okafor by 1.0 s"
+
+  // Tess's box is straight above Nell's.
+  expect tab.bounding_box(css("#arrow-14 .head")).y < tab.bounding_box(css("#race-14")).y
+}
+
+test "an arrow that's dropped on bare paper, or on one of its own rowers, changes nothing" {
+  tab = open_tab("/")
+  tab.click(css("#race-4"))
+  for (handle, x, y) in [
+    ("#handle-4", 700.0, 60.0), ("#handle-4", 120.0, 385.0), ("#tip", 700.0, 60.0),
+    ("#tip", 310.0, 215.0), ("#tip", 120.0, 385.0),
+  ] {
+    carry(tab, handle, x, y)
+    expect tab.count(css("#loose-arrow")) == 1
+    tab.pointer_up()
+    expect tab.count(css("#loose-arrow, dialog")) == 0 and tab.is_disabled("Undo")
+  }
+}
+
+test "a reconnected arrow keeps its times" {
+  tab = open_tab("/")
+  tab.click(css("#race-4"))
+  carry(tab, "#tip", 430.0, 490.0)
+  tab.pointer_up()
+  expect result_of(tab, 4) == "Race 4: Maeve Doyle beat Hana Sato by 1.4 s"
+  carry(tab, "#tail", 510.0, 60.0)
+  tab.pointer_up()
+  expect result_of(tab, 4) == "Race 4: Priya Nair beat Hana Sato by 1.4 s"
+  expect slip_lines(tab)[1..3]
+    == ["Boat A, with Priya Nair 3:33.1", "Boat B, with Hana Sato 3:34.9"]
+}
+
+test "a click on bare paper lets go of what was chosen, but zooming and panning don't" {
+  tab = open_tab("/")
+  tab.click(css("#race-4"))
+  tab.click("Zoom in")
+  wait(1s)
+  tab.point_at(css("#map"), 450.0, 270.0)
+  tab.pointer_down()
+  tab.point_at(css("#map"), 500.0, 300.0)
+  tab.pointer_up()
+  tab.click("Show all")
+  wait(1s)
+  expect tab.is_visible(css("#slip"))
+  tab.point_at(css("#map"), 700.0, 60.0)
+  tab.pointer_down()
+  tab.pointer_up()
+  expect not tab.is_visible(css("#slip"))
+}
