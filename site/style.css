@@ -67,7 +67,7 @@ section > h2 { border-bottom: 1px solid var(--ink); }
 .struck { color: var(--pencil); text-decoration: line-through; }
 
 /* Lines that have words on the left, and a figure or a link on the right. */
-.ledger { margin: 0; padding: 0; list-style: none; }
+.ledger { font-size: 0.82rem; margin: 0; padding: 0; list-style: none; }
 
 .ledger > li {
   display: flex;

@@ -8,6 +8,7 @@ import ./views/boat { Boat }
 import ./views/map { RaceMap }
 import ./views/masthead { Masthead }
 import ./views/next_swap { NextSwap }
+import ./views/pair_slip { PairSlip }
 import ./views/race_form { RaceForm }
 import ./views/race_slip { RaceSlip }
 import ./views/rower_form { RowerForm }
@@ -62,6 +63,7 @@ view ChosenSlip() {
   match choice.current {
     :nothing => {}
     :rower(id) => <RowerSlip id={id}/>
+    :pair(one, other) => <PairSlip one={one} other={other}/>
     :race(number) => <RaceSlip number={number}/>
   }
 }

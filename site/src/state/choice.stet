@@ -1,35 +1,63 @@
 // What the coach has picked on the map, to look at more closely.
+import ../rules/chains { Chain }
 import ../rules/race { RaceNumber, RowerId }
 import ./desk
 
-pub type Choice = nothing | rower(RowerId) | race(RaceNumber)
+pub type Choice = nothing | rower(RowerId) | pair(RowerId, RowerId) | race(RaceNumber)
+
+pub const most_chains = 6
 
 var picked = Choice.nothing
+var traced_position = 0
 
 // What was picked may since have gone, through a removal, an undo or another tab.
 pub live current = if is_on_sheet(@picked) { @picked } else { Choice.nothing }
+
+// One chain more than is listed shows whether there are others.
+live found_chains: List<Chain> = if @current is :pair(one, other) {
+  chains.between(desk.current.races, one, other, most_chains + 1)
+} else {
+  []
+}
+
+pub live listed_chains: List<Chain> = @found_chains[..min(most_chains, @found_chains.size)]
+pub live has_more_chains = @found_chains.size > most_chains
+pub live traced_chain: Chain? = @listed_chains.get(@traced_position) else @listed_chains.first()
 
 // The races to go over with a highlighter.
 pub live marked_races: List<RaceNumber> = match @current {
   :nothing => []
   :rower(id) => desk.current.races_of(id)
+  :pair(_, _) => @traced_chain?.races() else []
   :race(number) => [number]
 }
 
 pub live rowers: List<RowerId> = match @current {
   :rower(id) => [id]
+  :pair(one, other) => [one, other]
   :nothing | :race(_) => []
+}
+
+// While two rowers are compared, the races that are on none of the listed chains recede.
+pub fn is_faded(race: RaceNumber) -> Bool {
+  @current is :pair(_, _) and not @listed_chains.any(chain => chain.races().has(race))
 }
 
 fn is_on_sheet(choice: Choice) -> Bool {
   match choice {
     :nothing => true
     :rower(id) => desk.current.rowers.has(id)
+    :pair(one, other) => desk.current.rowers.has(one) and desk.current.rowers.has(other)
     :race(number) => desk.current.races.has(number)
   }
 }
 
-pub fn pick(choice: Choice) { @picked = choice }
+pub fn pick(choice: Choice) {
+  @picked = choice
+  @traced_position = 0
+}
+
+pub fn trace_chain(position: Int) { @traced_position = position }
 
 pub fn clear() { pick(:nothing) }
 
@@ -37,7 +65,15 @@ pub fn toggle(choice: Choice) {
   pick(if @current == choice { :nothing } else { choice })
 }
 
-pub fn toggle_rower(id: RowerId) { toggle(:rower(id)) }
+// A second rower makes a pair, and a third starts again.
+pub fn toggle_rower(id: RowerId) {
+  pick(match @current {
+    :rower(one) => if one == id { :nothing } else { :pair(one, id) }
+    :pair(one, other) if one == id => :rower(other)
+    :pair(one, other) if other == id => :rower(one)
+    else => :rower(id)
+  })
+}
 
 pub fn remove_chosen() {
   match copy @current {
@@ -51,6 +87,6 @@ pub fn remove_chosen() {
       desk.change(it => it.remove_race(number))
       desk.offer_undo("Removed race {number}.")
     }
-    :nothing => {}
+    :nothing | :pair(_, _) => {}
   }
 }

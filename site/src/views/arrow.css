@@ -21,4 +21,4 @@
 .label.marked rect { fill: var(--marker); }
 .marker, .label rect { transition: stroke 150ms, fill 150ms; }
 
-.held { opacity: 0.3; }
+.held, .arrow.faded, .faded text { opacity: 0.3; }

@@ -13,6 +13,7 @@ pub view ArrowLine(arrow: Arrow) {
     id="arrow-{arrow.number}"
     class="arrow"
     class.aside={arrow.is_set_aside}
+    class.faded={choice.is_faded(arrow.number)}
     class.marked={choice.marked_races.has(arrow.number)}
     class.held={gesture.grip is some(:arrow_end(held, _, _)) and held == arrow.number}
     on.pointerdown={event.stop_propagation()}
@@ -39,6 +40,7 @@ pub view ArrowLabel(arrow: Arrow) {
     class="label"
     class.aside={arrow.is_set_aside}
     transform="translate({arrow.line.label.x} {arrow.line.label.y})"
+    class.faded={choice.is_faded(arrow.number)}
     class.marked={choice.marked_races.has(arrow.number)}
     role="button"
     tabindex="0"

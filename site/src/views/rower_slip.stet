@@ -25,6 +25,7 @@ pub view RowerSlip(id: RowerId) {
         </li>
       }
     </ul>
+    <p><em>"Choose a second rower to compare the two."</em></p>
     <div class="buttons">
       <button class="small" on.click={forms.show(:rower(id))}>"Edit rower"</button>
       <button class="small" on.click={choice.remove_chosen()}>"Remove rower"</button>

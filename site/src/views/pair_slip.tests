@@ -1,0 +1,54 @@
+import test_tabs { css, open_tab }
+import ../page_helpers { choose, slip_lines }
+
+with test_tabs
+
+test "two rowers who never met are compared through each chain between them" {
+  tab = open_tab("/")
+  choose(tab, "Tess Okafor")
+  choose(tab, "Freya Lind")
+  expect tab.texts(css("#slip .headline, #doubt"))
+    == ["Tess Okafor by 0.52 s", "That's on all the races together, give or take 1.59 s."]
+  expect tab.texts(css(".chain > button")) == [
+    "Through Hana Sato Freya Lind by 0.2 s",
+    "Through Hana Sato, Carys Bevan Tess Okafor by 4.3 s",
+    "Through Maeve Doyle, Priya Nair Freya Lind by 0.1 s",
+    "Through Hana Sato, Carys Bevan, Lucía Vega Level",
+    "Through Maeve Doyle, Imogen Hale, Priya Nair Freya Lind by 0.4 s",
+  ]
+
+  expect slip_lines(tab) == [
+    "No. 6 Tess Okafor beat Hana Sato +2.2 s",
+    "No. 7 Hana Sato lost to Freya Lind −2.4 s",
+    "Adds up to −0.2 s",
+  ]
+  expect tab.texts(css(".marked .caption")) == ["RACE 6", "RACE 7"]
+  tab.click(css(".chain > button", showing: "4.3 s"))
+  expect tab.texts(css(".marked .caption")) == ["RACE 6", "RACE 8", "RACE 9"]
+  expect tab.texts(css(".faded .caption")) == ["SET ASIDE", "RACE 13"]
+  expect not tab.has_text(css("#slip"), "There are others")
+}
+
+test "the slip says when it has left chains out" {
+  tab = open_tab("/")
+  tab.click(css("#race-12"))
+  tab.click("Count again")
+  choose(tab, "Tess Okafor")
+  choose(tab, "Freya Lind")
+  expect tab.count(css(".chain")) == 6 and tab.has_text(css("#slip"), "There are others")
+}
+
+test "rowers with no chain between them aren't compared" {
+  tab = open_tab("/")
+  choose(tab, "Nell Ashby")
+  choose(tab, "Lucía Vega")
+  expect tab.texts(css("#slip .headline, .chain")) == ["They can't be ranked"]
+}
+
+test "choosing one of a pair again lets her go, and choosing a third starts afresh" {
+  tab = open_tab("/")
+  for name in ["Hana Sato", "Priya Nair", "Hana Sato"] { choose(tab, name) }
+  expect tab.texts(css(".box[aria-pressed=true] .name")) == ["Priya Nair"]
+  for name in ["Hana Sato", "Nell Ashby"] { choose(tab, name) }
+  expect tab.texts(css(".box[aria-pressed=true] .name")) == ["Nell Ashby"]
+}
