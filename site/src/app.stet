@@ -11,6 +11,7 @@ import ./views/next_swap { NextSwap }
 import ./views/pair_slip { PairSlip }
 import ./views/race_form { RaceForm }
 import ./views/race_slip { RaceSlip }
+import ./views/reruns { Reruns, StampSlip }
 import ./views/rower_form { RowerForm }
 import ./views/rower_slip { RowerSlip }
 import ./views/toolbar { Toolbar }
@@ -52,6 +53,7 @@ view Page() {
         <ChosenSlip/>
         <Boat/>
         <NextSwap/>
+        <Reruns/>
       </aside>
     </div>
     <OpenForm/>
@@ -65,6 +67,7 @@ view ChosenSlip() {
     :rower(id) => <RowerSlip id={id}/>
     :pair(one, other) => <PairSlip one={one} other={other}/>
     :race(number) => <RaceSlip number={number}/>
+    :stamp(races) => <StampSlip races={races}/>
   }
 }
 

@@ -1,5 +1,6 @@
 // Decides where things go on the map. The coach places the boxes, and the rest keeps out of their
 // way.
+import ../rules/chains { Chain }
 import ../rules/race { Outcome, Race, RaceNumber, RowerId }
 import ../rules/sheet { Spot }
 import ./geometry { Area, Curve, Point, point_at }
@@ -8,6 +9,8 @@ pub const box_width = 168.0
 pub const box_height = 46.0
 pub const label_width = 76.0
 pub const label_height = 38.0
+const stamp_width = 116.0
+const stamp_height = 62.0
 
 // How far apart two arrows between the same pair are.
 const lane_width = 80.0
@@ -16,6 +19,7 @@ pub fn box_at(spot: Spot) -> Area {
   Area { middle: point_at(spot), width: box_width, height: box_height }
 }
 
+pub type Pair = (RowerId, RowerId)
 pub data Line { curve: Curve, label: Point }
 
 // The line runs from the winner to the loser.
@@ -23,23 +27,60 @@ pub data Arrow { key number: RaceNumber, outcome: Outcome, is_set_aside: Bool, l
 
 pub type Layout {
   pub readonly arrows: List<Arrow> = [],
+  pub readonly proposal: Line? = none,
+  pub readonly stamps: List<Point> = [],
   boxes: Map<RowerId, Area>,
   taken: List<Area>,
 }
 
-pub fn Layout.new(spots: Map<RowerId, Spot>, races: Map<RaceNumber, Race>) -> Layout {
+pub fn Layout.new(
+  spots: Map<RowerId, Spot>,
+  races: Map<RaceNumber, Race>,
+  proposed: Pair? = none,
+  stamped: List<Chain> = [],
+) -> Layout {
   boxes = Map.of_pairs(spots.map((id, spot) => (id, box_at(spot).padded(4.0))))
   var layout = Layout { boxes, taken: boxes.values() }
+  var pairs = races.map((_, race) => (race.first, race.second))
+  if proposed is some(pair) { pairs.push(pair) }
+
   for number, race in races {
-    meetings =
-      races.filter((_, other) => other.involves(race.first) and other.involves(race.second))
-    lane = F64(meetings.count((other, _) => other < number)) - F64(meetings.size - 1) / 2.0
     outcome = race.outcome()
-    line = layout.add_line(outcome.winner, outcome.loser, lane)
+    line = layout.add_line(outcome.winner, outcome.loser, lane_of(pairs, layout.arrows.size))
     layout.arrows.push(Arrow { number, outcome, is_set_aside: race.is_set_aside, line })
   }
 
+  if proposed is some((one, other)) {
+    layout.proposal = layout.add_line(one, other, lane_of(pairs, races.size))
+  }
+
+  for round in stamped { layout.add_stamp(round.races()) }
   layout
+}
+
+// Lines between the same two rowers are spread evenly on either side of lane 0.
+fn lane_of(pairs: [Pair], position: Int) -> F64 {
+  (one, other) = pairs[position]
+  same = [(one, other), (other, one)]
+  F64(pairs[..position].count(pair => same.has(pair)))
+    - F64(pairs.count(pair => same.has(pair)) - 1) / 2.0
+}
+
+// A stamp goes in the middle of its loop, or else at the first clear place on a spiral from there.
+fn Layout.add_stamp(edit self, races: [RaceNumber]) {
+  labels = @arrows.filter(arrow => races.has(arrow.number)).map(arrow => arrow.line.label)
+  middle = Point {
+    x: labels.sum(it => it.x) / F64(labels.size),
+    y: labels.sum(it => it.y) / F64(labels.size),
+  }
+
+  spiral = List.filled_by(40, turn => {
+    (radius, angle) = (20.0 * F64(turn).sqrt(), 2.4 * F64(turn))
+    middle.moved(radius * angle.cos(), radius * angle.sin())
+  })
+
+  place = @take_clearest(spiral, stamp_width, stamp_height)
+  @stamps.push(place)
 }
 
 fn Layout.add_line(edit self, from: RowerId, to: RowerId, lane: F64) -> Line {

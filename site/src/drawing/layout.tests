@@ -1,4 +1,6 @@
 import ../rules/helpers { sheet_of }
+import ../rules/loops
+import ../rules/sample
 
 fn arrows(spots: [Spot], races: [(Int, Int, Int)]) -> List<Arrow> {
   var drawn = sheet_of(spots.size, races)
@@ -40,4 +42,18 @@ test "every label is on the map, even if the boxes are on top of each other" (
   for arrow in arrows([one, each(one, other)], [(1, 2, 100), (2, 1, 50), (1, 2, 0)]) {
     expect whole_map.has(arrow.line.label) and arrow.line.curve.heading().is_finite()
   }
+}
+
+test "the proposal joins its two rowers, and a stamp lands inside its loop, clear of the labels" {
+  drawn = sample.squad()
+  layout =
+    Layout(drawn.spots, drawn.races, proposed: (4, 5), stamped: loops.to_stamp(drawn.races, 50))
+  curve = layout.proposal?.curve else panic("a swap was proposed")
+  expect box_at(drawn.spots[4]).padded(5.0).has(curve.start)
+  expect box_at(drawn.spots[5]).padded(5.0).has(curve.end)
+
+  // This is the middle of Freya, Hana and Carys.
+  stamp = Area { middle: layout.stamps[0], width: stamp_width, height: stamp_height }
+  expect stamp.has(Point { x: 623.0, y: 438.0 })
+  expect layout.arrows.all(arrow => not stamp.has(arrow.line.label))
 }

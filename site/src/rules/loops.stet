@@ -6,6 +6,9 @@ import ./chains { Chain, Step }
 import ./race { Race, RaceNumber, RowerId }
 import ./sheet { Allowance }
 
+// A loop is known by its races, wherever it starts and whichever way it goes.
+pub fn races_in(round: Chain) -> List<RaceNumber> { round.races().sorted() }
+
 // The most that a loop may miss by.
 pub fn allowed(round: Chain, allowance: Allowance) -> Int { round.steps.size * allowance }
 

@@ -1,4 +1,5 @@
 // Phrases that several parts of the page use.
+import ./chains { Chain }
 import ./race { Outcome }
 import ./sheet { Sheet }
 import ./stopwatch { seconds }
@@ -7,4 +8,8 @@ pub fn result(sheet: Sheet, outcome: Outcome) -> Text {
   (winner, loser) = (sheet.name(outcome.winner), sheet.name(outcome.loser))
   if outcome.margin == 0 { return "{winner} and {loser} were level" }
   "{winner} beat {loser} by {seconds(outcome.margin)}"
+}
+
+pub fn loop_names(sheet: Sheet, round: Chain) -> Text {
+  round.steps.map(step => Text(sheet.name(step.from))).join(", ")
 }

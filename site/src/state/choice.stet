@@ -2,8 +2,14 @@
 import ../rules/chains { Chain }
 import ../rules/race { RaceNumber, RowerId }
 import ./desk
+import ./results
 
-pub type Choice = nothing | rower(RowerId) | pair(RowerId, RowerId) | race(RaceNumber)
+pub type Choice =
+  | nothing
+  | rower(RowerId)
+  | pair(RowerId, RowerId)
+  | race(RaceNumber)
+  | stamp(List<RaceNumber>)
 
 pub const most_chains = 6
 
@@ -30,12 +36,13 @@ pub live marked_races: List<RaceNumber> = match @current {
   :rower(id) => desk.current.races_of(id)
   :pair(_, _) => @traced_chain?.races() else []
   :race(number) => [number]
+  :stamp(races) => races
 }
 
 pub live rowers: List<RowerId> = match @current {
   :rower(id) => [id]
   :pair(one, other) => [one, other]
-  :nothing | :race(_) => []
+  :nothing | :race(_) | :stamp(_) => []
 }
 
 // While two rowers are compared, the races that are on none of the listed chains recede.
@@ -49,6 +56,7 @@ fn is_on_sheet(choice: Choice) -> Bool {
     :rower(id) => desk.current.rowers.has(id)
     :pair(one, other) => desk.current.rowers.has(one) and desk.current.rowers.has(other)
     :race(number) => desk.current.races.has(number)
+    :stamp(races) => results.stamp_on(races) is not none
   }
 }
 
@@ -87,6 +95,6 @@ pub fn remove_chosen() {
       desk.change(it => it.remove_race(number))
       desk.offer_undo("Removed race {number}.")
     }
-    :nothing | :pair(_, _) => {}
+    :nothing | :pair(_, _) | :stamp(_) => {}
   }
 }

@@ -1,5 +1,8 @@
 // What follows from the open sheet.
+import ../rules/chains { Chain }
 import ../rules/crew
+import ../rules/loops
+import ../rules/race { RaceNumber }
 import ../rules/ranking { Ranking }
 import ../rules/standing
 import ./desk
@@ -9,3 +12,14 @@ pub live standings = standing.of_everyone(desk.current, @ranked)
 pub live candidates = crew.candidates_on(desk.current)
 pub live seated = crew.seated(@ranked, @candidates, desk.current.places)
 pub live advice = crew.advise(@ranked, @candidates, desk.current.places)
+
+// These two keep the search for loops from running again when something else on the sheet changes.
+live races = desk.current.races
+live allowance = desk.current.allowance
+
+pub live stamped = loops.to_stamp(@races, @allowance)
+pub live suspects = @stamped.filter_map(round => @ranked.suspect(@races, round))
+
+pub fn stamp_on(numbers: [RaceNumber]) -> Chain? {
+  @stamped.first_where(round => loops.races_in(round) == numbers)
+}

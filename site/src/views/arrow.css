@@ -7,13 +7,12 @@
 
 .label rect { fill: var(--paper); }
 .label text { fill: currentColor; text-anchor: middle; }
-.caption { font-size: 10px; letter-spacing: 0.08em; }
+.caption { font-size: 11px; letter-spacing: 0.08em; }
 .margin { font: italic 700 19px var(--font-heading); }
 .aside .margin { text-decoration: line-through; }
 
-.arrow, .label { cursor: pointer; }
-.label { outline: none; }
-.label:hover rect, .label:focus-visible rect { stroke: currentColor; stroke-width: 1.5; }
+.arrow { cursor: pointer; }
+.label:hover rect { stroke: currentColor; stroke-width: 1.5; }
 
 /* The highlighter's stroke is always there, since it also makes a thin line easy to click. */
 .marker { fill: none; stroke: transparent; stroke-width: 18; stroke-linecap: round; }

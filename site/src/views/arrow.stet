@@ -5,6 +5,7 @@ import ../rules/wording
 import ../state/choice
 import ../state/desk
 import ../state/gesture
+import ./map_button { MapButton }
 
 pub view ArrowLine(arrow: Arrow) {
   curve = arrow.line.curve
@@ -35,20 +36,15 @@ pub view ArrowLabel(arrow: Arrow) {
   margin = arrow.outcome.margin
   remark = if arrow.is_set_aside { ", set aside" } else { "" }
 
-  <g
+  <MapButton
+    at={arrow.line.label}
+    label="Race {arrow.number}: {wording.result(desk.current, arrow.outcome)}{remark}"
     id="race-{arrow.number}"
     class="label"
     class.aside={arrow.is_set_aside}
-    transform="translate({arrow.line.label.x} {arrow.line.label.y})"
     class.faded={choice.is_faded(arrow.number)}
     class.marked={choice.marked_races.has(arrow.number)}
-    role="button"
-    tabindex="0"
-    aria-label="Race {arrow.number}: {wording.result(desk.current, arrow.outcome)}{remark}"
-    on.pointerdown={event.stop_propagation()}
-    on.click={choice.toggle(:race(arrow.number))}
-    on.keydown.enter={choice.toggle(:race(arrow.number))}
-    on.keydown.space.prevent={choice.toggle(:race(arrow.number))}
+    on.press={choice.toggle(:race(arrow.number))}
   >
     <rect
       x={-label_width / 2.0}
@@ -63,5 +59,5 @@ pub view ArrowLabel(arrow: Arrow) {
     <text class="margin" y="13">
       if margin == 0 { "level" } else { {seconds(margin)} }
     </text>
-  </g>
+  </MapButton>
 }

@@ -1,5 +1,5 @@
 // The handles by which arrows are drawn and reconnected.
-import ../drawing/geometry { Point }
+import ../drawing/geometry { Point, point_at }
 import ../drawing/layout { Arrow, box_height, box_width }
 import ../rules/race { RowerId }
 import ../rules/sheet { Spot }
@@ -9,11 +9,14 @@ import ../state/gesture { Grip }
 // It's on the corner of a rower's box. An empty `on.pointermove` makes the pointer stay with an
 // element that it has pressed.
 pub view NewArrowHandle(id: RowerId, spot: Spot) {
+  // Any further out, it could hide an arrowhead.
+  corner = point_at(spot).moved(box_width / 2.0 - 5.0, box_height / 2.0 - 5.0)
+
   <g
     id="handle-{id}"
     class="handle new"
     aria-hidden="true"
-    transform="translate({F64(spot.x) + box_width / 2.0} {F64(spot.y) + box_height / 2.0})"
+    transform="translate({corner.x} {corner.y})"
     on.pointerdown={gesture.press(:new_arrow(id), event)}
     on.pointermove={}
     on.click={if gesture.take_click() { forms.record_race(id, none) }}

@@ -5,11 +5,18 @@ import ../rules/sheet { map_height, map_width }
 import ../state/choice
 import ../state/desk
 import ../state/gesture
+import ../state/results
 import ./arrow { ArrowLabel, ArrowLine }
 import ./handles { EndHandles, LooseArrow, NewArrowHandle }
 import ./name_box { NameBox }
+import ./stamps { Proposal, Stamp }
 
-live placed = Layout(gesture.spots, desk.current.races)
+live placed = Layout(
+  gesture.spots,
+  desk.current.races,
+  proposed: results.advice.pair(),
+  stamped: results.stamped,
+)
 
 pub view RaceMap() {
   // The frame takes over a press on bare paper, to pan with, so only it hears every release.
@@ -30,6 +37,10 @@ pub view RaceMap() {
       on.touchmove={if gesture.is_holding { event.prevent_default() }}
     >
       for arrow in @placed.arrows { <ArrowLine arrow={arrow}/> }
+      if @placed.proposal is some(line) and results.advice.pair() is some((one, other)) {
+        <Proposal line={line} one={one} other={other}/>
+      }
+      for at, round in results.stamped key at { <Stamp round={round} at={@placed.stamps[at]}/> }
       for arrow in @placed.arrows { <ArrowLabel arrow={arrow}/> }
       <LooseArrow/>
       for id, rower in desk.current.rowers key id {

@@ -14,7 +14,7 @@ pub view PairSlip(one: RowerId, other: RowerId) {
     if results.ranked.lead(one, other) is some(lead) {
       <p class="headline">{who_leads(one, other, lead)}</p>
       <p id="doubt">
-        "That's on all the races together, give or take {seconds(results.ranked.doubt(one, other))}."
+        "On all the races together, give or take {seconds(results.ranked.doubt(one, other))}."
       </p>
       for at, chain in choice.listed_chains key at {
         is_traced = choice.traced_chain == chain
@@ -22,6 +22,9 @@ pub view PairSlip(one: RowerId, other: RowerId) {
           <button class="plain" aria-pressed={is_traced} on.click={choice.trace_chain(at)}>
             <span>{route(chain)}</span>
             <strong>{who_leads(one, other, chain.lead())}</strong>
+            for number in chain.races().filter(number => results.suspects.has(number)) {
+              <small>"Rests on race {number}, which is in doubt"</small>
+            }
           </button>
           if is_traced { <ChainSum chain={chain}/> }
         </div>

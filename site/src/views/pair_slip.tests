@@ -8,10 +8,10 @@ test "two rowers who never met are compared through each chain between them" {
   choose(tab, "Tess Okafor")
   choose(tab, "Freya Lind")
   expect tab.texts(css("#slip .headline, #doubt"))
-    == ["Tess Okafor by 0.52 s", "That's on all the races together, give or take 1.59 s."]
+    == ["Tess Okafor by 0.52 s", "On all the races together, give or take 1.59 s."]
   expect tab.texts(css(".chain > button")) == [
     "Through Hana Sato Freya Lind by 0.2 s",
-    "Through Hana Sato, Carys Bevan Tess Okafor by 4.3 s",
+    "Through Hana Sato, Carys Bevan Tess Okafor by 4.3 s Rests on race 9, which is in doubt",
     "Through Maeve Doyle, Priya Nair Freya Lind by 0.1 s",
     "Through Hana Sato, Carys Bevan, Lucía Vega Level",
     "Through Maeve Doyle, Imogen Hale, Priya Nair Freya Lind by 0.4 s",

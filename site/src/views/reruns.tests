@@ -1,0 +1,42 @@
+import test_tabs { css, open_tab }
+import ../page_helpers { crew, slip_lines }
+
+with test_tabs
+
+test "a stamp shows its loop's sum, and setting the suspect aside clears it" {
+  tab = open_tab("/")
+  expect tab.texts(css(".stamp .miss")) == ["out by 4.5 s", "out by 4.3 s"]
+  expect tab.texts(css("#reruns li")) == [
+    "Freya Lind, Hana Sato, Carys Bevan out by 4.5 s",
+    "Lucía Vega, Carys Bevan, Freya Lind out by 4.3 s",
+  ]
+  tab.click("Rerun: Lucía Vega, Carys Bevan, Freya Lind")
+  expect slip_lines(tab) == [
+    "No. 10 Lucía Vega lost to Carys Bevan −1.5 s",
+    "No. 9 Carys Bevan beat Freya Lind +0.9 s",
+    "No. 11 Freya Lind beat Lucía Vega +4.9 s",
+    "Adds up to +4.3 s",
+  ]
+
+  expect tab.has_text(css("#slip"), "give or take 1.5 s")
+  expect tab.texts(css(".marked .caption")) == ["RACE 9", "RACE 10", "RACE 11"]
+  tab.click("Set race 9 aside")
+  expect tab.count(css(".stamp, #slip")) == 0 and crew(tab).has("Freya Lind")
+  expect tab.has_text(css("#next-swap"), "from Tess Okafor by 0.16 s, give or take 0.51 s")
+}
+
+test "the allowance decides which loops are stamped" {
+  tab = open_tab("/")
+  tab.type("A race may be off by", "1.5 s")
+  expect tab.count(css(".stamp")) == 0
+  tab.type("A race may be off by", "0.0 s")
+  expect tab.texts(css(".stamp .miss")) == ["out by 4.5 s", "out by 4.3 s", "out by 0.3 s"]
+}
+
+test "the suggested swap is drawn between its two rowers, and opens their form" {
+  tab = open_tab("/")
+  tab.type("Places in the boat", "1")
+  expect tab.attribute(css("#proposal"), "d") != tab.attribute(css("#arrow-1 .shaft"), "d")
+  tab.press_in("Race next: Imogen Hale and Priya Nair", "enter")
+  expect tab.texts(css("dialog small"))[..2] == ["with Imogen Hale", "with Priya Nair"]
+}

@@ -1,0 +1,46 @@
+// What the page itself adds to the map: stamps on loops that fail, and the swap to race next.
+import ../drawing/geometry { Point }
+import ../drawing/layout { Line }
+import ../rules/chains { Chain }
+import ../rules/loops
+import ../rules/race { RowerId }
+import ../rules/stopwatch { seconds }
+import ../rules/wording
+import ../state/choice
+import ../state/desk
+import ../state/forms
+import ./map_button { MapButton }
+
+pub view Stamp(round: Chain, at: Point) {
+  races = loops.races_in(round)
+
+  // No two stamps are put down at quite the same angle.
+  tilt = races.sum() * 7 % 23 - 14
+
+  <MapButton
+    at={at}
+    label="Rerun: {wording.loop_names(desk.current, round)}"
+    on.press={choice.toggle(:stamp(races))}
+  >
+    <g class="stamp" class.faded={choice.current is :pair(_, _)} transform="rotate({tilt})">
+      <rect x="-56" y="-26" width="112" height="52" rx="6" stroke-width="3"/>
+      <rect x="-51.5" y="-21.5" width="103" height="43" rx="3"/>
+      <text class="word" x="1" y="1">"RERUN"</text>
+      <text class="miss" y="15">"out by {seconds(round.lead())}"</text>
+    </g>
+  </MapButton>
+}
+
+pub view Proposal(line: Line, one: RowerId, other: RowerId) {
+  <path id="proposal" d={line.curve.path()}/>
+  <MapButton
+    at={line.label}
+    label="Race next: {desk.current.name(one)} and {desk.current.name(other)}"
+    on.press={forms.record_race(one, other)}
+  >
+    <g class="proposal">
+      <rect x="-48" y="-13" width="96" height="26" rx="13"/>
+      <text y="4.5">"RACE NEXT"</text>
+    </g>
+  </MapButton>
+}
