@@ -33,10 +33,14 @@ html, body { background: #2f4047; }
 .spread {
   display: grid;
   grid-template-columns: minmax(0, 1fr) 21.5rem;
+  grid-template-rows: auto 1fr auto;
   gap: 1.25rem 1.5rem;
   align-items: start;
   margin-top: 0.6rem;
 }
+
+.spread > aside { grid-row: span 2; }
+.spread > :last-child { grid-column: 1 / -1; }
 
 .paper section, .paper aside { display: grid; grid-template-columns: minmax(0, 1fr); gap: 0.5rem; }
 .paper aside { gap: 0.9rem; }
@@ -55,7 +59,7 @@ section > h2, section > header > h2 {
 section > h2 { border-bottom: 1px solid var(--ink); }
 
 @media (max-width: 60rem) {
-  .spread { grid-template-columns: minmax(0, 1fr); }
+  .spread { grid-template: none / minmax(0, 1fr); }
 }
 
 @media (max-width: 40rem) {
@@ -89,6 +93,19 @@ section > h2 { border-bottom: 1px solid var(--ink); }
 }
 
 .buttons > button:not(.primary, .ghost, :disabled):hover { border-color: var(--ink); }
+
+/* Data tables are ruled as on a printed form. */
+.ruled {
+  --row-background: var(--paper);
+  border: 0;
+  border-radius: 0;
+  color: var(--ink);
+  background: none;
+}
+
+.ruled :is(th, td) { height: auto; padding-block: 0.3rem; border-color: var(--rule); }
+.ruled th { font: 700 0.75rem var(--font-sans); background: var(--paper); }
+.ruled td.typed { font-family: var(--typewriter); font-weight: 700; }
 
 dialog { color: var(--ink); background: var(--paper); }
 dialog h2 { font: 700 1.5rem var(--font-heading); }

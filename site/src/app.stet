@@ -7,7 +7,9 @@ import ./state/gesture
 import ./views/boat { Boat }
 import ./views/map { RaceMap }
 import ./views/masthead { Masthead }
+import ./views/merit { OrderOfMerit }
 import ./views/next_swap { NextSwap }
+import ./views/notebook { Notebook }
 import ./views/pair_slip { PairSlip }
 import ./views/race_form { RaceForm }
 import ./views/race_slip { RaceSlip }
@@ -55,6 +57,8 @@ view Page() {
         <NextSwap/>
         <Reruns/>
       </aside>
+      <OrderOfMerit/>
+      <Notebook/>
     </div>
     <OpenForm/>
     <toasts.ToastList/>

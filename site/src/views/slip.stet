@@ -3,7 +3,7 @@ import icons { Icon }
 import ../state/choice
 
 pub view Slip(title: Str, children: view()) {
-  <section id="slip" aria-label={title}>
+  <section id="slip" tabindex="-1" aria-label={title}>
     <header>
       <h2>{title}</h2>
       <button class="ghost icon small" aria-label="Close" on.click={choice.clear()}>

@@ -1,0 +1,24 @@
+.gap { display: flex; align-items: center; justify-content: end; }
+.gap .figure { min-width: 7ch; text-align: end; }
+
+/* Each rower is a scull in her lane, as far short of the finish line as she is behind. */
+.lane {
+  position: relative;
+  width: 13rem;
+  height: 1.2rem;
+  margin-left: 3.75rem;
+  border-right: 2px solid var(--stamp);
+  background: linear-gradient(var(--rule), var(--rule)) center / 100% 1px no-repeat;
+}
+
+.scull {
+  position: absolute;
+  top: calc(50% - 4px);
+  width: 3rem;
+  height: 8px;
+  background: #9a968b;
+  clip-path: polygon(0 50%, 25% 8%, 50% 0, 75% 8%, 100% 50%, 75% 92%, 50% 100%, 25% 92%);
+  transition: right 400ms;
+}
+
+.scull.seated { background: var(--ink); }

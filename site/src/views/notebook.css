@@ -1,0 +1,1 @@
+time, button { white-space: nowrap; }

@@ -1,0 +1,17 @@
+import test_tabs { css, open_tab, wait }
+
+with test_tabs
+
+test "the notebook finds a rower's races, with their times, and opens one" {
+  tab = open_tab("/")
+  tab.type("Search the races", "imogen")
+  wait(1s)
+  expect tab.texts(css("#notebook tbody tr:has(button)")) == [
+    "No. 1 Nov 2 Imogen Hale / Priya Nair 3:28.4 / 3:30.1 3:31.0 / 3:31.2 Imogen Hale 1.5 s",
+    "No. 3 Nov 7 Imogen Hale / Maeve Doyle 3:26.9 / 3:29.0 3:30.2 / 3:29.2 Imogen Hale 3.1 s",
+    "No. 12 Nov 28 Imogen Hale / Tess Okafor 3:39.7 / 3:31.2 3:33.5 / 3:30.8 Tess Okafor 5.8 s Set aside. Boat A caught a crab at 250 m.",
+  ]
+
+  tab.click("Open race 3")
+  expect tab.texts(css("#slip .headline")) == ["Imogen Hale beat Maeve Doyle by 3.1 s"]
+}
