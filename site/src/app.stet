@@ -1,3 +1,4 @@
+import widgets/dialog
 import widgets/shortcuts { Command }
 import widgets/toasts
 import ./state/choice
@@ -61,6 +62,7 @@ view Page() {
       <Notebook/>
     </div>
     <OpenForm/>
+    <dialog.ConfirmDialog/>
     <toasts.ToastList/>
   </main>
 }

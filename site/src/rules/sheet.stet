@@ -30,15 +30,16 @@ pub table Refusal | message: Str {
   unknown_race    | "That race is no longer on the sheet."
 }
 
+// No field has a default, or any JSON object would read as a blank sheet.
 pub type Sheet {
-  pub title: Text = "",
-  pub places: Places = 4,
-  pub allowance: Allowance = 50,
-  pub readonly rowers: Map<RowerId, Rower> = Map(),
-  pub readonly races: Map<RaceNumber, Race> = Map(),
-  pub readonly spots: Map<RowerId, Spot> = Map(),
-  next_rower: RowerId = 1,
-  next_race: RaceNumber = 1,
+  pub title: Text,
+  pub places: Places,
+  pub allowance: Allowance,
+  pub readonly rowers: Map<RowerId, Rower>,
+  pub readonly races: Map<RaceNumber, Race>,
+  pub readonly spots: Map<RowerId, Spot>,
+  next_rower: RowerId,
+  next_race: RaceNumber,
 }
   // Every arrow joins two different rowers who are on the sheet, and every rower has a box.
   claim every _, race in @races {
@@ -49,7 +50,18 @@ pub type Sheet {
 
 pub Sheet is Json
 
-pub fn Sheet.new() -> Sheet { Sheet {} }
+pub fn Sheet.new() -> Sheet {
+  Sheet {
+    title: "",
+    places: 4,
+    allowance: 50,
+    rowers: Map(),
+    races: Map(),
+    spots: Map(),
+    next_rower: 1,
+    next_race: 1,
+  }
+}
 
 pub fn Sheet.name(self, id: RowerId) -> Str { @rowers[id].name }
 

@@ -2,6 +2,7 @@
 import icons { Icon }
 import ../state/desk
 import ../state/forms
+import ./sheet_menu { SheetMenu }
 
 pub view Toolbar() {
   <div class="buttons">
@@ -21,5 +22,6 @@ pub view Toolbar() {
     <button class="ghost small" disabled={not desk.can_redo} on.click={desk.step_forward()}>
       <Icon name={icons.redo_2}/>"Redo"
     </button>
+    <SheetMenu/>
   </div>
 }

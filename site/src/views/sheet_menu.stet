@@ -1,0 +1,85 @@
+// Starting a sheet, keeping it in a file, and printing it.
+import browser
+import icons { Icon }
+import json
+import widgets/dialog
+import widgets/menus { Menu, MenuItem }
+import ../rules/sample
+import ../rules/sheet { Sheet }
+import ../state/choice
+import ../state/desk
+
+var is_opening = false
+
+pub view SheetMenu() {
+  <Menu class="ghost small">
+    view label() { "Sheet" <Icon name={icons.chevron_down}/> }
+    <MenuItem on.click={start_over(Sheet(), "a blank sheet")}>"Start a blank sheet"</MenuItem>
+    <MenuItem on.click={start_over(sample.squad(), "the sample squad")}>
+      "Load the sample squad"
+    </MenuItem>
+    <MenuItem on.click={@is_opening = true}>"Open a file…"</MenuItem>
+    <MenuItem on.click={download()}>"Save to a file"</MenuItem>
+    <MenuItem on.click={Window.print()}>"Print"</MenuItem>
+  </Menu>
+  if @is_opening { <OpenFile/> }
+}
+
+view OpenFile() {
+  var refused_files = 0
+
+  action open(file: File) {
+    restart if running
+
+    text = await Files.read_text(file)
+    if json.try_decode<Sheet>(text else "") is some(opened) {
+      start_over(opened, "the sheet in that file")
+      @is_opening = false
+    } else {
+      @refused_files += 1
+    }
+  }
+
+  <dialog.Dialog aria-label="Open a file" on.close={@is_opening = false}>
+    <div class="stack">
+      <h2>"Open a file"</h2>
+      <label>
+        "A sheet that was saved from this page"
+        // A new key replaces the field, so that the same file can be chosen again.
+        <input
+          type="file"
+          accept=".json"
+          key={@refused_files}
+          on.change={for file in event.files { open(file) }}
+        />
+      </label>
+      if @refused_files > 0 {
+        <p class="danger" role="alert">"That file isn't a sheet, or it's damaged."</p>
+      }
+      <div class="buttons"><button on.click={@is_opening = false}>"Cancel"</button></div>
+    </div>
+  </dialog.Dialog>
+}
+
+// Undo doesn't outlast a reload, so this asks before it replaces a month of the coach's own work.
+action start_over(next: Sheet, description: Text) {
+  skip if running
+
+  if not desk.current.rowers.is_empty() and desk.current != sample.squad() {
+    detail = "Undo can bring this one back until you reload or close the page. To keep it, save it to a file first."
+    if not await dialog.confirm(
+      "Replace this sheet with {description}?",
+      detail: detail,
+      accept: "Replace",
+    ) {
+      return
+    }
+  }
+
+  choice.clear()
+  desk.change(it => it = next)
+}
+
+fn download() {
+  Files.download(File([json.encode(desk.current)], "seat-race-map.json"))
+}

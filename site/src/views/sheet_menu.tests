@@ -1,0 +1,66 @@
+import test_tabs { BrowserTab, css, open_tab }
+import ../page_helpers { crew, type_times }
+
+with test_tabs
+
+fn pick(tab: BrowserTab, item: Str) {
+  tab.click("Sheet")
+  tab.click(item)
+}
+
+test "a coach can pick a single from a blank sheet" {
+  tab = open_tab("/")
+  pick(tab, "Start a blank sheet")
+  expect tab.count(css(".box")) == 0 and tab.is_disabled("Record race")
+  expect tab.is_visible("No races have been recorded yet.")
+  tab.type("Places in the boat", "1")
+  for name in ["Ada", "Bo"] {
+    tab.click("Add rower")
+    tab.type("Name", name)
+    tab.click("Save")
+  }
+
+  expect crew(tab) == ["Open place"]
+  tab.click("Enter this swap's times")
+  type_times(tab, ["1:41", "1:40", "1:40", "1:42"])
+  tab.click("Save")
+  expect crew(tab) == ["Bo"]
+}
+
+test "a sheet of the coach's own is replaced only if she agrees, and Undo brings it back" {
+  tab = open_tab("/")
+  tab.type("Places in the boat", "2")
+  pick(tab, "Load the sample squad")
+  tab.click("Cancel")
+  expect crew(tab).size == 2
+  pick(tab, "Load the sample squad")
+  tab.click("Replace")
+  expect crew(tab).size == 4
+  tab.click("Undo")
+  expect crew(tab).size == 2
+}
+
+test "a saved file opens in another browser, and a damaged one is refused" {
+  tab = open_tab("/")
+  tab.type("Places in the boat", "2")
+  pick(tab, "Save to a file")
+  saved = tab.downloads()[0].text()
+
+  other = open_tab("/", browser: "phone")
+  other.add_file("good.json", "application/json", saved.bytes)
+  other.add_file(
+    "dangling.json",
+    "application/json",
+    saved.replace(`"first":1,`, `"first":99,`).bytes,
+  )
+  other.add_file("recipe.json", "application/json", `{"title":"Flapjack"}`.bytes)
+  pick(other, "Open a file…")
+  for name in ["dangling.json", "recipe.json"] {
+    other.type(css("[type=file]"), name)
+    expect other.is_visible("That file isn't a sheet, or it's damaged.")
+      and other.count(css(".box")) == 10
+  }
+
+  other.type(css("[type=file]"), "good.json")
+  expect other.stored(:local, "sheet") == saved and crew(other) == ["Imogen Hale", "Priya Nair"]
+}
