@@ -109,3 +109,12 @@ section > h2 { border-bottom: 1px solid var(--ink); }
 
 dialog { color: var(--ink); background: var(--paper); }
 dialog h2 { font: 700 1.5rem var(--font-heading); }
+
+@media print {
+  html { font-size: 75%; print-color-adjust: exact; }
+  html, body { background: none; }
+  .paper { --paper: white; width: auto; margin: 0; padding: 0; box-shadow: none; }
+  .spread { grid-template: none / minmax(0, 1fr); }
+  .paper aside { grid-template-columns: repeat(3, 1fr); align-items: start; break-inside: avoid; }
+  .buttons, #slip, .frame button, #notebook header > :not(h2) { display: none; }
+}

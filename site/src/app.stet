@@ -11,6 +11,7 @@ import ./views/masthead { Masthead }
 import ./views/merit { OrderOfMerit }
 import ./views/next_swap { NextSwap }
 import ./views/notebook { Notebook }
+import ./views/notes { MapHint, SmallPrint }
 import ./views/pair_slip { PairSlip }
 import ./views/race_form { RaceForm }
 import ./views/race_slip { RaceSlip }
@@ -47,16 +48,23 @@ fn press_key(event: KeyEvent) {
 view Page() {
   <main class="paper light" on.keydown={press_key(event)}>
     <Masthead/>
+    if desk.is_unreadable {
+      <p class="alert danger" role="alert">
+        "The sheet that was saved in this browser couldn't be read, so this is the sample squad."
+      </p>
+    }
     <div class="spread">
       <section>
         <header><h2>"Who beat whom"</h2><Toolbar/></header>
         <RaceMap/>
+        <MapHint/>
       </section>
       <aside>
         <ChosenSlip/>
         <Boat/>
         <NextSwap/>
         <Reruns/>
+        <SmallPrint/>
       </aside>
       <OrderOfMerit/>
       <Notebook/>

@@ -1,4 +1,4 @@
-import test_tabs { css, open_tab }
+import test_tabs { css, open_blank_tab, open_tab }
 
 with test_tabs
 
@@ -59,4 +59,33 @@ test "work goes on when the browser can't save it" {
   tab.type("Places in the boat", "2")
   tab.type("A race may be off by", "1.0 s")
   expect tab.count(css("#boat li")) == 2 and tab.value("A race may be off by") == "100"
+}
+
+test "a saved sheet that can't be read isn't passed off as the sample" {
+  tab = open_blank_tab()
+  tab.store(:local, "sheet", "damaged")
+  tab.visit("/")
+  expect tab.has_text(css("[role=alert]"), "couldn't be read")
+}
+
+test "the page fits a phone" {
+  tab = open_tab("/")
+  tab.resize(360, 740)
+  expect not tab.overflows_horizontally(css("html"))
+  tab.click("Record race")
+  expect not tab.overflows_horizontally(css("dialog"))
+}
+
+test "a printout has the map and the crew, but no buttons" {
+  tab = open_tab("/")
+  expect tab.is_visible("Add rower")
+  tab.set_printing(true)
+  expect tab.is_visible(css("#map"))
+    and tab.is_visible(css("#boat"))
+    and not tab.is_visible("Add rower")
+}
+
+test "nothing that's done at random breaks the page" {
+  set_time_limit(3m)
+  open_tab("/").run_random_steps(120)
 }

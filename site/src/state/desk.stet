@@ -11,6 +11,7 @@ var history = History<Sheet>.new()
 live saved = storage.slot("sheet", sample.squad(), on.outside_change: forget_history())
 
 pub live current = @saved.value
+pub live is_unreadable = @saved.is_unreadable
 pub live can_undo = @history.can_undo()
 pub live can_redo = @history.can_redo()
 

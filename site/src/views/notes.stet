@@ -1,0 +1,50 @@
+// The form's printed instructions.
+import ../state/choice
+import ../state/desk
+
+// The line under the map, which says what can be done with it just now.
+pub view MapHint() {
+  <p id="hint">
+    if desk.current.rowers.size < 2 {
+      "Add at least two rowers, and then draw an arrow for each swap that they've raced."
+    } else if choice.current is :race(_) {
+      <strong>"To reconnect this arrow,"</strong>
+      " drag either end onto another rower. She takes over that seat and its times."
+    } else {
+      <strong>"An arrow points from the winner to the loser."</strong>
+      " Choose two names to compare them, or an arrow to see its times."
+      " Drag a box to move it, or drag its ⊕ onto another to record a swap."
+    }
+  </p>
+}
+
+pub view SmallPrint() {
+  <section id="small-print">
+    <h2>"Notes on this form"</h2>
+    <ol>
+      <li>
+        <strong>"A margin"</strong>
+        " is the swing at the swap. If a boat wins by 3 s with one rower and by 1 s with the other,"
+        " the first wins by 2 s. Race every swap over the same course."
+      </li>
+      <li>
+        <strong>"The order of merit"</strong>
+        " is the best fit to every race that counts, by least squares."
+      </li>
+      <li>
+        <strong>"A place"</strong>
+        " goes to a rower only if she'd keep it after losing to everyone who's level with her, or"
+        " not linked to her."
+      </li>
+      <li>
+        <strong>"A loop"</strong>
+        " fails if it misses by more than its races may be off by. A longer way round through a"
+        " stamped loop's race isn't stamped again."
+      </li>
+      <li>
+        <strong>"The sheet"</strong>
+        " is kept only in this browser. To begin your own, or to keep a copy, use the Sheet menu."
+      </li>
+    </ol>
+  </section>
+}
