@@ -58,14 +58,6 @@ section > h2, section > header > h2 {
 
 section > h2 { border-bottom: 1px solid var(--ink); }
 
-@media (max-width: 60rem) {
-  .spread { grid-template: none / minmax(0, 1fr); }
-}
-
-@media (max-width: 40rem) {
-  .paper { width: 100%; margin: 0; padding-inline: 0.75rem; }
-}
-
 .headline { font: 700 1.3rem/1.2 var(--font-heading); }
 .figure { font-family: var(--typewriter); white-space: nowrap; }
 .struck { color: var(--pencil); text-decoration: line-through; }
@@ -106,9 +98,25 @@ section > h2 { border-bottom: 1px solid var(--ink); }
 .ruled :is(th, td) { height: auto; padding-block: 0.3rem; border-color: var(--rule); }
 .ruled th { font: 700 0.75rem var(--font-sans); background: var(--paper); }
 .ruled td.typed { font-family: var(--typewriter); font-weight: 700; }
+.ruled td::before { font: 0.8rem var(--font-sans); }
 
 dialog { color: var(--ink); background: var(--paper); }
 dialog h2 { font: 700 1.5rem var(--font-heading); }
+
+@media screen and (max-width: 60rem) {
+  .spread { grid-template: none / minmax(0, 1fr); }
+  .paper:has(#slip) { padding-bottom: 40dvh; }
+}
+
+@media (max-width: 40rem) {
+  .paper { width: 100%; margin: 0; padding-inline: 0.75rem; }
+  .buttons > button { padding-inline: 0.35rem; }
+  #notebook td { padding-block: 0; }
+
+  /* The order of merit does without its wins and losses. */
+  #merit :is(th, td) { padding-inline: 0.5rem; white-space: normal; }
+  #merit :is(th, td):nth-child(4) { display: none; }
+}
 
 @media print {
   html { font-size: 75%; print-color-adjust: exact; }

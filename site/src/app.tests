@@ -69,8 +69,12 @@ test "a saved sheet that can't be read isn't passed off as the sample" {
 }
 
 test "the page fits a phone" {
-  tab = open_tab("/")
+  tab = open_blank_tab()
   tab.resize(360, 740)
+  tab.visit("/")
+  tab.tap(css("#race-7"))
+  slip = tab.bounding_box(css("#slip"))
+  expect slip.y + slip.height <= 740.0
   expect not tab.overflows_horizontally(css("html"))
   tab.click("Record race")
   expect not tab.overflows_horizontally(css("dialog"))

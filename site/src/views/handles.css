@@ -1,7 +1,8 @@
-.handle { color: var(--ink); stroke: currentColor; stroke-width: 2.5; cursor: grab; }
+.handle { color: var(--ink); stroke: currentColor; stroke-width: 1.5; cursor: grab; }
 .new { color: var(--pencil); stroke-width: 1.3; cursor: crosshair; }
 .reach { fill: transparent; stroke: none; }
 .knob { fill: white; }
+.ring { fill-opacity: 0.25; }
 .handle:hover { color: var(--ink); }
 .handle:hover .knob { fill: var(--marker); }
 

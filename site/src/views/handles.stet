@@ -44,7 +44,7 @@ view EndHandle(id: Literal, at: Point, grip: Grip) {
     on.pointermove={}
   >
     <circle class="reach" r="18"/>
-    <circle class="knob" r="7"/>
+    <circle class="knob ring" r="15"/>
   </g>
 }
 

@@ -1,5 +1,5 @@
 // The diagram of who beat whom.
-import extra/zoomable { Zoomable }
+import extra/zoomable { Zoom, Zoomable }
 import ../drawing/layout { Layout }
 import ../rules/sheet { map_height, map_width }
 import ../state/choice
@@ -19,11 +19,16 @@ live placed = Layout(
 )
 
 pub view RaceMap() {
+  // The whole map is too small to read on a phone.
+  var zoom = Zoom.new(scale: if Window.matches_media("(max-width: 40rem)") { 1.8 } else { 1.0 })
+
   // The frame takes over a press on bare paper, to pan with, so only it hears every release.
   <Zoomable
     label="Map of the swaps"
     most={4.0}
     class="frame"
+    fills={true}
+    zoom={edit @zoom}
     on.pointerup={gesture.release(event)}
     on.pointercancel={gesture.cancel()}
   >
@@ -42,6 +47,9 @@ pub view RaceMap() {
       }
       for at, round in results.stamped key at { <Stamp round={round} at={@placed.stamps[at]}/> }
       for arrow in @placed.arrows { <ArrowLabel arrow={arrow}/> }
+      if desk.current.rowers.is_empty() {
+        <text class="blank" x="50%" y="50%">"A clean sheet. Begin with “Add rower”."</text>
+      }
       <LooseArrow/>
       for id, rower in desk.current.rowers key id {
         <NameBox id={id} name={rower.name} spot={gesture.spots[id]}/>

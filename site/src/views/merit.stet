@@ -15,7 +15,7 @@ pub Row is fields.Fields
 const columns = [
   column("rank", "Rank", sortable: false),
   column("name", "Rower", sortable: false, cell_class: "typed"),
-  column("gap", "Behind the fastest", sortable: false),
+  column("gap", "Behind by", sortable: false),
   column("record", "Won–lost", sortable: false),
   column("standing", "Standing", sortable: false),
 ]

@@ -1,1 +1,2 @@
+.remarks { white-space: normal; overflow-wrap: break-word; }
 time, button { white-space: nowrap; }

@@ -27,8 +27,8 @@ const columns = [
   column("number", "Race"),
   column("day", "Date"),
   column("rowers", "Started in A / B", sortable: false),
-  column("before", "First piece, A / B", sortable: false, cell_class: "figure"),
-  column("after", "Second piece, A / B", sortable: false, cell_class: "figure"),
+  column("before", "First piece", sortable: false, cell_class: "figure"),
+  column("after", "Second piece", sortable: false, cell_class: "figure"),
   column("winner", "Winner", cell_class: "typed"),
   column("margin", "Margin", numeric: true, cell_class: "figure"),
   column("status", "Remarks", also_shows: ["note"]),
@@ -46,7 +46,6 @@ pub view Notebook() {
       table={@table}
       label="Races"
       empty="No races have been recorded yet."
-      cards={false}
       class="ruled"
     >
       view cell(row, field) {
@@ -62,7 +61,9 @@ pub view Notebook() {
             <time>{locale.date(day, style: :month_and_day)}</time>
           }
           "margin" => "{seconds(row.margin)}"
-          "status" => <span><strong class="danger">{row.status}</strong>" {row.note}"</span>
+          "status" => <span class="remarks">
+            <strong class="danger">{row.status}</strong>" {row.note}"
+          </span>
           else => "{@table.cell_text(row, field)}"
         }
       }

@@ -9,7 +9,7 @@ pub view MapHint() {
       "Add at least two rowers, and then draw an arrow for each swap that they've raced."
     } else if choice.current is :race(_) {
       <strong>"To reconnect this arrow,"</strong>
-      " drag either end onto another rower. She takes over that seat and its times."
+      " drag the ring at either end onto another rower, who takes over that seat and its times."
     } else {
       <strong>"An arrow points from the winner to the loser."</strong>
       " Choose two names to compare them, or an arrow to see its times."
@@ -24,8 +24,8 @@ pub view SmallPrint() {
     <ol>
       <li>
         <strong>"A margin"</strong>
-        " is the swing at the swap. If a boat wins by 3 s with one rower and by 1 s with the other,"
-        " the first wins by 2 s. Race every swap over the same course."
+        " is the swing at the swap. If a boat wins by three seconds with one rower and by one"
+        " with the other, the first wins by two. Race every swap over the same course."
       </li>
       <li>
         <strong>"The order of merit"</strong>
@@ -33,8 +33,8 @@ pub view SmallPrint() {
       </li>
       <li>
         <strong>"A place"</strong>
-        " goes to a rower only if she'd keep it after losing to everyone who's level with her, or"
-        " not linked to her."
+        " goes only to a rower who'd keep it after losing every tie, and losing to everyone"
+        " whom no chain reaches."
       </li>
       <li>
         <strong>"A loop"</strong>

@@ -53,7 +53,7 @@ pub view RowerForm(id: RowerId?) {
         "Up for selection"
       </label>
       <p class="muted">
-        "A rower who isn't takes no place in the boat, but her races still link the others."
+        "A rower who isn't takes no place in the boat, but their races still link the others."
       </p>
       if not @problem.is_empty() { <p class="danger" role="alert">{@problem}</p> }
       <footer>

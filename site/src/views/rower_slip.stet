@@ -14,7 +14,7 @@ pub view RowerSlip(id: RowerId) {
   <Slip title={standing.label()}>
     <p class="headline">{desk.current.name(id)}</p>
     if numbers.is_empty() {
-      <p>"No races yet, so there's nobody to rank her against."</p>
+      <p>"No races yet, and so no rank."</p>
     }
     <ul class="ledger">
       for number in numbers {

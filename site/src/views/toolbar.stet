@@ -16,11 +16,21 @@ pub view Toolbar() {
     >
       <Icon name={icons.timer}/>"Record race"
     </button>
-    <button class="ghost small" disabled={not desk.can_undo} on.click={desk.step_back()}>
-      <Icon name={icons.undo_2}/>"Undo"
+    <button
+      class="ghost small"
+      aria-label="Undo"
+      disabled={not desk.can_undo}
+      on.click={desk.step_back()}
+    >
+      <Icon name={icons.undo_2}/><span class="wide-only">"Undo"</span>
     </button>
-    <button class="ghost small" disabled={not desk.can_redo} on.click={desk.step_forward()}>
-      <Icon name={icons.redo_2}/>"Redo"
+    <button
+      class="ghost small"
+      aria-label="Redo"
+      disabled={not desk.can_redo}
+      on.click={desk.step_forward()}
+    >
+      <Icon name={icons.redo_2}/><span class="wide-only">"Redo"</span>
     </button>
     <SheetMenu/>
   </div>
