@@ -1,5 +1,5 @@
 // Points, rectangles and curves, in the map's own units.
-import ../rules/sheet { Spot }
+import ../rules/sheet { Spot, map_height, map_width }
 
 pub data Point { x: F64, y: F64 }
 
@@ -15,6 +15,18 @@ pub fn Point.toward(self, other: Point, fraction: F64) -> Point {
 
 // A rectangle, given by its middle.
 pub data Area { middle: Point, width: F64, height: F64 }
+
+pub const whole_map = Area {
+  middle: Point { x: F64(map_width) / 2.0, y: F64(map_height) / 2.0 },
+  width: F64(map_width),
+  height: F64(map_height),
+}
+
+pub fn Area.kept_on_map(self) -> Area {
+  x = @middle.x.clamp(@width / 2.0, whole_map.width - @width / 2.0)
+  y = @middle.y.clamp(@height / 2.0, whole_map.height - @height / 2.0)
+  Area { ..self, middle: Point { x, y } }
+}
 
 pub fn Area.has(self, point: Point) -> Bool {
   (point.x - @middle.x).abs() <= @width / 2.0 and (point.y - @middle.y).abs() <= @height / 2.0
@@ -46,6 +58,19 @@ pub fn Curve.at(self, fraction: F64) -> Point { @blend(fraction, fraction) }
 // De Casteljau's construction, with a fraction for each of its two rounds.
 fn Curve.blend(self, first: F64, second: F64) -> Point {
   @start.toward(@control, first).toward(@control.toward(@end, first), second)
+}
+
+// This takes the curve for two straight lines, which is near enough.
+pub fn Curve.passes_within(self, reach: F64, point: Point) -> Bool {
+  middle = @at(0.5)
+  is_near_segment(point, @start, middle, reach) or is_near_segment(point, middle, @end, reach)
+}
+
+fn is_near_segment(point: Point, from: Point, to: Point, reach: F64) -> Bool {
+  (across, down) = (to.x - from.x, to.y - from.y)
+  along = (point.x - from.x) * across + (point.y - from.y) * down
+  nearest = from.toward(to, (along / max(across * across + down * down, 1.0)).clamp(0.0, 1.0))
+  Area { middle: point, width: 2.0 * reach, height: 2.0 * reach }.has(nearest)
 }
 
 pub fn Curve.reversed(self) -> Curve { Curve { ..self, start: @end, end: @start } }

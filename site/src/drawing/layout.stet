@@ -4,22 +4,23 @@ import ../rules/chains { Chain }
 import ../rules/race { Outcome, Race, RaceNumber, RowerId }
 import ../rules/sheet { Spot }
 import ./geometry { Area, Curve, Point, point_at }
+import ./routes { Pair }
 
 pub const box_width = 168.0
 pub const box_height = 46.0
-pub const label_width = 76.0
+pub const label_width = 66.0
 pub const label_height = 38.0
 const stamp_width = 116.0
 const stamp_height = 62.0
+const head_room = 28.0
 
-// How far apart two arrows between the same pair are.
-const lane_width = 80.0
+// A label where two lines cross could be either's, which is as bad as covering this much of a box.
+const crossing_cost = 200.0
 
 pub fn box_at(spot: Spot) -> Area {
   Area { middle: point_at(spot), width: box_width, height: box_height }
 }
 
-pub type Pair = (RowerId, RowerId)
 pub data Line { curve: Curve, label: Point }
 
 // The line runs from the winner to the loser.
@@ -29,7 +30,8 @@ pub type Layout {
   pub readonly arrows: List<Arrow> = [],
   pub readonly proposal: Line? = none,
   pub readonly stamps: List<Point> = [],
-  boxes: Map<RowerId, Area>,
+  // There's one for each race, and then one for the proposal.
+  curves: List<Curve>,
   taken: List<Area>,
 }
 
@@ -40,30 +42,39 @@ pub fn Layout.new(
   stamped: List<Chain> = [],
 ) -> Layout {
   boxes = Map.of_pairs(spots.map((id, spot) => (id, box_at(spot).padded(4.0))))
-  var layout = Layout { boxes, taken: boxes.values() }
-  var pairs = races.map((_, race) => (race.first, race.second))
+  var pairs = races.map((_, race) => (race.outcome().winner, race.outcome().loser))
   if proposed is some(pair) { pairs.push(pair) }
+  curves = routes.joining(pairs, boxes)
+  heads = curves.map(curve => Area { middle: curve.end, width: head_room, height: head_room })
 
+  var layout = Layout { curves, taken: boxes.values() + heads }
   for number, race in races {
-    outcome = race.outcome()
-    line = layout.add_line(outcome.winner, outcome.loser, lane_of(pairs, layout.arrows.size))
-    layout.arrows.push(Arrow { number, outcome, is_set_aside: race.is_set_aside, line })
+    line = layout.add_label(layout.arrows.size)
+    layout.arrows.push(Arrow {
+      number,
+      outcome: race.outcome(),
+      is_set_aside: race.is_set_aside,
+      line,
+    })
   }
 
-  if proposed is some((one, other)) {
-    layout.proposal = layout.add_line(one, other, lane_of(pairs, races.size))
-  }
-
+  if proposed is not none { layout.proposal = layout.add_label(races.size) }
   for round in stamped { layout.add_stamp(round.races()) }
   layout
 }
 
-// Lines between the same two rowers are spread evenly on either side of lane 0.
-fn lane_of(pairs: [Pair], position: Int) -> F64 {
-  (one, other) = pairs[position]
-  same = [(one, other), (other, one)]
-  F64(pairs[..position].count(pair => same.has(pair)))
-    - F64(pairs.count(pair => same.has(pair)) - 1) / 2.0
+// A label goes on its line, as near the middle as it can, or beside a line that's too short for it.
+fn Layout.add_label(edit self, position: Int) -> Line {
+  curve = @curves[position]
+  along = [0.5, 0.4, 0.6, 0.3, 0.7, 0.2, 0.8].map(fraction => curve.at(fraction))
+  beside = [(0.0, -28.0), (0.0, 28.0), (40.0, 0.0), (-40.0, 0.0)].map(
+    ((right, down)) => along[0].moved(right, down)
+  )
+  is_short = curve.start.distance(curve.end) < label_width + head_room
+  Line {
+    curve,
+    label: @take_clearest(if is_short { along + beside } else { along }, label_width, label_height),
+  }
 }
 
 // A stamp goes in the middle of its loop, or else at the first clear place on a spiral from there.
@@ -83,50 +94,15 @@ fn Layout.add_stamp(edit self, races: [RaceNumber]) {
   @stamps.push(place)
 }
 
-fn Layout.add_line(edit self, from: RowerId, to: RowerId, lane: F64) -> Line {
-  // Lanes are counted from the same side whichever way an arrow points.
-  curve = if from < to { @route(from, to, lane) } else { @route(to, from, lane).reversed() }
-  choices = [0.5, 0.38, 0.62, 0.26, 0.74].map(fraction => curve.at(fraction))
-  Line { curve, label: @take_clearest(choices, label_width, label_height) }
-}
-
-// A line bends round other boxes if it can, since one that ran under a box would seem to join it.
-fn Layout.route(self, from: RowerId, to: RowerId, lane: F64) -> Curve {
-  (first, last) = (@boxes[from], @boxes[to])
-  others =
-    @boxes.filter_map((id, box) => if id == from or id == to { none } else { box.padded(6.0) })
-  curves = [0.0, 30.0, -30.0, 60.0, -60.0, 110.0, -110.0].map(detour => {
-    Curve(first.middle, last.middle, lane * lane_width + detour)
-  })
-
-  (curves.first_where(curve => is_clear(curve, others)) else curves[0]).between(first, last)
-}
-
-fn is_clear(curve: Curve, boxes: [Area]) -> Bool {
-  for sample in 1..20 {
-    point = curve.at(F64(sample) / 20.0)
-    if not whole_map.has(point) or boxes.any(box => box.has(point)) { return false }
-  }
-
-  true
-}
-
-pub const whole_map = Area {
-  middle: Point { x: F64(sheet.map_width) / 2.0, y: F64(sheet.map_height) / 2.0 },
-  width: F64(sheet.map_width),
-  height: F64(sheet.map_height),
-}
-
 // Takes the first of the choices that covers the least of what's there already.
 fn Layout.take_clearest(edit self, choices: [Point], width: F64, height: F64) -> Point {
-  areas = choices.map(middle => kept_on_map(Area { middle, width, height }))
-  best = areas.min_by(area => @taken.sum(other => area.overlap(other))) else panic("no choices")
+  areas = choices.map(middle => Area { middle, width, height }.kept_on_map())
+  best = areas.min_by(area => @clutter_under(area)) else panic("there's always a choice")
   @taken.push(best)
   best.middle
 }
 
-pub fn kept_on_map(area: Area) -> Area {
-  x = area.middle.x.clamp(area.width / 2.0, whole_map.width - area.width / 2.0)
-  y = area.middle.y.clamp(area.height / 2.0, whole_map.height - area.height / 2.0)
-  Area { ..area, middle: Point { x, y } }
+fn Layout.clutter_under(self, area: Area) -> F64 {
+  lines = @curves.count(curve => curve.passes_within(0.8 * area.height, area.middle))
+  @taken.sum(other => area.overlap(other)) + F64(max(lines - 1, 0)) * crossing_cost
 }

@@ -1,6 +1,7 @@
 import ../rules/helpers { sheet_of }
 import ../rules/loops
 import ../rules/sample
+import ./geometry { whole_map }
 
 fn arrows(spots: [Spot], races: [(Int, Int, Int)]) -> List<Arrow> {
   var drawn = sheet_of(spots.size, races)
@@ -29,10 +30,18 @@ test "an arrow goes round a box that's in its way" {
   expect not box_at(middle).has(curve.at(F64(each(0..100)) / 100.0))
 }
 
-test "the labels of arrows that cross don't cover each other" {
+test "the labels of arrows that cross keep off the crossing, and off each other" {
   spots = [left, right, Spot { x: 500, y: 50 }, Spot { x: 500, y: 550 }]
   drawn = arrows(spots, [(1, 2, 100), (3, 4, 100)])
   expect drawn[0].line.label.distance(drawn[1].line.label) > label_height
+  expect drawn.all(arrow => arrow.line.label.distance(Point { x: 500.0, y: 300.0 }) > label_height)
+}
+
+test "a short arrow's label doesn't hide its head" {
+  line = arrows([left, Spot { x: 330, y: 300 }], [(1, 2, 100)])[0].line
+  expect not Area { middle: line.label, width: label_width, height: label_height }.has(
+    line.curve.end
+  )
 }
 
 test "every label is on the map, even if the boxes are on top of each other" (

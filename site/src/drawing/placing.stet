@@ -1,16 +1,15 @@
 // Finds room on the map for a name box.
 import ../rules/sheet { Spot, map_height, map_width }
-import ./geometry { Area, Point }
-import ./layout { box_height, box_width, whole_map }
+import ./geometry { Area, Point, whole_map }
+import ./layout { box_height, box_width }
 
 // This leaves room for a box's handle.
 const edge_gap = 14.0
 
 // The nearest spot at which the whole box is on the map.
 pub fn nearest_spot(point: Point) -> Spot {
-  middle = layout.kept_on_map(
-    Area { middle: point, width: box_width, height: box_height }.padded(edge_gap)
-  ).middle
+  box = Area { middle: point, width: box_width, height: box_height }
+  middle = box.padded(edge_gap).kept_on_map().middle
   Spot {
     x: middle.x.round().to_int_clamped(0, map_width),
     y: middle.y.round().to_int_clamped(0, map_height),

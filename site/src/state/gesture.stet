@@ -2,8 +2,8 @@
 // no trace.
 import page
 import widgets/toasts
-import ../drawing/geometry { Point, point_at }
-import ../drawing/layout { box_at, whole_map }
+import ../drawing/geometry { Point, point_at, whole_map }
+import ../drawing/layout { box_at }
 import ../drawing/placing { nearest_spot }
 import ../rules/race { RaceNumber, RowerId }
 import ../rules/sheet { Spot }
