@@ -25,7 +25,7 @@ test "the boat and the next swap follow the number of places" {
   expect tab.texts(css("#boat li")) == ["Imogen Hale"] and tab.count(css("#boat .seat")) == 1
   expect tab.texts(css("#next-swap p"))[..2] == [
     "Imogen Hale ⇄ Priya Nair",
-    "Imogen Hale holds the last place from Priya Nair by 1.69 s, give or take 1.27 s. That looks safe.",
+    "Imogen Hale holds the last place from Priya Nair by 1.69 s, give or take 1.27 s. That's likely to hold, but it isn't safe yet.",
   ]
 
   tab.type("Places in the boat", "8")

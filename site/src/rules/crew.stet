@@ -44,7 +44,15 @@ pub fn seated(ranking: Ranking, candidates: [RowerId], places: Places) -> List<R
 // `holder` is ahead by `lead`, give or take `doubt`.
 pub data Contest { holder: RowerId, challenger: RowerId, lead: Int, doubt: Int }
 
-pub fn Contest.is_close(self) -> Bool { @lead <= @doubt }
+pub table Firmness | remark: Str {
+  close            | "That's too close to call."
+  likely           | "That's likely to hold, but it isn't safe yet."
+  safe             | "That looks safe."
+}
+
+pub fn Contest.firmness(self) -> Firmness {
+  if @lead <= @doubt { :close } else if @lead <= 2 * @doubt { :likely } else { :safe }
+}
 
 pub type Advice =
   // There are no more candidates than places.
@@ -85,7 +93,9 @@ fn contest(ranking: Ranking, holder: RowerId, challenger: RowerId) -> Contest {
 
 // The pair, one in the boat and one out of it, whose order one more race is likeliest to overturn.
 fn likeliest_upset(ranking: Ranking, inside: [RowerId], outside: [RowerId]) -> Contest {
-  contests = inside.flat_map(holder => outside.map(other => contest(ranking, holder, other)))
+  // The pair at the cut comes first, so that it wins a tie.
+  contests =
+    inside.reversed().flat_map(holder => outside.map(other => contest(ranking, holder, other)))
   likeliest = contests.min_by(pair => {
     shift = typical_shift(ranking, pair)
     (F64(pair.lead) / shift, -shift)
@@ -98,5 +108,5 @@ fn likeliest_upset(ranking: Ranking, inside: [RowerId], outside: [RowerId]) -> C
 // large if only a long chain links them, and small if they've already been well tested.
 fn typical_shift(ranking: Ranking, pair: Contest) -> F64 {
   variance = ranking.variance(pair.holder, pair.challenger)
-  variance / (1.0 + variance).sqrt()
+  (variance / (1.0 + variance).sqrt()).round_to(6)
 }

@@ -56,3 +56,14 @@ test "nobody is seated over a faster rower, and the advice is about the cut" (
     }
   }
 }
+
+test "a lead is safe only when it's more than twice its doubt" {
+  firmness =
+    [50, 51, 100, 101].map(lead => Contest { holder: 1, challenger: 2, lead, doubt: 50 }.firmness())
+  expect firmness == [:close, :likely, :likely, :safe]
+}
+
+test "of two swaps that are equally good, the one at the cut is suggested" {
+  sheet = sheet_of(3, [(1, 3, 100), (2, 3, 100)])
+  expect advice(sheet, 2) is :settle(last_place, swap) and swap == last_place
+}

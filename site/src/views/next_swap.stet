@@ -45,9 +45,8 @@ fn describe_last_place(contest: Contest) -> Text {
     return "{holder} and {challenger} are level for the last place."
   }
 
-  verdict = if contest.is_close() { "That's too close to call." } else { "That looks safe." }
   margin = "{seconds(contest.lead)}, give or take {seconds(contest.doubt)}"
-  "{holder} holds the last place from {challenger} by {margin}. {verdict}"
+  "{holder} holds the last place from {challenger} by {margin}. {contest.firmness().remark}"
 }
 
 fn reason_for(swap: Contest, last_place: Contest) -> Text {
