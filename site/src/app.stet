@@ -27,12 +27,14 @@ const commands = [
   Command { id: Shortcut.redo, label: "Redo", keys: "mod+shift+z" },
   Command { id: Shortcut.redo, label: "Redo", keys: "mod+y" },
   Command { id: Shortcut.remove, label: "Remove what's chosen", keys: "delete" },
+  Command { id: Shortcut.remove, label: "Remove what's chosen", keys: "backspace" },
   Command { id: Shortcut.cancel, label: "Cancel", keys: "escape" },
 ]
 
 var listener = shortcuts.Listener()
 
 fn press_key(event: KeyEvent) {
+  if forms.open is not none { return }
   shortcut = @listener.press(event, commands) else return
 
   // In the middle of a drag, any shortcut just abandons it.

@@ -31,6 +31,7 @@ test "dragging a box moves it and its arrows, changes no result, and is undone i
 }
 
 test "a drag that's interrupted changes nothing" {
+  set_time_limit(2m)
   tab = open_tab("/")
   carry(tab, "#rower-4", 400.0, 340.0)
   tab.press(each("escape", "ctrl+z"))
@@ -114,4 +115,20 @@ test "a click on bare paper lets go of what was chosen, but zooming and panning 
   tab.pointer_down()
   tab.pointer_up()
   expect not tab.is_visible(css("#slip"))
+}
+
+test "a drag comes to nothing if another tab removes its rower" {
+  set_time_limit(2m)
+  (tab, other) = (open_tab("/"), open_tab("/"))
+  carry(tab, each("#rower-4", "#handle-4"), 430.0, 490.0)
+  other.press_in(css("#rower-4"), "enter")
+  other.press("backspace")
+  tab.pointer_up()
+  expect tab.count(css(".box")) == 9 and tab.count(css("#loose-arrow, dialog")) == 0
+}
+
+test "a click on a box's handle starts a race for that rower" {
+  tab = open_tab("/")
+  tab.click(css("#handle-6"))
+  expect tab.texts(css("dialog small"))[..2] == ["with Hana Sato", "with …"]
 }

@@ -17,6 +17,10 @@ test "the order of merit has each rower's gap within her own group" {
     "– Nell Ashby 0.0 s 1–0 Not up for selection",
     "– Zofia Wren 2.0 s 0–1 Not up for selection",
   ]
+
+  // Tess is 4.04 s down, in a lane that spans 8.44 s.
+  expect (tab.attribute(css("tr:nth-child(4) .scull"), "style") else "").contains("right: 47%")
+  expect tab.count(css(".scull.seated")) == 4
 }
 
 test "candidates in two groups have two sets of ranks, and the last place waits for a link" {

@@ -1,5 +1,5 @@
 import test_tabs { css, open_tab }
-import ../page_helpers { crew, result_of, type_times }
+import ../page_helpers { choose, crew, result_of, type_times }
 
 with test_tabs
 
@@ -50,4 +50,19 @@ test "a dead heat has no arrowhead" {
   tab.press("enter")
   expect result_of(tab, 14) == "Race 14: Tess Okafor and Freya Lind were level"
   expect tab.count(css("#arrow-14 .head")) == 0 and tab.count(css("#arrow-1 .head")) == 1
+}
+
+test "a race is refused if another tab has removed one of its rowers, and keeps what was typed" {
+  (tab, other) = (open_tab("/"), open_tab("/"))
+  choose(tab, "Tess Okafor")
+  choose(tab, "Hana Sato")
+  tab.click("Record a race between them")
+  type_times(tab, ["3:30", "3:31", "3:40", "3:40"])
+  choose(other, "Hana Sato")
+  other.click("Remove rower")
+  tab.click("Save")
+  expect tab.is_visible("That rower is no longer on the sheet.")
+  tab.type("Starts in boat B", "Nell Ashby")
+  tab.click("Save")
+  expect result_of(tab, 14) == "Race 14: Tess Okafor beat Nell Ashby by 1.0 s"
 }

@@ -40,3 +40,12 @@ test "the suggested swap is drawn between its two rowers, and opens their form" 
   tab.press_in("Race next: Imogen Hale and Priya Nair", "enter")
   expect tab.texts(css("dialog small"))[..2] == ["with Imogen Hale", "with Priya Nair"]
 }
+
+test "a loop that no other race bears on blames none of its own" {
+  tab = open_tab("/")
+  tab.click(css("#race-8"))
+  tab.click("Set aside")
+  tab.click(css("#reruns button"))
+  expect tab.texts(css("#slip .buttons button"))
+    == ["Rerun race 9", "Rerun race 10", "Rerun race 11"]
+}

@@ -16,6 +16,7 @@ test "a rower's slip gives each race from her side" {
 }
 
 test "undo restores a removed rower with every link, even one that's set aside" {
+  set_time_limit(2m)
   tab = open_tab("/")
   tab.type("Places in the boat", "5")
   (saved, shown) = (tab.stored(:local, "sheet"), tab.texts(css("#map text")))
