@@ -2,16 +2,18 @@
 import time { Date }
 import ./race { Piece, Race, RaceNumber, RowerId }
 import ./sheet { Refusal, Sheet }
-import ./stopwatch { clock }
+import ./stopwatch { Time, clock }
 
 pub type Purpose = new | amend(RaceNumber) | rerun(RaceNumber)
+
+pub data PieceDraft { boat_a: Text = "", boat_b: Text = "" }
 
 pub data RaceDraft {
   purpose: Purpose = :new,
   first: RowerId? = none,
   second: RowerId? = none,
-  // Boat A's and boat B's before the swap, and then theirs after it.
-  times: List<Text> = ["", "", "", ""],
+  before: PieceDraft = PieceDraft {},
+  after: PieceDraft = PieceDraft {},
   day: Date? = none,
   note: Text = "",
   // Whether a rerun sets aside the race that it repeats.
@@ -34,25 +36,34 @@ pub fn amending(number: RaceNumber, race: Race) -> RaceDraft {
     purpose: :amend(number),
     first: race.first,
     second: race.second,
-    times: race.times().map(clock),
+    before: written_out(race.before),
+    after: written_out(race.after),
     day: race.day,
     note: race.note,
   }
 }
 
+fn written_out(piece: Piece) -> PieceDraft {
+  PieceDraft { boat_a: clock(piece.boat_a), boat_b: clock(piece.boat_b) }
+}
+
+fn PieceDraft.piece(self) -> Piece {
+  Piece { boat_a: read_time(@boat_a), boat_b: read_time(@boat_b) }
+}
+
+fn read_time(typed: Str) -> Time {
+  if typed.is_blank() { fail Problem.missing_time }
+  stopwatch.parse(typed) else fail Problem.unreadable_time(typed)
+}
+
 pub fn RaceDraft.race(self) -> Race {
   (some(first), some(second)) = (@first, @second) else fail Problem.missing_rower
   if first == second { fail Problem.same_rower }
-  times = @times.map(typed => {
-    if typed.is_blank() { fail Problem.missing_time }
-    stopwatch.parse(typed) else fail Problem.unreadable_time(typed)
-  })
-
   Race {
     first,
     second,
-    before: Piece { boat_a: times[0], boat_b: times[1] },
-    after: Piece { boat_a: times[2], boat_b: times[3] },
+    before: @before.piece(),
+    after: @after.piece(),
     day: @day,
     note: @note.trim(),
   }

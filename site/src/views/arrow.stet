@@ -13,6 +13,7 @@ pub view ArrowLine(arrow: Arrow) {
   <g
     id="arrow-{arrow.number}"
     class="arrow"
+    role="presentation"
     class.aside={arrow.is_set_aside}
     class.faded={choice.is_faded(arrow.number)}
     class.marked={choice.marked_races.has(arrow.number)}

@@ -1,4 +1,5 @@
-// The handles by which arrows are drawn and reconnected.
+// The handles by which arrows are drawn and reconnected. With a keyboard, the race's form does both
+// jobs.
 import ../drawing/geometry { Point, point_at }
 import ../drawing/layout { Arrow, box_height, box_width }
 import ../rules/race { RowerId }
@@ -15,7 +16,7 @@ pub view NewArrowHandle(id: RowerId, spot: Spot) {
   <g
     id="handle-{id}"
     class="handle new"
-    aria-hidden="true"
+    role="presentation"
     transform="translate({corner.x} {corner.y})"
     on.pointerdown={gesture.press(:new_arrow(id), event)}
     on.pointermove={}
@@ -38,7 +39,7 @@ view EndHandle(id: Literal, at: Point, grip: Grip) {
   <g
     id={id}
     class="handle"
-    aria-hidden="true"
+    role="presentation"
     transform="translate({at.x} {at.y})"
     on.pointerdown={gesture.press(grip, event)}
     on.pointermove={}

@@ -39,27 +39,27 @@ pub view RaceForm(start: RaceDraft) {
         <TimeField
           label="Boat A, first piece"
           rower={@entry.first}
-          typed={edit @entry.times[0]}
+          typed={edit @entry.before.boat_a}
           is_refused={is_refused}
           autofocus={start.second is not none}
         />
         <TimeField
           label="Boat B, first piece"
           rower={@entry.second}
-          typed={edit @entry.times[1]}
+          typed={edit @entry.before.boat_b}
           is_refused={is_refused}
         />
         <p class="swap">"⇄ The two change boats"</p>
         <TimeField
           label="Boat A, second piece"
           rower={@entry.second}
-          typed={edit @entry.times[2]}
+          typed={edit @entry.after.boat_a}
           is_refused={is_refused}
         />
         <TimeField
           label="Boat B, second piece"
           rower={@entry.first}
-          typed={edit @entry.times[3]}
+          typed={edit @entry.after.boat_b}
           is_refused={is_refused}
         />
       </div>
