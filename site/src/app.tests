@@ -53,6 +53,15 @@ test "two tabs share the sheet, and neither can undo the other's work" {
   expect one.value("Places in the boat") == "2" and one.value("A race may be off by") == "50"
 }
 
+test "a change builds on a save that this tab never heard of" {
+  tab = open_tab("/")
+  tab.type("Places in the boat", "2")
+  renamed = (tab.stored(:local, "sheet") else "").replace("Alder Lock RC", "Elm RC")
+  tab.store(:local, "sheet", renamed, is_heard: false)
+  tab.type("Places in the boat", "3")
+  expect tab.value("Club and crew") == "Elm RC, women's quad"
+}
+
 test "work goes on when the browser can't save it" {
   tab = open_tab("/")
   tab.set_storage_full(true)

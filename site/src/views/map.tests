@@ -70,6 +70,7 @@ test "an arrow points the way that its times say, and not the way that it was dr
 
   // Tess's box is straight above Nell's.
   expect tab.bounding_box(css("#arrow-14 .head")).y < tab.bounding_box(css("#race-14")).y
+  expect (tab.attribute(css("#arrow-14 .head"), "transform") else "").contains("rotate(-90")
 }
 
 test "an arrow that's dropped on bare paper, or on one of its own rowers, changes nothing" {

@@ -4,6 +4,7 @@ with test_tabs
 
 test "the notebook finds a rower's races, with their times, and opens one" {
   tab = open_tab("/")
+  expect tab.texts(css("#notebook .remarks")).any(it => it.starts_with("In doubt. Gusty."))
   tab.type("Search the races", "imogen")
   wait(1s)
   expect tab.texts(css("#notebook tbody tr:has(button)")) == [

@@ -37,6 +37,11 @@ test "the suggested swap is drawn between its two rowers, and opens their form" 
   tab = open_tab("/")
   tab.type("Places in the boat", "1")
   expect tab.attribute(css("#proposal"), "d") != tab.attribute(css("#arrow-1 .shaft"), "d")
+  line = tab.bounding_box(css("#proposal"))
+  (imogen, priya) = (tab.bounding_box(css("#rower-1")), tab.bounding_box(css("#rower-2")))
+  expect line.x.is_near(imogen.x + imogen.width, 25.0)
+    and (line.x + line.width).is_near(priya.x, 25.0)
+  expect line.y.is_near(imogen.y, 60.0) and line.height < 60.0
   tab.press_in("Race next: Imogen Hale and Priya Nair", "enter")
   expect tab.texts(css("dialog small"))[..2] == ["with Imogen Hale", "with Priya Nair"]
 }

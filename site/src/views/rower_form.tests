@@ -13,6 +13,7 @@ test "new rowers have no rank, and keep places open until they've raced" {
   tab.press("enter")
   expect tab.texts(css("#rower-11 text, #rower-12 text")) == ["–", "Ada Quill", "–", "Bo"]
   expect crew(tab) == ["Imogen Hale", "Priya Nair", "Open place", "Open place"]
+  expect tab.count(css(".seat.open")) == 2 and tab.count(css(".oars.open")) == 2
   expect tab.texts(css(".pairing")) == ["Tess Okafor ⇄ Ada Quill"]
 }
 
