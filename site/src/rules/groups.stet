@@ -24,6 +24,8 @@ pub fn group_of(races: Map<RaceNumber, Race>, rower: RowerId) -> Set<RowerId> {
   group.add(rower)
   loop {
     invariant group.has(rower)
+
+    // Each newcomer has raced a member, so she too is linked to the first.
     invariant every member in group { are_linked(races, rower, member) }
 
     group.add(opponent_outside(races, group) else return group)
