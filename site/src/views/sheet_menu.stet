@@ -2,6 +2,7 @@
 import browser
 import icons { Icon }
 import json
+import uploads
 import widgets/dialog
 import widgets/menus { Menu, MenuItem }
 import ../rules/sample
@@ -26,7 +27,7 @@ pub view SheetMenu() {
 }
 
 view OpenFile() {
-  var refused_files = 0
+  var is_refused = false
 
   action open(file: File) {
     restart if running
@@ -36,24 +37,20 @@ view OpenFile() {
       start_over(opened, "the sheet in that file")
       @is_opening = false
     } else {
-      @refused_files += 1
+      @is_refused = true
     }
   }
 
   <dialog.Dialog aria-label="Open a file" on.close={@is_opening = false}>
     <div class="stack">
       <h2>"Open a file"</h2>
-      <label>
-        "A sheet that was saved from this page"
-        // A new key replaces the field, so that the same file can be chosen again.
-        <input
-          type="file"
-          accept=".json"
-          key={@refused_files}
-          on.change={for file in event.files { open(file) }}
-        />
-      </label>
-      if @refused_files > 0 {
+      <uploads.DropZone class="empty" on.files={for file in value { open(file) }}>
+        <p>"Drop a sheet that was saved from this page."</p>
+        <uploads.FileButton accept=".json" on.files={for file in value { open(file) }}>
+          "Choose a file"
+        </uploads.FileButton>
+      </uploads.DropZone>
+      if @is_refused {
         <p class="danger" role="alert">"That file isn't a sheet, or it's damaged."</p>
       }
       <div class="buttons"><button on.click={@is_opening = false}>"Cancel"</button></div>
