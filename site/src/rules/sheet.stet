@@ -69,10 +69,31 @@ pub fn Sheet.races_of(self, id: RowerId) -> List<RaceNumber> {
   @races.filter((_, race) => race.involves(id)).keys()
 }
 
+// Whether two maps have the same entries, apart from the one under `changed`.
+pub spec fn agree_except<V: Equal>(one: Map<Int, V>, other: Map<Int, V>, changed: Int) -> Bool {
+  every key: Int { key == changed or one.get(key) == other.get(key) }
+}
+
+pub spec fn differ_only_in_race(one: Sheet, other: Sheet, number: RaceNumber) -> Bool {
+  identical(one, Sheet { ..other, races: one.races })
+    and agree_except(one.races, other.races, number)
+}
+
 pub fn Sheet.add_rower(edit self, rower: Rower, spot: Spot) -> RowerId {
   claim if fails { identical(self, old self) } else { @rowers.get(result) == rower }
-  claim every id, other in old @rowers { @rowers.get(id) == other }
-  claim identical(@races, old @races)
+  claim identical(self, Sheet {
+    ..old self,
+    rowers: @rowers,
+    spots: @spots,
+    next_rower: @next_rower,
+  })
+
+  claim if succeeds {
+    not (old @rowers).has(result)
+      and @spots.get(result) == spot
+      and agree_except(@rowers, old @rowers, result)
+      and agree_except(@spots, old @spots, result)
+  }
 
   id = @next_rower
   @check_name(id, rower.name)
@@ -84,7 +105,8 @@ pub fn Sheet.add_rower(edit self, rower: Rower, spot: Spot) -> RowerId {
 
 pub fn Sheet.amend_rower(edit self, id: RowerId, rower: Rower) {
   claim if fails { identical(self, old self) } else { @rowers.get(id) == rower }
-  claim identical(@races, old @races)
+  claim identical(self, Sheet { ..old self, rowers: @rowers })
+  claim agree_except(@rowers, old @rowers, id)
 
   if not @rowers.has(id) { fail Refusal.unknown_rower }
   @check_name(id, rower.name)
@@ -103,17 +125,23 @@ fn Sheet.check_name(self, id: RowerId, name: Str) {
 pub fn Sheet.move_box(edit self, id: RowerId, spot: Spot) {
   claim identical(self, Sheet { ..old self, spots: @spots })
   claim if @rowers.has(id) { @spots.get(id) == spot }
-  claim every other, was in old @spots { other == id or @spots.get(other) == was }
+  claim agree_except(@spots, old @spots, id)
 
   if @rowers.has(id) { @spots[id] = spot }
 }
 
 // A rower's races go with her, and nobody else's do.
 pub fn Sheet.remove_rower(edit self, id: RowerId) {
-  claim not @rowers.has(id)
-  claim every other, rower in old @rowers { other == id or @rowers.get(other) == rower }
+  claim identical(self, Sheet { ..old self, rowers: @rowers, races: @races, spots: @spots })
+  claim not @rowers.has(id) and agree_except(@rowers, old @rowers, id)
+  claim not @spots.has(id) and agree_except(@spots, old @spots, id)
+  claim every number, _ in @races { (old @races).has(number) }
   claim every number, race in old @races {
-    if race.involves(id) { not @races.has(number) } else { @races.get(number) == race }
+    if race.first == id or race.second == id {
+      not @races.has(number)
+    } else {
+      @races.get(number) == race
+    }
   }
 
   @races.retain((_, race) => not race.involves(id))
@@ -122,8 +150,12 @@ pub fn Sheet.remove_rower(edit self, id: RowerId) {
 }
 
 pub fn Sheet.add_race(edit self, race: Race) -> RaceNumber {
+  claim succeeds == (old self).can_swap(race.first, race.second)
   claim if fails { identical(self, old self) } else { @races.get(result) == race }
-  claim every number, other in old @races { @races.get(number) == other }
+  claim identical(self, Sheet { ..old self, races: @races, next_race: @next_race })
+  claim if succeeds {
+    not (old @races).has(result) and agree_except(@races, old @races, result)
+  }
 
   @check_pair(race)
   number = @next_race
@@ -133,12 +165,17 @@ pub fn Sheet.add_race(edit self, race: Race) -> RaceNumber {
 }
 
 pub fn Sheet.amend_race(edit self, number: RaceNumber, race: Race) {
+  claim succeeds == ((old @races).has(number) and (old self).can_swap(race.first, race.second))
   claim if fails { identical(self, old self) } else { @races.get(number) == race }
-  claim every other, was in old @races { other == number or @races.get(other) == was }
+  claim differ_only_in_race(self, old self, number)
 
   if not @races.has(number) { fail Refusal.unknown_race }
   @check_pair(race)
   @races[number] = race
+}
+
+pub spec fn Sheet.can_swap(self, one: RowerId, other: RowerId) -> Bool {
+  one != other and @rowers.has(one) and @rowers.has(other)
 }
 
 fn Sheet.check_pair(self, race: Race) {
@@ -148,7 +185,12 @@ fn Sheet.check_pair(self, race: Race) {
 
 // Moves one end of an arrow. The rower `to` takes over the seats, and so the times, of `from`.
 pub fn Sheet.reconnect(edit self, number: RaceNumber, from: RowerId, to: RowerId) {
+  claim succeeds
+    == ((old @races).get(number) is some(was)
+      and was.involves(from)
+      and (old self).can_swap(to, if was.first == from { was.second } else { was.first }))
   claim if fails { identical(self, old self) }
+  claim differ_only_in_race(self, old self, number)
   claim if succeeds and (old @races).get(number) is some(was) {
     @races.get(number)
       == if was.first == from { Race { ..was, first: to } } else { Race { ..was, second: to } }
@@ -162,17 +204,15 @@ pub fn Sheet.reconnect(edit self, number: RaceNumber, from: RowerId, to: RowerId
 
 // Sets a race aside, or counts it again. Either way it keeps its times.
 pub fn Sheet.set_aside(edit self, number: RaceNumber, is_set_aside: Bool) {
-  claim identical(self, Sheet { ..old self, races: @races })
-  claim every other, was in old @races {
-    @races.get(other) == if other == number { Race { ..was, is_set_aside } } else { was }
-  }
+  claim differ_only_in_race(self, old self, number)
+  claim @races.get(number) == (old @races).get(number).map(was => Race { ..was, is_set_aside })
 
   if edit @races.get(number) is some(race) { race.is_set_aside = is_set_aside }
 }
 
 pub fn Sheet.remove_race(edit self, number: RaceNumber) {
   claim not @races.has(number)
-  claim every other, was in old @races { other == number or @races.get(other) == was }
+  claim differ_only_in_race(self, old self, number)
 
   @races.retain((other, _) => other != number)
 }

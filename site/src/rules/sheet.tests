@@ -27,6 +27,23 @@ test "either end of an arrow can be reconnected" {
   expect sheet.races[1] == swap(4, 3, 100)
 }
 
+test "a change to what has gone from the sheet is refused" {
+  var sheet = sheet_of(3, [(1, 2, 100)])
+  expect sheet.amend_rower(4, Rower { name: "Ada" }) fails Refusal.unknown_rower
+  expect sheet.reconnect(2, 1, 3) fails Refusal.unknown_race
+  expect sheet.reconnect(1, 3, 1) fails Refusal.unknown_rower
+}
+
+test "removing a rower leaves the particulars and the other boxes as they were" {
+  var sheet = sheet_of(3, [(1, 2, 100), (1, 3, 100)])
+  sheet.title = "Second double"
+  sheet.places = 2
+  sheet.allowance = 120
+  sheet.remove_rower(2)
+  expect (sheet.title, sheet.places, sheet.allowance) == ("Second double", 2, 120)
+  expect sheet.spots.values() == [Spot { x: 100, y: 50 }, Spot { x: 500, y: 50 }]
+}
+
 test "a removed race's number isn't used again" {
   var sheet = sheet_of(3, [(1, 2, 100), (2, 3, 100), (1, 3, 200)])
   sheet.remove_rower(3)
