@@ -1,4 +1,6 @@
+import json
 import test_tabs { css, open_blank_tab, open_tab }
+import ./rules/sample
 
 with test_tabs
 
@@ -75,6 +77,22 @@ test "a saved sheet that can't be read isn't passed off as the sample" {
   tab.store(:local, "sheet", "damaged")
   tab.visit("/")
   expect tab.has_text(css("[role=alert]"), "couldn't be read")
+}
+
+test "a saved sheet that breaks a rule is refused, and its text is kept once work goes on" {
+  (good, bad) =
+    each((`"next_rower":11`, `"next_rower":9223372036854775807`), ("Priya Nair", "Imogen Hale"))
+
+  broken = json.encode(sample.squad()).replace(good, bad)
+  tab = open_blank_tab()
+  tab.store(:local, "sheet", broken)
+  tab.visit("/")
+  expect tab.has_text(css("[role=alert]"), "couldn't be read")
+  tab.click("Add rower")
+  tab.type("Name", "Ada")
+  tab.click("Save")
+  expect tab.texts(css("#rower-11 .name")) == ["Ada"]
+  expect tab.stored(:local, "sheet.unread") == broken
 }
 
 test "the page fits a phone" {

@@ -7,6 +7,10 @@ pub const map_width = 1000
 pub const map_height = 660
 pub const longest_name = 24
 
+// Rowers and races are numbered from 1, and stay below this. No coach gets near it, but a file
+// could hold any number, and counting on from that or adding such numbers up would overflow.
+const number_limit = 1_000_000_000
+
 pub type Places = Int where 1 <= it <= 8
 
 // How far one race's margin may be from the truth, in hundredths of a second.
@@ -28,9 +32,11 @@ pub table Refusal | message: Str {
   same_rower      | "A swap needs two different rowers."
   unknown_rower   | "That rower is no longer on the sheet."
   unknown_race    | "That race is no longer on the sheet."
+  out_of_numbers  | "This sheet is full. Start a new one to add more."
 }
 
-// No field has a default, or any JSON object would read as a blank sheet.
+// No field has a default, or any JSON object would read as a blank sheet. A sheet that's read from
+// a file or from the browser is refused unless it meets these claims.
 pub type Sheet {
   pub title: Text,
   pub places: Places,
@@ -45,10 +51,28 @@ pub type Sheet {
   claim every _, race in @races {
     race.first != race.second and @rowers.has(race.first) and @rowers.has(race.second)
   }
-  claim every id, _ in @rowers { @spots.has(id) and id < @next_rower }
-  claim every number, _ in @races { number < @next_race }
+  claim every id, _ in @rowers { @spots.has(id) and 1 <= id < @next_rower }
+  claim every id, _ in @spots { @rowers.has(id) }
+  claim every number, _ in @races { 1 <= number < @next_race }
+  claim 1 <= @next_rower <= number_limit and 1 <= @next_race <= number_limit
+  // Every rower has a name, and it's nobody else's.
+  claim every _, rower in @rowers { fits_a_box(rower.name) }
+  claim are_all_different(@rowers.values().map(rower => unicode.name_key(rower.name)))
 
 pub Sheet is Json
+
+spec fn fits_a_box(name: Str) -> Bool { unicode.trim(name).size > 0 and name.char_count() <= 24 }
+
+// A reader runs this, so it takes keys that have been made once each.
+spec fn are_all_different(keys: [Text]) -> Bool {
+  every later in 0..keys.size {
+    every earlier in 0..later { keys[earlier] != keys[later] }
+  }
+}
+
+spec fn is_same_name(one: Str, other: Str) -> Bool {
+  unicode.name_key(one) == unicode.name_key(other)
+}
 
 pub fn Sheet.new() -> Sheet {
   Sheet {
@@ -80,6 +104,8 @@ pub spec fn differ_only_in_race(one: Sheet, other: Sheet, number: RaceNumber) ->
 }
 
 pub fn Sheet.add_rower(edit self, rower: Rower, spot: Spot) -> RowerId {
+  spec is_free = every _, other in old @rowers { not is_same_name(other.name, rower.name) }
+  claim succeeds == (fits_a_box(rower.name) and is_free and old @next_rower < number_limit)
   claim if fails { identical(self, old self) } else { @rowers.get(result) == rower }
   claim identical(self, Sheet {
     ..old self,
@@ -97,6 +123,7 @@ pub fn Sheet.add_rower(edit self, rower: Rower, spot: Spot) -> RowerId {
 
   id = @next_rower
   @check_name(id, rower.name)
+  if id == number_limit { fail Refusal.out_of_numbers }
   @next_rower += 1
   @spots[id] = spot
   @rowers[id] = rower
@@ -104,6 +131,11 @@ pub fn Sheet.add_rower(edit self, rower: Rower, spot: Spot) -> RowerId {
 }
 
 pub fn Sheet.amend_rower(edit self, id: RowerId, rower: Rower) {
+  spec is_free = every other_id, other in old @rowers {
+    other_id == id or not is_same_name(other.name, rower.name)
+  }
+
+  claim succeeds == ((old @rowers).has(id) and fits_a_box(rower.name) and is_free)
   claim if fails { identical(self, old self) } else { @rowers.get(id) == rower }
   claim identical(self, Sheet { ..old self, rowers: @rowers })
   claim agree_except(@rowers, old @rowers, id)
@@ -147,10 +179,19 @@ pub fn Sheet.remove_rower(edit self, id: RowerId) {
   @races.retain((_, race) => not race.involves(id))
   @rowers.retain((other, _) => other != id)
   @spots.retain((other, _) => other != id)
+
+  // Any two who are left were on the sheet before, where their names differed.
+  prove every one, rower in old @rowers {
+    every two, other in old @rowers { one == two or not is_same_name(rower.name, other.name) }
+  }
+
+  prove every one, rower in @rowers {
+    every two, other in @rowers { one == two or not is_same_name(rower.name, other.name) }
+  }
 }
 
 pub fn Sheet.add_race(edit self, race: Race) -> RaceNumber {
-  claim succeeds == (old self).can_swap(race.first, race.second)
+  claim succeeds == ((old self).can_swap(race.first, race.second) and old @next_race < number_limit)
   claim if fails { identical(self, old self) } else { @races.get(result) == race }
   claim identical(self, Sheet { ..old self, races: @races, next_race: @next_race })
   claim if succeeds {
@@ -159,6 +200,7 @@ pub fn Sheet.add_race(edit self, race: Race) -> RaceNumber {
 
   @check_pair(race)
   number = @next_race
+  if number == number_limit { fail Refusal.out_of_numbers }
   @next_race += 1
   @races[number] = race
   number

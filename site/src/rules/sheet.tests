@@ -58,3 +58,35 @@ test "a sheet reads back from JSON, unless an arrow in it leads nowhere" {
   expect json.try_decode<Sheet>(text) == sheet
   expect json.try_decode<Sheet>(text.replace(`"second":2`, `"second":9`)) is none
 }
+
+test "a sheet that's read keeps the rules for names" {
+  text = json.encode(sheet_of(3, [(1, 2, 100)]))
+  refused = each("", " ", "\u{a0}", "Rower 1", " ROWER 1 ", "Twenty-five letters, all.")
+  expect json.try_decode<Sheet>(text.replace("Rower 3", refused)) is none
+  expect json.try_decode<Sheet>(text.replace("Rower 3", "é".repeat(24))) is not none
+}
+
+test "a sheet that's read has no number that the page couldn't have given out" {
+  (blank, raced) = (json.encode(Sheet()), json.encode(sheet_of(2, [(1, 2, 100)])))
+  number = each("0", "-1", "1000000001", "9223372036854775807", "-9223372036854775808")
+  for field in [`"next_rower":`, `"next_race":`] {
+    expect json.try_decode<Sheet>(blank.replace("{field}1", "{field}{number}")) is none
+  }
+
+  expect json.try_decode<Sheet>(raced.replace(`"races":[[1`, `"races":[[` + number)) is none
+}
+
+test "a sheet that's read has no box without a rower" {
+  text = json.encode(sheet_of(1, [])).replace(`"spots":[`, `"spots":[[7,{"x":1,"y":1}],`)
+  expect json.try_decode<Sheet>(text) is none
+}
+
+test "a sheet that has given out its last numbers refuses more, and still reads back" {
+  var sheet = Sheet { ..sheet_of(2, []), next_rower: 999_999_999, next_race: 999_999_999 }
+  spot = Spot { x: 0, y: 0 }
+  expect sheet.add_rower(Rower { name: "Ada" }, spot) == 999_999_999
+  expect sheet.add_race(swap(1, 2, 100)) == 999_999_999
+  expect sheet.add_rower(Rower { name: "Bo" }, spot) fails Refusal.out_of_numbers
+  expect sheet.add_race(swap(1, 2, 100)) fails Refusal.out_of_numbers
+  expect json.try_decode<Sheet>(json.encode(sheet)) == sheet
+}

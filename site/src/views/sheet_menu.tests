@@ -53,9 +53,11 @@ test "a saved file opens in another browser, and a damaged one is refused" {
     "application/json",
     saved.replace(`"first":1,`, `"first":99,`).bytes,
   )
+  other.add_file("twins.json", "application/json", saved.replace("Priya Nair", "Imogen Hale").bytes)
+  other.add_file("nameless.json", "application/json", saved.replace("Priya Nair", "").bytes)
   other.add_file("recipe.json", "application/json", `{"title":"Flapjack"}`.bytes)
   pick(other, "Open a file…")
-  for name in ["dangling.json", "recipe.json"] {
+  for name in ["dangling.json", "twins.json", "nameless.json", "recipe.json"] {
     other.type(css("[type=file]"), name)
     expect other.is_visible("That file isn't a sheet, or it's damaged.")
       and other.count(css(".box")) == 10
