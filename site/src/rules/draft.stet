@@ -1,7 +1,7 @@
 // A race as it's being typed in.
 import time { Date }
 import ./race { Piece, Race, RaceNumber, RowerId }
-import ./sheet { Refusal, Sheet }
+import ./sheet { Refusal, Sheet, differ_only_in_race }
 import ./stopwatch { Time, clock }
 
 pub type Purpose = new | amend(RaceNumber) | rerun(RaceNumber)
@@ -32,6 +32,14 @@ pub fn Problem.message(self) -> Text {
 }
 
 pub fn amending(number: RaceNumber, race: Race) -> RaceDraft {
+  claim result.purpose == :amend(number)
+  claim result.before.reads_as(race.before) and result.after.reads_as(race.after)
+
+  // A form that's saved untouched gives the race back. `enter` keeps its mark of being set aside.
+  claim if result.race() returns saved {
+    saved == Race { ..race, note: race.note.trim(), is_set_aside: false }
+  }
+
   RaceDraft {
     purpose: :amend(number),
     first: race.first,
@@ -56,7 +64,22 @@ fn read_time(typed: Str) -> Time {
   stopwatch.parse(typed) else fail Problem.unreadable_time(typed)
 }
 
+spec fn PieceDraft.reads_as(self, piece: Piece) -> Bool {
+  stopwatch.parse(@boat_a) == piece.boat_a and stopwatch.parse(@boat_b) == piece.boat_b
+}
+
 pub fn RaceDraft.race(self) -> Race {
+  // Each part of the race comes from its own field, so changing one field changes no other part.
+  claim if succeeds {
+    @first == result.first
+      and @second == result.second
+      and @before.reads_as(result.before)
+      and @after.reads_as(result.after)
+      and result.day == @day
+      and result.note == @note.trim()
+      and not result.is_set_aside
+  }
+
   (some(first), some(second)) = (@first, @second) else fail Problem.missing_rower
   if first == second { fail Problem.same_rower }
   Race {
@@ -71,6 +94,22 @@ pub fn RaceDraft.race(self) -> Race {
 
 // Enters the race that was read from this draft, and returns its number.
 pub fn RaceDraft.enter(self, race: Race, edit sheet: Sheet) -> RaceNumber {
+  claim if fails { identical(sheet, old sheet) }
+  claim if succeeds and @purpose is :amend(number) {
+    result == number
+      and differ_only_in_race(sheet, old sheet, number)
+      and sheet.races.get(number)
+        == Race { ..race, is_set_aside: (old sheet).races[number].is_set_aside }
+  }
+
+  // A new race goes in as it was typed, and sets aside only a race that it replaces.
+  claim if succeeds and @purpose is not :amend(_) {
+    sheet.races.get(result) == race and every other, was in (old sheet).races {
+      is_replaced = @purpose == :rerun(other) and @replaces_earlier
+      sheet.races.get(other) == Race { ..was, is_set_aside: was.is_set_aside or is_replaced }
+    }
+  }
+
   if @purpose is :amend(number) {
     is_set_aside = sheet.races.get(number)?.is_set_aside else false
     sheet.amend_race(number, Race { ..race, is_set_aside })
@@ -78,7 +117,12 @@ pub fn RaceDraft.enter(self, race: Race, edit sheet: Sheet) -> RaceNumber {
   }
 
   number = sheet.add_race(race)
-  if @purpose is :rerun(earlier) and @replaces_earlier { sheet.set_aside(earlier, true) }
+
+  // If another tab has undone the earlier race, its rerun is given the same number.
+  if @purpose is :rerun(earlier) and @replaces_earlier and earlier != number {
+    sheet.set_aside(earlier, true)
+  }
+
   number
 }
 

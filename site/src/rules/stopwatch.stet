@@ -31,7 +31,34 @@ fn parse_number(text: Str, most_digits: Int) -> Int? {
 
 // Writes a time as "3:24.6".
 pub fn clock(time: Time) -> Text {
-  "{time / 6000}:{(time % 6000 / 100).zero_pad(2)}.{decimals(time)}"
+  claim parse(result) == time and not result.is_blank()
+
+  (minutes, whole, fraction) = ("{time / 6000}", (time % 6000 / 100).zero_pad(2), decimals(time))
+  written = "{minutes}:{whole}.{fraction}"
+  prove is_short_number(minutes) and minutes.parse_digits(10) == time / 6000
+  prove is_short_number(whole) and whole.size == 2 and whole.parse_digits(10) == time % 6000 / 100
+  prove is_short_number(fraction)
+  prove fraction.parse_digits(10) == if fraction.size == 1 { time % 100 / 10 } else { time % 100 }
+  proof reads_by_parts(written, minutes, whole, fraction)
+  written
+}
+
+spec fn is_short_number(text: Str) -> Bool {
+  1 <= text.size <= 2 and every byte in text.bytes { '0' <= byte <= '9' }
+}
+
+// What each stage of `parse` makes of a time that `clock` wrote.
+proof fn reads_by_parts(written: Str, minutes: Str, whole: Str, fraction: Str) {
+  require is_short_number(minutes), is_short_number(whole), is_short_number(fraction)
+  require written == "{minutes}:{whole}.{fraction}"
+  claim not written.is_blank()
+  claim written.trim() == written
+  claim written.replace(",", ".") == written
+  claim written.bytes.count(byte => byte == '.') == 1
+  claim written.cut(':').0 == minutes
+  claim written.cut(':').1 is some(rest)
+    and rest.cut('.').0 == whole
+    and rest.cut('.').1 == some(fraction.bytes)
 }
 
 // Writes the size of a margin as "2.4 s", whichever way it goes.

@@ -26,6 +26,15 @@ test "a race that's set aside stops counting, and keeps its times through an edi
   expect crew(tab).has("Tess Okafor") and slip_lines(tab) == race_nine
 }
 
+test "a race that's edited and saved untouched is just as it was" {
+  tab = open_tab("/")
+  tab.click(css("#race-12"))
+  tab.click("Edit race")
+  expect tab.value("Date") == "2026-11-28" and tab.value("Note") == "Boat A caught a crab at 250 m."
+  tab.click("Save")
+  expect tab.count(css("dialog")) == 0 and tab.is_disabled("Undo")
+}
+
 test "correcting a time turns the arrow round" {
   tab = open_tab("/")
   tab.press_in(css("#race-9"), "enter")
@@ -57,4 +66,17 @@ test "a notice's Undo goes once something else has changed" {
   expect tab.is_visible("Removed race 9.") and tab.count(css(".arrow")) == 12
   tab.type("Places in the boat", "2")
   expect not tab.is_visible("Removed race 9.")
+}
+
+test "a rerun still counts if another tab has undone the race that it repeats" {
+  (tab, other) = (open_tab("/"), open_tab("/"))
+  other.click("Enter this swap's times")
+  type_times(other, ["3:33", "3:30", "3:31", "3:31"])
+  other.click("Save")
+  tab.click(css("#race-14"))
+  tab.click("Rerun")
+  type_times(tab, ["3:30", "3:31", "3:31", "3:31"])
+  other.press("ctrl+z")
+  tab.click("Save")
+  expect result_of(tab, 14) == "Race 14: Tess Okafor beat Freya Lind by 1.0 s"
 }
