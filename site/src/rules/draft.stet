@@ -126,9 +126,15 @@ pub fn RaceDraft.enter(self, race: Race, edit sheet: Sheet) -> RaceNumber {
   number
 }
 
-// Boats in a seat race finish close together, so a time that's a fifth longer than another was
+// Boats in a seat race finish close together, so a time that's over a fifth longer than another was
 // probably mistyped.
 pub fn looks_mistyped(race: Race) -> Bool {
+  spec slowest =
+    max(max(race.before.boat_a, race.before.boat_b), max(race.after.boat_a, race.after.boat_b))
+  spec fastest =
+    min(min(race.before.boat_a, race.before.boat_b), min(race.after.boat_a, race.after.boat_b))
+  claim result == (5 * (slowest - fastest) > fastest)
+
   times = race.times()
   times.any(slow => times.any(fast => slow * 5 > fast * 6))
 }

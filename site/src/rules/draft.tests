@@ -17,3 +17,23 @@ test "an edit changes only the part of a race that was touched" (
   _ = form.enter(form.race(), edit sheet)
   expect sheet.races[number] == Race { ..race, after: Piece { ..after, boat_a: 20460 } }
 }
+
+// A race whose times are all `usual`, apart from the one at `position`.
+fn with_odd_time(usual: Time, position: Int, odd: Time) -> Race {
+  var times = [usual; 4]
+  times[position] = odd
+  Race {
+    first: 1,
+    second: 2,
+    before: Piece { boat_a: times[0], boat_b: times[1] },
+    after: Piece { boat_a: times[2], boat_b: times[3] },
+  }
+}
+
+test "any of the four times looks mistyped once it's over a fifth longer than another" {
+  position = each(0..4)
+  expect not looks_mistyped(with_odd_time(20000, position, 24000))
+  expect looks_mistyped(with_odd_time(20000, position, 24001))
+  expect not looks_mistyped(with_odd_time(24000, position, 20000))
+  expect looks_mistyped(with_odd_time(24000, position, 19999))
+}

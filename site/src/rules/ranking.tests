@@ -38,6 +38,34 @@ test "a race is suspected only if other races tell against it" {
   expect Ranking(checked).suspect(checked.races, round) == 3
 }
 
+// One pair races three times, and the loop is that of the first two races.
+fn suspect_among(margins: [Int]) -> RaceNumber? {
+  sheet = sheet_of(2, margins.map(margin => (1, 2, margin)))
+  round = Chain { steps: chains.steps_of(sheet.races).filter(step => step.race == step.from) }
+  Ranking(sheet).suspect(sheet.races, round)
+}
+
+// Each three margins add up to 0, so the pair is fitted level, and a race misses by its own margin.
+test "a race is singled out only if it fits over a tenth worse than the rest of its loop" {
+  expect suspect_among([1099, -1000, -99]) is none
+  expect suspect_among([1101, -1000, -101]) == 1
+  expect suspect_among([1000, -1101, 101]) == 2
+}
+
+// The fit leans on race 3, since nothing repeats it, and so misses it by just 200, where it misses
+// race 1 by 280. But without race 3 the rest would contradict it by 700, give or take √3.5 races'
+// error, and without race 1 by 490, give or take √1.75. Those are within a tenth of each other.
+test "a race isn't cleared just because the fit bends to meet it" {
+  sheet = sheet_of(4, [(1, 2, 380), (1, 2, 20), (2, 3, 200), (3, 4, 200), (4, 1, 100)])
+  round = Chain {
+    steps: chains.steps_of(sheet.races)
+      .filter(step => step.race != 2 and step.to == step.from % 4 + 1),
+  }
+
+  expect Ranking(sheet).lead(1, 2) == 100 and Ranking(sheet).lead(2, 3) == 0
+  expect Ranking(sheet).suspect(sheet.races, round) is none
+}
+
 // A fit is the least-squares one just when no rower did better overall than it predicts, or worse.
 test "each rower's margins add up to what the ranking predicts" (drawn: List<Drawn>) {
   sheet = generated_sheet(drawn)

@@ -43,6 +43,17 @@ test "each mistake in a race is explained, and a form that's abandoned leaves no
   expect tab.value("Boat A, first piece") == ""
 }
 
+test "a time that's a minute out gets a warning, but can still be saved" {
+  tab = open_tab("/")
+  tab.click("Enter this swap's times")
+  type_times(tab, ["3:30", "4:31", "3:30", "3:30"])
+  expect tab.texts(css("#preview")) == [
+    "Tess Okafor beat Freya Lind by 61.0 s. Those times are far apart, so check them for a slip.",
+  ]
+  tab.click("Save")
+  expect result_of(tab, 14) == "Race 14: Tess Okafor beat Freya Lind by 61.0 s"
+}
+
 test "a dead heat has no arrowhead" {
   tab = open_tab("/")
   tab.click("Enter this swap's times")
