@@ -1,6 +1,6 @@
 // Who has a place in the boat as the results stand, and which swap would best settle the last one.
 import ./race { RowerId }
-import ./ranking { Ranking }
+import ./ranking { Group, Ranking }
 import ./sheet { Places, Sheet }
 
 pub table Verdict | label: Str {
@@ -71,6 +71,26 @@ pub fn Advice.pair(self) -> (RowerId, RowerId)? {
 }
 
 pub fn advise(ranking: Ranking, candidates: [RowerId], places: Places) -> Advice {
+  claim (result is :room_for_all) == (candidates.size <= places)
+
+  // The swap is always between two different rowers who are up for selection.
+  claim if result.pair() is some((one, other)) {
+    one != other and candidates.has(one) and candidates.has(other)
+  }
+
+  // A link joins two groups. It tries the fastest of the second against whoever has the last place
+  // in the first, or its slowest if it can't fill the boat.
+  claim if result is :link(one, other) {
+    ranking.lead(one, other) is none
+      and every rival in candidates { not ranking.is_ahead(rival, other) }
+  }
+
+  claim if result is :link(one, other) and candidates_by_group(ranking, candidates) returns groups {
+    groups is [first, second, ..]
+      and one == (first.get(places - 1) else first[first.size - 1])
+      and second.has(other)
+  }
+
   if candidates.size <= places { return :room_for_all }
   orders = candidates_by_group(ranking, candidates)
   order = orders[0]
@@ -81,9 +101,55 @@ pub fn advise(ranking: Ranking, candidates: [RowerId], places: Places) -> Advice
 
 // Each group's candidates, fastest first. The group that has the most of them comes first.
 pub fn candidates_by_group(ranking: Ranking, candidates: [RowerId]) -> List<List<RowerId>> {
-  orders =
-    ranking.groups.map(group => ranking.fastest_first(group).filter(it => candidates.has(it)))
+  claim every at in 1..result.size { result[at - 1].size >= result[at].size }
+  claim every order in result {
+    order.size > 0
+      and any group in ranking.groups { is_order_of(ranking, candidates, group, order) }
+  }
+
+  claim every rower in candidates {
+    if ranking.groups.any(group => group.members.has(rower)) {
+      any order in result { order.has(rower) }
+    }
+  }
+
+  claim are_apart(result)
+
+  orders = ranking.groups.map(group => order_of(ranking, candidates, group))
+  prove are_apart(orders)
   orders.filter(order => not order.is_empty()).sorted_by(order => -order.size)
+}
+
+fn order_of(ranking: Ranking, candidates: [RowerId], group: Group) -> List<RowerId> {
+  claim is_order_of(ranking, candidates, group, result)
+
+  ranking.fastest_first(group).filter(it => candidates.has(it))
+}
+
+// Whether `order` has each of a group's candidates once, and none of them after a slower one.
+spec fn is_order_of(
+  ranking: Ranking,
+  candidates: [RowerId],
+  group: Group,
+  order: [RowerId],
+) -> Bool {
+  is_complete = every rower: RowerId {
+    order.has(rower) == (group.members.has(rower) and candidates.has(rower))
+  }
+
+  is_complete and every later in 0..order.size {
+    every earlier in 0..later {
+      order[earlier] != order[later] and ranking.gap(order[earlier]) <= ranking.gap(order[later])
+    }
+  }
+}
+
+spec fn are_apart(orders: [List<RowerId>]) -> Bool {
+  every at, order in orders {
+    every other_at, other in orders {
+      at == other_at or every rower in order { not other.has(rower) }
+    }
+  }
 }
 
 fn contest(ranking: Ranking, holder: RowerId, challenger: RowerId) -> Contest {

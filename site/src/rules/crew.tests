@@ -1,4 +1,5 @@
 import ./helpers { Drawn, generated_sheet, sheet_of }
+import ./sheet { Rower }
 
 fn verdicts(sheet: Sheet, places: Places) -> List<Verdict> {
   candidates = candidates_on(sheet)
@@ -27,6 +28,30 @@ test "a rower whom no chain reaches keeps the last place open, until she's linke
   expect verdicts(sheet, 2) == [:seated, :undecided, :out, :undecided]
   expect advice(sheet, 2) == :link(2, 4)
   expect advice(sheet_of(3, []), 2) == :link(1, 2)
+}
+
+// Rowers 1 to 5 are the largest group, but only rower 1 of them is up for selection. The others
+// finish 9, 7, 8, 6 and 11, 12, 10.
+fn three_groups() -> Sheet {
+  spares = [(1, 2, 100), (1, 3, 100), (1, 4, 100), (1, 5, 100)]
+  var sheet =
+    sheet_of(12, spares + [(9, 7, 100), (7, 8, 100), (8, 6, 100), (11, 12, 100), (12, 10, 100)])
+  for spare in 2..=5 {
+    sheet.amend_rower(spare, Rower { name: "Spare {spare}", is_candidate: false })
+  }
+
+  sheet
+}
+
+test "groups are taken by how many candidates they have, and not by their size" {
+  sheet = three_groups()
+  expect candidates_by_group(Ranking(sheet), candidates_on(sheet))
+    == [[9, 7, 8, 6], [11, 12, 10], [1]]
+}
+
+test "a link is from the last place in the first group to the fastest of the second" {
+  (places, last_in) = each((1, 9), (2, 7), (3, 8), (4, 6), (7, 6))
+  expect advice(three_groups(), places) == :link(last_in, 11)
 }
 
 test "a challenger who has hardly been tested comes before one who has lost four times" {

@@ -12,6 +12,15 @@ pub type Ranking {
   gaps: Map<RowerId, Int>,
   allowance: Allowance,
 }
+  claim share_nobody(@groups)
+
+spec fn share_nobody(found: [Group]) -> Bool {
+  every at, group in found {
+    every other_at, other in found {
+      at == other_at or every rower in group.members { not other.members.has(rower) }
+    }
+  }
+}
 
 pub fn Ranking.new(sheet: Sheet) -> Ranking {
   groups = fitted_groups(sheet.rowers.keys(), sheet.races)
@@ -20,14 +29,25 @@ pub fn Ranking.new(sheet: Sheet) -> Ranking {
 
 fn fitted_groups(rowers: [RowerId], races: Map<RaceNumber, Race>) -> List<Group> {
   claim every group in result { is_whole_group(races, group.members) }
+  claim share_nobody(result)
   claim every rower in rowers {
     any group in result { group.members.has(rower) }
   }
 
   var found = List<Group>()
   for rower in rowers {
+    invariant share_nobody(found)
+    invariant every group in found { is_whole_group(races, group.members) }
+
     if found.any(group => group.members.has(rower)) { continue }
     members = group_of(races, rower)
+
+    // An earlier group that had one of these would have had this rower too.
+    prove every member in members { are_linked(races, member, rower) }
+    prove every group in found {
+      every member in members { not group.members.has(member) }
+    }
+
     counted = races.values().filter(race => not race.is_set_aside and members.has(race.first))
     found.push(Group { members, fit: Fit(members, counted) })
   }
