@@ -10,6 +10,10 @@ pub table Verdict | label: Str {
 }
 
 pub fn candidates_on(sheet: Sheet) -> List<RowerId> {
+  claim every id: RowerId {
+    result.has(id) == (sheet.rowers.get(id) is some(rower) and rower.is_candidate)
+  }
+
   sheet.rowers.filter((_, rower) => rower.is_candidate).keys()
 }
 
@@ -20,6 +24,8 @@ pub fn rank(ranking: Ranking, candidates: [RowerId], rower: RowerId) -> Int {
 
 // Where a rower would come if she lost to everyone who's level with her or not linked to her.
 fn worst_rank(ranking: Ranking, candidates: [RowerId], rower: RowerId) -> Int {
+  claim result == candidates.size - candidates.count(other => ranking.is_ahead(rower, other))
+
   candidates.count(other => not ranking.is_ahead(rower, other))
 }
 
@@ -31,14 +37,44 @@ pub fn verdict(ranking: Ranking, candidates: [RowerId], places: Places, rower: R
 // Those who have a place, in the order of `candidates`.
 pub fn seated(ranking: Ranking, candidates: [RowerId], places: Places) -> List<RowerId> {
   claim result.size <= places
+  claim every rower: RowerId {
+    result.has(rower)
+      == (candidates.has(rower) and worst_rank(ranking, candidates, rower) <= places)
+  }
 
   crew = candidates.filter(rower => verdict(ranking, candidates, places, rower) == :seated)
 
   // Whichever of them is furthest behind is ahead of none of the rest, so they all count against
   // her.
   spec last = crew.max_by(rower => ranking.gap(rower))
+  prove crew.size == candidates.count(other => crew.has(other))
+  prove if last is some(slowest) {
+    every other in crew { not ranking.is_ahead(slowest, other) }
+  }
+
   prove if last is some(slowest) { crew.size <= worst_rank(ranking, candidates, slowest) }
   crew
+}
+
+// Nobody is left out for a rower whom she's ahead of, or level with.
+pub proof fn nobody_is_passed_over(
+  ranking: Ranking,
+  candidates: [RowerId],
+  places: Places,
+  faster: RowerId,
+  slower: RowerId,
+) {
+  require candidates.has(faster)
+  require ranking.lead(faster, slower) is some(lead) and lead >= 0
+  claim if seated(ranking, candidates, places) returns crew {
+    crew.has(faster) or not crew.has(slower)
+  }
+
+  prove every other in candidates {
+    if ranking.is_ahead(slower, other) { ranking.is_ahead(faster, other) }
+  }
+
+  prove worst_rank(ranking, candidates, faster) <= worst_rank(ranking, candidates, slower)
 }
 
 // `holder` is ahead by `lead`, give or take `doubt`.
@@ -89,6 +125,19 @@ pub fn advise(ranking: Ranking, candidates: [RowerId], places: Places) -> Advice
     groups is [first, second, ..]
       and one == (first.get(places - 1) else first[first.size - 1])
       and second.has(other)
+  }
+
+  // Otherwise the swap reaches across the cut, so that it could change the crew.
+  claim if result is :settle(last_place, _)
+      and candidates_by_group(ranking, candidates) returns groups {
+    groups is [only]
+      and only.get(places - 1) == last_place.holder
+      and only.get(places) == last_place.challenger
+  }
+
+  claim if result is :settle(last_place, swap) {
+    (last_in, first_out) = (ranking.gap(last_place.holder), ranking.gap(last_place.challenger))
+    ranking.gap(swap.holder) <= last_in <= first_out <= ranking.gap(swap.challenger)
   }
 
   if candidates.size <= places { return :room_for_all }
@@ -159,6 +208,8 @@ fn contest(ranking: Ranking, holder: RowerId, challenger: RowerId) -> Contest {
 
 // The pair, one in the boat and one out of it, whose order one more race is likeliest to overturn.
 fn likeliest_upset(ranking: Ranking, inside: [RowerId], outside: [RowerId]) -> Contest {
+  claim inside.has(result.holder) and outside.has(result.challenger)
+
   // The pair at the cut comes first, so that it wins a tie.
   contests =
     inside.reversed().flat_map(holder => outside.map(other => contest(ranking, holder, other)))

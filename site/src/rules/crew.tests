@@ -82,6 +82,17 @@ test "nobody is seated over a faster rower, and the advice is about the cut" (
   }
 }
 
+// One more race moves a lead whose variance is v by v / √(1 + v) races' error. That's 0.707 for the
+// pair at the cut, and 1.155 for a pair two races apart, so 1.0 s there is as shaky as 1.633 s
+// here.
+test "a pair further from the cut is suggested just when its lead is the shakier" {
+  (extra, is_shakier) = each((63, true), (64, false))
+  below = advice(sheet_of(3, [(1, 2, 100), (2, 3, extra)]), 1)
+  expect below.pair() == some(if is_shakier { (1, 3) } else { (1, 2) })
+  above = advice(sheet_of(3, [(1, 2, extra), (2, 3, 100)]), 2)
+  expect above.pair() == some(if is_shakier { (1, 3) } else { (2, 3) })
+}
+
 test "a lead is safe only when it's more than twice its doubt" {
   firmness =
     [50, 51, 100, 101].map(lead => Contest { holder: 1, challenger: 2, lead, doubt: 50 }.firmness())
