@@ -1,5 +1,5 @@
 // Which rowers are linked by a chain of races, and so may be ranked against each other.
-import ./race { Race, RaceNumber, RowerId }
+import ./race { Race, RaceNumber, RowerId, counted }
 
 // Whether no race that counts is between a rower in `side` and one outside it.
 pub spec fn is_cut_off(races: Map<RaceNumber, Race>, side: Set<RowerId>) -> Bool {
@@ -13,6 +13,12 @@ pub spec fn are_linked(races: Map<RaceNumber, Race>, one: RowerId, other: RowerI
   every side: Set<RowerId> {
     if is_cut_off(races, side) { side.has(one) == side.has(other) }
   }
+}
+
+pub proof fn only_counted_races_link(races: Map<RaceNumber, Race>, one: RowerId, other: RowerId) {
+  claim are_linked(counted(races), one, other) == are_linked(races, one, other)
+
+  prove every side: Set<RowerId> { is_cut_off(counted(races), side) == is_cut_off(races, side) }
 }
 
 // A rower, and everyone whom a chain links her to.

@@ -36,6 +36,17 @@ pub fn Race.times(self) -> List<Time> {
 
 pub fn Race.involves(self, rower: RowerId) -> Bool { @first == rower or @second == rower }
 
+// The races that aren't set aside.
+pub fn counted(races: Map<RaceNumber, Race>) -> Map<RaceNumber, Race> {
+  claim result.entry_list() == races.entry_list().filter(entry => not entry.value.is_set_aside)
+  claim every number: RaceNumber {
+    result.get(number)
+      == if races.get(number)?.is_set_aside == true { none } else { races.get(number) }
+  }
+
+  races.filter((_, race) => not race.is_set_aside)
+}
+
 // The time that a rower spent racing, in one boat and then in the other.
 spec fn time_rowed(race: Race, rower: RowerId) -> Int {
   if rower == race.first {

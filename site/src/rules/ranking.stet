@@ -1,8 +1,8 @@
 // Ranks each linked group by itself. Every comparison of two rowers goes through `Ranking.lead`.
 import ./chains { Chain }
 import ./fit { Fit }
-import ./groups { are_linked, group_of }
-import ./race { Race, RaceNumber, RowerId }
+import ./groups { are_linked, group_of, only_counted_races_link }
+import ./race { Race, RaceNumber, RowerId, counted }
 import ./sheet { Allowance, Sheet }
 
 pub type Group { pub readonly members: Set<RowerId>, fit: Fit }
@@ -23,7 +23,7 @@ spec fn share_nobody(found: [Group]) -> Bool {
 }
 
 pub fn Ranking.new(sheet: Sheet) -> Ranking {
-  groups = fitted_groups(sheet.rowers.keys(), sheet.races)
+  groups = fitted_groups(sheet.rowers.keys(), counted(sheet.races))
   Ranking { gaps: gaps_in(groups), groups, allowance: sheet.allowance }
 }
 
@@ -48,8 +48,8 @@ fn fitted_groups(rowers: [RowerId], races: Map<RaceNumber, Race>) -> List<Group>
       every member in members { not group.members.has(member) }
     }
 
-    counted = races.values().filter(race => not race.is_set_aside and members.has(race.first))
-    found.push(Group { members, fit: Fit(members, counted) })
+    theirs = races.values().filter(race => members.has(race.first))
+    found.push(Group { members, fit: Fit(members, theirs) })
   }
 
   found.sorted_by(group => -group.members.size)
@@ -92,6 +92,21 @@ pub proof fn only_linked_rowers_are_ranked(sheet: Sheet, one: RowerId, other: Ro
       (lead is not none) == are_linked(sheet.races, one, other)
     }
   }
+
+  only_counted_races_link(sheet.races, one, other)
+}
+
+// Two sheets have the very same fit, whatever races either has set aside.
+pub proof fn only_counted_races_are_fitted(one: Sheet, other: Sheet) {
+  require one.rowers.keys() == other.rowers.keys(), one.allowance == other.allowance
+  require one.races.entry_list().filter(entry => not entry.value.is_set_aside)
+    == other.races.entry_list().filter(entry => not entry.value.is_set_aside)
+  claim if Ranking(one) returns ranking and Ranking(other) returns again {
+    identical(ranking, again)
+  }
+
+  maps_go_by_entries()
+  prove identical(counted(one.races), counted(other.races))
 }
 
 pub fn Ranking.is_ahead(self, one: RowerId, other: RowerId) -> Bool {

@@ -18,6 +18,12 @@ test "setting aside the only link parts a group" {
   expect Ranking(sheet).lead(1, 3) is none
 }
 
+test "a race that's set aside moves neither a lead nor its doubt" {
+  var sheet = sheet_of(2, [(1, 2, 100), (2, 1, 900)])
+  sheet.set_aside(2, true)
+  expect Ranking(sheet).lead(1, 2) == 100 and Ranking(sheet).doubt(1, 2) == 50
+}
+
 test "doubt grows along a chain, shrinks with repeats, and grows again if they disagree" {
   line = Ranking(sheet_of(5, [(1, 2, 100), (2, 3, 100), (3, 4, 100), (4, 5, 100)]))
   expect line.doubt(1, 2) == 50 and line.doubt(1, 5) == 100
