@@ -103,6 +103,10 @@ pub spec fn differ_only_in_race(one: Sheet, other: Sheet, number: RaceNumber) ->
     and agree_except(one.races, other.races, number)
 }
 
+pub spec fn differ_only_in_boxes(one: Sheet, other: Sheet) -> Bool {
+  identical(one, Sheet { ..other, spots: one.spots })
+}
+
 pub fn Sheet.add_rower(edit self, rower: Rower, spot: Spot) -> RowerId {
   spec is_free = every _, other in old @rowers { not is_same_name(other.name, rower.name) }
   claim succeeds == (fits_a_box(rower.name) and is_free and old @next_rower < number_limit)
@@ -155,7 +159,7 @@ fn Sheet.check_name(self, id: RowerId, name: Str) {
 }
 
 pub fn Sheet.move_box(edit self, id: RowerId, spot: Spot) {
-  claim identical(self, Sheet { ..old self, spots: @spots })
+  claim differ_only_in_boxes(self, old self)
   claim if @rowers.has(id) { @spots.get(id) == spot }
   claim agree_except(@spots, old @spots, id)
 

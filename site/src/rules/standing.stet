@@ -2,7 +2,7 @@
 import ./crew { Verdict }
 import ./race { RowerId }
 import ./ranking { Ranking }
-import ./sheet { Sheet }
+import ./sheet { Sheet, differ_only_in_boxes }
 
 pub data Standing {
   // Such as "3". If the candidates are in several groups it's "B3", so that nobody reads across
@@ -32,6 +32,15 @@ pub fn of_everyone(sheet: Sheet, ranking: Ranking) -> Map<RowerId, Standing> {
   }
 
   standings
+}
+
+// These three results are worked out from a whole sheet. The crew, the advice, the chains and the
+// stamps come from them, the races and the settings, and so never see a box.
+pub proof fn boxes_change_no_result(one: Sheet, other: Sheet, ranking: Ranking) {
+  require differ_only_in_boxes(one, other)
+  claim if Ranking(one) returns ranked and Ranking(other) returns again { identical(ranked, again) }
+  claim crew.candidates_on(one) == crew.candidates_on(other)
+  claim identical(of_everyone(one, ranking), of_everyone(other, ranking))
 }
 
 // A to Z, and then AA, BB and so on.

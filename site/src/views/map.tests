@@ -1,5 +1,8 @@
+import json
 import test_tabs { BrowserTab, css, open_tab, wait }
-import ../page_helpers { result_of, slip_lines, type_times }
+import ../page_helpers { choose, result_of, slip_lines, type_times }
+import ../rules/sample
+import ../rules/sheet { Spot }
 
 with test_tabs
 
@@ -28,6 +31,22 @@ test "dragging a box moves it and its arrows, changes no result, and is undone i
   expect tab.texts(css("#map text, aside")) == figures
   tab.click("Undo")
   expect place_of(tab, 4) == "translate(120 385)" and tab.is_disabled("Undo")
+}
+
+test "every result on the page is the same, wherever the boxes are" {
+  tab = open_tab("/")
+  choose(tab, "Tess Okafor")
+  choose(tab, "Freya Lind")
+  shown = tab.screen()
+  var moved = sample.squad()
+  is_heaped = each(true, false)
+  for id, spot in sample.squad().spots {
+    opposite = Spot { x: 1000 - spot.x, y: 660 - spot.y }
+    moved.move_box(id, if is_heaped { Spot { x: 880, y: 275 } } else { opposite })
+  }
+
+  tab.store(:local, "sheet", json.encode(moved))
+  expect place_of(tab, 4) == "translate(880 275)" and tab.screen() == shown
 }
 
 test "a drag that's interrupted changes nothing" {
