@@ -1,11 +1,11 @@
 // The sheet that's open. Every change to it is saved in the browser, and can be undone.
 import storage
-import extra/undo { History }
 import widgets/toasts
 import ../rules/sample
 import ../rules/sheet { Sheet }
+import ../rules/undoing { History }
 
-var history = History<Sheet>.new()
+var history: History = undoing.no_history()
 
 // Undo would erase another tab's work, so the history ends whenever that arrives.
 live saved = storage.slot("sheet", sample.squad(), on.outside_change: forget_history())

@@ -29,6 +29,32 @@ test "undo restores a removed rower with every link, even one that's set aside" 
   expect tab.texts(css("#map text")) == shown
 }
 
+test "undo goes back through several removals and what came between, and redo repeats them" {
+  tab = open_tab("/")
+  tab.type("A race may be off by", "1.0 s")
+  var versions: List<Text?> = [tab.stored(:local, "sheet")]
+  for at, name in ["Tess Okafor", "Hana Sato", "Imogen Hale"] {
+    choose(tab, name)
+    tab.click("Remove rower")
+    versions.push(tab.stored(:local, "sheet"))
+    tab.type("Places in the boat", "{at + 1}")
+    versions.push(tab.stored(:local, "sheet"))
+  }
+
+  expect tab.count(css(".arrow")) == 6 and tab.value("A race may be off by") == "100"
+  tab.focus(css("#rower-2"))
+  for version in reverse versions[..versions.size - 1] {
+    tab.press("ctrl+z")
+    expect tab.stored(:local, "sheet") == version
+  }
+
+  expect tab.count(css(".arrow")) == 13
+  for version in versions[1..] {
+    tab.click("Redo")
+    expect tab.stored(:local, "sheet") == version
+  }
+}
+
 test "a rower who isn't up for selection gives up her place, and keeps her races" {
   tab = open_tab("/")
   choose(tab, "Maeve Doyle")
