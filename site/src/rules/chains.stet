@@ -10,6 +10,15 @@ pub data Chain { steps: List<Step> }
 // How much faster the chain says that its first rower is than its last.
 pub fn Chain.lead(self) -> Int { @steps.sum(step => step.lead) }
 
+// Whether the chain goes from one rower to the other without a break, by some of `steps`.
+pub spec fn Chain.runs(self, steps: [Step], from: RowerId, to: RowerId) -> Bool {
+  if @steps.is_empty() { return from == to }
+  @steps[0].from == from
+    and @steps[@steps.size - 1].to == to
+    and (every at in 1..@steps.size { @steps[at - 1].to == @steps[at].from })
+    and every step in @steps { steps.has(step) }
+}
+
 pub fn Chain.races(self) -> List<RaceNumber> { @steps.map(step => step.race) }
 
 pub fn Chain.visits(self, rower: RowerId) -> Bool {
@@ -21,9 +30,16 @@ pub fn Chain.followed_by(self, step: Step) -> Chain { Chain { steps: @steps + [s
 // Both ways across each race that counts.
 pub fn steps_of(races: Map<RaceNumber, Race>) -> List<Step> {
   claim every step in result { is_counted_result(races, step) }
+  claim every step: Step {
+    if is_counted_result(races, step) { result.has(step) }
+  }
 
   var steps = List<Step>()
   for number, race in races {
+    invariant every step: Step {
+      if is_counted_result(races, step) and not _rest.has(step.race) { steps.has(step) }
+    }
+
     if race.is_set_aside { continue }
     steps.push(Step { race: number, from: race.first, to: race.second, lead: race.swing() })
     steps.push(Step { race: number, from: race.second, to: race.first, lead: -race.swing() })
@@ -46,10 +62,15 @@ type Partial { chain: Chain, at: RowerId, least_size: Int }
 // The `most` shortest chains between two different rowers that pass nobody twice, shortest first.
 // A busy sheet has millions, so only those that are known to lead somewhere are followed.
 pub fn between(races: Map<RaceNumber, Race>, from: RowerId, to: RowerId, most: Int) -> List<Chain> {
+  claim every chain in result { chain.runs(steps_of(races), from, to) }
+
   steps = steps_of(races)
   var found = List<Chain>()
   var open: List<Partial> = [Partial { chain: Chain { steps: [] }, at: from, least_size: 0 }]
   while found.size < most and not open.is_empty() {
+    invariant every chain in found { chain.runs(steps, from, to) }
+    invariant every partial in open { partial.chain.runs(steps, from, partial.at) }
+
     open.sort_by(partial => (partial.least_size, -partial.chain.steps.size))
     best = open.remove(0)
     if best.at == to { found.push(best.chain) } else { open.append(ways_on(best, steps, to)) }
@@ -59,6 +80,12 @@ pub fn between(races: Map<RaceNumber, Race>, from: RowerId, to: RowerId, most: I
 }
 
 fn ways_on(partial: Partial, steps: [Step], goal: RowerId) -> List<Partial> {
+  claim every from: RowerId {
+    if partial.chain.runs(steps, from, partial.at) {
+      every way in result { way.chain.runs(steps, from, way.at) }
+    }
+  }
+
   unused = steps.filter(step => step.to != partial.at and not partial.chain.visits(step.to))
   distances = distances_from(goal, unused)
   unused.filter(step => step.from == partial.at).filter_map(step => {

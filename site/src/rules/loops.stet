@@ -14,6 +14,10 @@ pub fn allowed(round: Chain, allowance: Allowance) -> Int { round.steps.size * a
 
 fn excess(round: Chain, allowance: Allowance) -> Int { round.lead() - allowed(round, allowance) }
 
+spec fn is_loop(round: Chain, steps: [Step]) -> Bool {
+  round.steps.first() is some(step) and round.runs(steps, step.from, step.from)
+}
+
 // The loops to stamp, shortest and then worst first, each taken the way that makes its lead
 // positive.
 //
@@ -22,13 +26,20 @@ fn excess(round: Chain, allowance: Allowance) -> Int { round.lead() - allowed(ro
 // that's no longer.
 pub fn to_stamp(races: Map<RaceNumber, Race>, allowance: Allowance) -> List<Chain> {
   claim every round in result { round.lead() > round.steps.size * allowance }
+  claim every round in result { is_loop(round, chains.steps_of(races)) }
 
+  steps = chains.steps_of(races)
   var stamped = List<Chain>(), marked = Set<RaceNumber>()
   loop {
-    unmarked = chains.steps_of(races).filter(step => not marked.has(step.race))
+    invariant every round in stamped { is_loop(round, steps) }
+
+    unmarked = steps.filter(step => not marked.has(step.race))
     failing = shortest_failing(unmarked, allowance)
+    prove every round in failing { is_loop(round, steps) }
     if failing.is_empty() { return stamped }
     for round in failing.sorted_by(round => -round.lead()) {
+      invariant every other in stamped { is_loop(other, steps) }
+
       if round.steps.all(step => marked.has(step.race)) { continue }
       marked.extend(round.races())
       stamped.push(round)
@@ -39,15 +50,22 @@ pub fn to_stamp(races: Map<RaceNumber, Race>, allowance: Allowance) -> List<Chai
 // For each start and end, the walk of a given length that has the greatest lead.
 type Walks = Map<(RowerId, RowerId), Chain>
 
+spec fn join_their_ends(walks: Walks, steps: [Step]) -> Bool {
+  every ends, walk in walks { walk.runs(steps, ends.0, ends.1) }
+}
+
 // Of the failing loops that have the fewest races, the worst that begins with each step. None
 // passes a rower twice, since it would then split into two shorter loops, and one of those would
 // fail too.
 fn shortest_failing(steps: [Step], allowance: Allowance) -> List<Chain> {
   claim every round in result { round.lead() > round.steps.size * allowance }
+  claim every round in result { is_loop(round, steps) }
 
   rowers = Set.of(steps.map(step => step.from)).keys()
   var walks: Walks = Map.of(rowers, rower => ((rower, rower), Chain { steps: [] }))
   for _ in 1..rowers.size {
+    invariant join_their_ends(walks, steps)
+
     walks = lengthened(walks, rowers, steps)
     rounds = steps.filter_map(step => Chain {
       steps: [step] + (try walks.get((step.to, step.from))).steps,
@@ -61,6 +79,9 @@ fn shortest_failing(steps: [Step], allowance: Allowance) -> List<Chain> {
 }
 
 fn lengthened(walks: Walks, rowers: [RowerId], steps: [Step]) -> Walks {
+  proved require join_their_ends(walks, steps)
+  claim join_their_ends(result, steps)
+
   var longer: Walks = Map()
   for start in rowers {
     for step in steps {
