@@ -103,3 +103,7 @@ test "of two swaps that are equally good, the one at the cut is suggested" {
   sheet = sheet_of(3, [(1, 3, 100), (2, 3, 100)])
   expect advice(sheet, 2) is :settle(last_place, swap) and swap == last_place
 }
+
+test "among rowers who are all level, the pair that has been tested least is suggested" {
+  expect advice(sheet_of(3, [(1, 2, 0), (2, 3, 0)]), 1).pair() == some((1, 3))
+}

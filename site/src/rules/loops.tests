@@ -14,6 +14,12 @@ test "two races between the same pair are a loop" {
   expect stamped(2, [(1, 2, 200), (2, 1, -180)]).is_empty()
 }
 
+test "stamps come shortest first, and then worst first" {
+  triangle = [(5, 6, 300), (6, 7, 300), (7, 5, 300)]
+  pairs = [(1, 2, 100), (2, 1, 100), (3, 4, 200), (4, 3, 200)]
+  expect stamped(7, triangle[..] + pairs) == [([6, 7], 400), ([4, 5], 200), ([1, 2, 3], 900)]
+}
+
 test "a long loop is found, however many ways there are round it" {
   var races: List<(Int, Int, Int)> = [(20, 1, 100)]
   for rower in 1..20 {

@@ -24,6 +24,14 @@ test "a race that's set aside moves neither a lead nor its doubt" {
   expect Ranking(sheet).lead(1, 2) == 100 and Ranking(sheet).doubt(1, 2) == 50
 }
 
+// Rowers 2 and 3 are each fitted half a hundredth from a whole one, where noise could part them.
+test "rowers with the same results are level, and are listed in the order that they were added" {
+  margin = each(1..60)
+  twins = [(1, 3, margin), (1, 3, margin + 1), (1, 2, margin), (1, 2, margin + 1), (2, 3, 0)]
+  ranking = Ranking(sheet_of(3, twins))
+  expect ranking.lead(2, 3) == 0 and ranking.fastest_first(ranking.groups[0]) == [1, 2, 3]
+}
+
 test "doubt grows along a chain, shrinks with repeats, and grows again if they disagree" {
   line = Ranking(sheet_of(5, [(1, 2, 100), (2, 3, 100), (3, 4, 100), (4, 5, 100)]))
   expect line.doubt(1, 2) == 50 and line.doubt(1, 5) == 100
