@@ -1,5 +1,7 @@
 import json
 import test_tabs { css, open_blank_tab, open_tab }
+import ./page_helpers { choose, crew, open_with, slip_lines }
+import ./rules/helpers { sheet_of }
 import ./rules/sample
 
 with test_tabs
@@ -32,6 +34,29 @@ test "the boat and the next swap follow the number of places" {
 
   tab.type("Places in the boat", "8")
   expect tab.has_text(css("#next-swap"), "There's nothing to settle")
+}
+
+test "no part of the page gives a dead heat a winner" {
+  var level = sheet_of(3, [(2, 3, 0), (2, 1, 300)])
+  level.places = 1
+  tab = open_with(level)
+  expect crew(tab) == ["Open place"]
+  expect tab.is_visible("Rower 2 and Rower 3 are level for the last place.")
+  expect tab.texts(css("#merit tbody tr:has(.gap)"))
+    == ["1 Rower 2 0.0 s 1–0 Undecided", "1 Rower 3 0.0 s 0–0 Undecided", "3 Rower 1 3.0 s 0–1 Out"]
+
+  expect tab.texts(css("#notebook td.typed")) == ["Level", "Rower 2"]
+  choose(tab, "Rower 2")
+  expect slip_lines(tab) == ["Level with Rower 3 Race 1", "Beat Rower 1 by 3.0 s Race 2"]
+  choose(tab, "Rower 3")
+  expect tab.texts(css(".chain > button")) == ["Head to head, in race 1 Level"]
+  expect slip_lines(tab) == ["No. 1 Rower 2 tied with Rower 3 0.0 s", "Adds up to 0.0 s"]
+}
+
+test "an unusual allowance from a file is shown as it is" {
+  var unusual = sample.squad()
+  unusual.allowance = 42
+  expect open_with(unusual).value("A race may be off by") == "42"
 }
 
 test "the particulars are saved, and can be undone and redone" {

@@ -1,4 +1,13 @@
-import test_tabs { BrowserTab, css }
+import json
+import test_tabs { BrowserTab, css, open_blank_tab }
+import ./rules/sheet { Sheet }
+
+pub fn open_with(saved: Sheet) -> BrowserTab {
+  tab = open_blank_tab()
+  tab.store(:local, "sheet", json.encode(saved))
+  tab.visit("/")
+  tab
+}
 
 // The times are boat A's and boat B's in the first piece, and then theirs in the second.
 pub fn type_times(tab: BrowserTab, times: [Str]) {

@@ -78,6 +78,14 @@ test "a box follows the pointer when the map is zoomed, and the arrow keys move 
   expect place_of(tab, 5) == "translate(500 280)"
 }
 
+test "each arrow key moves a box its own way" {
+  tab = open_tab("/")
+  for (key, place) in [("left", "610 255"), ("down", "610 275"), ("right", "630 275")] {
+    tab.press_in(css("#rower-5"), key)
+    expect place_of(tab, 5) == "translate({place})"
+  }
+}
+
 test "an arrow points the way that its times say, and not the way that it was drawn" {
   tab = open_tab("/")
   carry(tab, "#handle-4", 120.0, 605.0)

@@ -51,4 +51,6 @@ test "choosing one of a pair again lets her go, and choosing a third starts afre
   expect tab.texts(css(".box[aria-pressed=true] .name")) == ["Priya Nair"]
   for name in ["Hana Sato", "Nell Ashby"] { choose(tab, name) }
   expect tab.texts(css(".box[aria-pressed=true] .name")) == ["Nell Ashby"]
+  for name in ["Hana Sato", "Hana Sato"] { choose(tab, name) }
+  expect tab.texts(css(".box[aria-pressed=true] .name")) == ["Nell Ashby"]
 }

@@ -1,4 +1,4 @@
-import test_tabs { css, open_tab }
+import test_tabs { css, open_blank_tab, open_tab }
 import ../page_helpers { choose, crew, result_of, type_times }
 
 with test_tabs
@@ -52,6 +52,16 @@ test "a time that's a minute out gets a warning, but can still be saved" {
   ]
   tab.click("Save")
   expect result_of(tab, 14) == "Race 14: Tess Okafor beat Freya Lind by 61.0 s"
+}
+
+// A test's clock starts on 1 March at 09:00 UTC, when it's still February in Hawaii.
+test "a new race is dated by the coach's own calendar" {
+  (zone, today) = each(("Europe/London", "2027-03-01"), ("Pacific/Honolulu", "2027-02-28"))
+  tab = open_blank_tab()
+  tab.set_time_zone(zone)
+  tab.visit("/")
+  tab.click("Record race")
+  expect tab.value("Date") == today
 }
 
 test "a dead heat has no arrowhead" {

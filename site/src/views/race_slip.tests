@@ -35,6 +35,13 @@ test "a race that's edited and saved untouched is just as it was" {
   expect tab.count(css("dialog")) == 0 and tab.is_disabled("Undo")
 }
 
+test "a race's slip says which boat won each piece" {
+  tab = open_tab("/")
+  tab.click(css("#race-3"))
+  expect tab.texts(css("#slip .total"))
+    == ["First piece Boat A by 2.1 s", "Second piece Boat B by 1.0 s"]
+}
+
 test "correcting a time turns the arrow round" {
   tab = open_tab("/")
   tab.press_in(css("#race-9"), "enter")

@@ -25,6 +25,14 @@ test "a stamp shows its loop's sum, and setting the suspect aside clears it" {
   expect tab.has_text(css("#next-swap"), "from Tess Okafor by 0.16 s, give or take 0.51 s")
 }
 
+test "a stamp's rerun is of the race that it singles out" {
+  tab = open_tab("/")
+  tab.click("Rerun: Freya Lind, Hana Sato, Carys Bevan")
+  tab.click("Rerun race 9")
+  expect tab.texts(css("dialog h2")) == ["Rerun of race 9"]
+  expect tab.texts(css("dialog small"))[..2] == ["with Carys Bevan", "with Freya Lind"]
+}
+
 test "the allowance decides which loops are stamped" {
   tab = open_tab("/")
   tab.type("A race may be off by", "1.5 s")

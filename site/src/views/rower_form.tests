@@ -1,5 +1,7 @@
+import json
 import test_tabs { css, open_tab }
-import ../page_helpers { crew }
+import ../page_helpers { choose, crew }
+import ../rules/sample
 
 with test_tabs
 
@@ -28,4 +30,21 @@ test "a name that's blank or taken is refused, and nothing changes" {
     and tab.value("Name") == "hana sato"
   tab.click("Cancel")
   expect tab.count(css(".box")) == 10 and tab.is_disabled("Undo")
+}
+
+test "renaming a spare doesn't put her up for selection, and changes nothing else" {
+  tab = open_tab("/")
+  choose(tab, "Nell Ashby")
+  tab.click("Edit rower")
+  tab.type("Name", " Nell Quill ")
+  tab.click("Save")
+  expect tab.stored(:local, "sheet") == json.encode(sample.squad()).replace("Ashby", "Quill")
+}
+
+test "a shortcut doesn't reach the sheet from an open form" {
+  tab = open_tab("/")
+  choose(tab, "Nell Ashby")
+  tab.click("Edit rower")
+  tab.press_in("Cancel", "delete")
+  expect tab.count(css(".box")) == 10
 }

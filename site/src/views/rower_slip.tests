@@ -13,6 +13,8 @@ test "a rower's slip gives each race from her side" {
   ]
   tab.press("escape")
   expect not tab.is_visible(css("#slip"))
+  choose(tab, "Tess Okafor")
+  expect tab.texts(css("#slip .struck")) == ["Beat Imogen Hale by 5.8 s"]
 }
 
 test "undo restores a removed rower with every link, even one that's set aside" {

@@ -40,6 +40,14 @@ test "a sheet of the coach's own is replaced only if she agrees, and Undo brings
   expect crew(tab).size == 2
 }
 
+test "what was chosen on one sheet isn't carried over to the next" {
+  tab = open_tab("/")
+  tab.click(css("#race-9"))
+  expect tab.is_visible(css("#slip"))
+  pick(tab, "Load the sample squad")
+  expect not tab.is_visible(css("#slip"))
+}
+
 test "a saved file opens in another browser, and a damaged one is refused" {
   tab = open_tab("/")
   tab.type("Places in the boat", "2")
