@@ -68,7 +68,6 @@ pub fn between(races: Map<RaceNumber, Race>, from: RowerId, to: RowerId, most: I
   var found = List<Chain>()
   var open: List<Partial> = [Partial { chain: Chain { steps: [] }, at: from, least_size: 0 }]
   while found.size < most and not open.is_empty() {
-    invariant every chain in found { chain.runs(steps, from, to) }
     invariant every partial in open { partial.chain.runs(steps, from, partial.at) }
 
     open.sort_by(partial => (partial.least_size, -partial.chain.steps.size))

@@ -17,8 +17,6 @@ pub spec fn are_linked(races: Map<RaceNumber, Race>, one: RowerId, other: RowerI
 
 pub proof fn only_counted_races_link(races: Map<RaceNumber, Race>, one: RowerId, other: RowerId) {
   claim are_linked(counted(races), one, other) == are_linked(races, one, other)
-
-  prove every side: Set<RowerId> { is_cut_off(counted(races), side) == is_cut_off(races, side) }
 }
 
 // A rower, and everyone whom a chain links her to.

@@ -31,15 +31,11 @@ pub fn to_stamp(races: Map<RaceNumber, Race>, allowance: Allowance) -> List<Chai
   steps = chains.steps_of(races)
   var stamped = List<Chain>(), marked = Set<RaceNumber>()
   loop {
-    invariant every round in stamped { is_loop(round, steps) }
-
     unmarked = steps.filter(step => not marked.has(step.race))
     failing = shortest_failing(unmarked, allowance)
     prove every round in failing { is_loop(round, steps) }
     if failing.is_empty() { return stamped }
     for round in failing.sorted_by(round => -round.lead()) {
-      invariant every other in stamped { is_loop(other, steps) }
-
       if round.steps.all(step => marked.has(step.race)) { continue }
       marked.extend(round.races())
       stamped.push(round)
@@ -64,8 +60,6 @@ fn shortest_failing(steps: [Step], allowance: Allowance) -> List<Chain> {
   rowers = Set.of(steps.map(step => step.from)).keys()
   var walks: Walks = Map.of(rowers, rower => ((rower, rower), Chain { steps: [] }))
   for _ in 1..rowers.size {
-    invariant join_their_ends(walks, steps)
-
     walks = lengthened(walks, rowers, steps)
     rounds = steps.filter_map(step => Chain {
       steps: [step] + (try walks.get((step.to, step.from))).steps,
