@@ -1,7 +1,7 @@
 // A race as it's being typed in.
 import time { Date }
 import ./race { Piece, Race, RaceNumber, RowerId }
-import ./sheet { Refusal, Sheet, differ_only_in_race }
+import ./sheet { Refusal, Sheet, agree_apart_from_races, differ_only_in_race }
 import ./stopwatch { Time, clock }
 
 pub type Purpose = new | amend(RaceNumber) | rerun(RaceNumber)
@@ -94,7 +94,7 @@ pub fn RaceDraft.race(self) -> Race {
 
 // Enters the race that was read from this draft, and returns its number.
 pub fn RaceDraft.enter(self, race: Race, edit sheet: Sheet) -> RaceNumber {
-  claim if fails { identical(sheet, old sheet) }
+  claim if fails { identical(sheet, old sheet) } else { agree_apart_from_races(sheet, old sheet) }
   claim if succeeds and @purpose is :amend(number) {
     result == number
       and differ_only_in_race(sheet, old sheet, number)

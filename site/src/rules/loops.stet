@@ -25,7 +25,10 @@ spec fn is_loop(round: Chain, steps: [Step]) -> Bool {
 // the map. So a failing loop may go unstamped, but only if it shares a race with a stamped one
 // that's no longer.
 pub fn to_stamp(races: Map<RaceNumber, Race>, allowance: Allowance) -> List<Chain> {
-  claim every round in result { round.lead() > round.steps.size * allowance }
+  claim every round in result {
+    round.steps.sum(step => step.lead) > round.steps.size * allowance
+  }
+
   claim every round in result { is_loop(round, chains.steps_of(races)) }
 
   steps = chains.steps_of(races)

@@ -103,6 +103,10 @@ pub spec fn differ_only_in_race(one: Sheet, other: Sheet, number: RaceNumber) ->
     and agree_except(one.races, other.races, number)
 }
 
+pub spec fn agree_apart_from_races(one: Sheet, other: Sheet) -> Bool {
+  identical(one, Sheet { ..other, races: one.races, next_race: one.next_race })
+}
+
 pub spec fn differ_only_in_boxes(one: Sheet, other: Sheet) -> Bool {
   identical(one, Sheet { ..other, spots: one.spots })
 }
@@ -197,7 +201,7 @@ pub fn Sheet.remove_rower(edit self, id: RowerId) {
 pub fn Sheet.add_race(edit self, race: Race) -> RaceNumber {
   claim succeeds == ((old self).can_swap(race.first, race.second) and old @next_race < number_limit)
   claim if fails { identical(self, old self) } else { @races.get(result) == race }
-  claim identical(self, Sheet { ..old self, races: @races, next_race: @next_race })
+  claim agree_apart_from_races(self, old self)
   claim if succeeds {
     not (old @races).has(result) and agree_except(@races, old @races, result)
   }
