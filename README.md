@@ -23,7 +23,10 @@ To begin your own, choose **Sheet → Start a blank sheet**.
   undoes. Record race and Edit race do what dragging an arrow does.
 
 The sheet is kept in the browser, and can be printed or saved to a file. Undo lasts until the page is
-reloaded, or another tab changes the sheet.
+reloaded, or another tab changes the sheet. If two tabs edit one race or rower at once, the form that's
+saved last wins. A file that breaks a rule of the sheet, as with two rowers of one name, isn't opened. If
+the sheet in the browser breaks one, the page says so and shows the sample, and the next save keeps the
+old text in local storage, under `sheet.unread`.
 
 ## How it decides
 
@@ -35,23 +38,33 @@ reloaded, or another tab changes the sheet.
 - **A loop fails** if it misses by more than its races may be off by, which is 0.5 s each unless you change
   it. One bad race spoils many loops, so a failing loop may go unstamped if it shares a race with a stamped
   one that's no longer.
-- **The next swap** links two groups, if the candidates are in several. Otherwise it's the pair, one in the
-  boat and one out, whose order one more race is likeliest to overturn.
+- **A race is singled out** in a stamped loop if it fits the other results over a tenth worse than any
+  other race in that loop.
+- **The next swap** links the two groups that have the most candidates, if they're in several. The fastest
+  of the second races whoever has the last place in the first, or its slowest if it can't fill the boat.
+  Otherwise it's the pair, one in the boat and one out, whose order one more race is likeliest to overturn.
 
 ## The rules that it keeps
 
 | Rule | Proved | Only tested |
 |-|-|-|
-| An arrow follows from its times. | The winner is the rower whose two boats took less time, and the margin is how much less. Adding the same time to both runs of a hull, or to both boats in a piece, changes neither. | Reading typed times, and drawing the arrow that way round. |
-| Moving boxes changes no result. | A move changes no rower, race or setting, and moves no other box. | That no result depends on where a box is. |
-| Rowers with no chain between them aren't ranked against each other. | The ranking gives a margin between two rowers exactly when races that count link them. | The size of that margin, and that the page shows each group apart. |
-| A race that's set aside keeps its times. | Setting it aside or counting it again changes only that mark on it, and alters no other race. It links nobody, and is never among the steps from which chains and loops are built. | That it's left out of the fit. |
-| Undo restores a removed rower with every link. | Removing her takes her races and nobody else's. Every race is between two different rowers on the sheet. | Undo itself. |
-| The boat is never overfilled. | No more rowers are seated than there are places. | That they're the right ones, and which swap is suggested. |
-| Loops that fail are stamped. | Whatever is stamped has margins that add up to more than its allowance. | That it's a real loop, and that no failing loop is overlooked. |
+| An arrow follows from its times. | The winner is the rower whose two boats took less time, and the margin is how much less. Adding the same time to both runs of a hull, or to both boats in a piece, changes neither. A time that the page writes reads back the same. | Reading times that are typed in other ways, and drawing the arrow that way round. |
+| Moving boxes changes no result. | A move changes no rower, race or setting, and moves no other box. Two sheets that differ only in their boxes have the same ranking, candidates and standings. | That the page works out the crew, the next swap, the chains and the stamps from just those, the races and the settings. |
+| Rowers with no chain between them aren't ranked against each other. | The ranking gives a margin between two rowers exactly when races that count link them. Nobody is in two groups. | The size of that margin, its "give or take", and that the page shows each group apart. |
+| A race that's set aside keeps its times, and counts for nothing. | Setting it aside or counting it again changes only that mark. It links nobody, and is in no chain or stamped loop. Two sheets that differ only in the races they've set aside have the same fit. | How the page shows it. |
+| Undo restores a removed rower with every link. | Removing her takes her box and her races, and changes nothing else. Whatever came before, undoing that step brings back the very same sheet. | That the buttons and keys take those steps and save the result. Undoing several steps, redo, and what another tab does to the history. |
+| A change keeps what wasn't touched. | Adding or editing a rower, and adding, editing, reconnecting or removing a race, alter no other rower, race, box or setting. A rerun sets aside only the race that it replaces. A change that's refused changes nothing. Edit race keeps every part that isn't retyped, except for spaces at the ends of a note. | That the forms' fields are tied to the right parts, and that a race form which is filled in properly is accepted. |
+| A sheet makes sense. | Every race is between two different rowers on the sheet. Every rower has a box, and a name of at most 24 letters that isn't blank or anyone else's, in any case. Rowers and races are numbered from 1 to 999,999,999. A change is refused only if it would break one of these, or names a rower or a race that isn't there. | What the page says when it refuses. A file or a saved sheet is checked against these rules at run time, whenever it's read. |
+| The right rowers are in the boat. | No more are seated than there are places. A candidate is seated exactly when the rule for a place says so, and never over one whom the ranking puts ahead of her or level with her. | The ranks that are shown, and who is marked as in the boat, out or undecided. |
+| The next swap bears on the last place. | One is suggested exactly when candidates outnumber places, and it's between two different candidates. A link is between the two rowers described above. Any other swap reaches across the cut. | That it's the likeliest to be overturned, and how safe a lead is called. |
+| Chains are real. | Each one runs without a break from one rower to the other, by races that count and with their margins. | That the shortest are all found, and pass nobody twice. |
+| Loops that fail are stamped. | Whatever is stamped runs without a break back to its start, by races that count, and its margins add up to more than its allowance. | That it passes nobody twice, that no failing loop is overlooked, and which race is singled out. |
+| A likely slip gets a warning. | Times look mistyped exactly when the slowest is over a fifth longer than the fastest. | That the form shows the warning. |
 
-The proofs don't rule out a panic. The searches for chains and loops are tested against a slow model that
-tries every route.
+The proofs are about the functions in `rules/`, and stop where the page calls them and draws their answers.
+They're about calls that return, so they don't rule out a panic. They take Stet's own libraries, such as
+undo, at their word. The fit's arithmetic is only tested, and the searches for chains and loops are tested
+against a slow model that tries every route.
 
 ## The code
 
