@@ -30,6 +30,12 @@ test "a rower whom no chain reaches keeps the last place open, until she's linke
   expect advice(sheet_of(3, []), 2) == :link(1, 2)
 }
 
+test "two pairs who want three places are linked by their two losers" {
+  sheet = sheet_of(4, [(1, 2, 300), (3, 4, 300)])
+  expect verdicts(sheet, 3) == [:seated, :undecided, :seated, :undecided]
+  expect advice(sheet, 3) == :link(2, 4)
+}
+
 // Rowers 1 to 5 are the largest group, but only rower 1 of them is up for selection. The others
 // finish 9, 7, 8, 6 and 11, 12, 10.
 fn three_groups() -> Sheet {
