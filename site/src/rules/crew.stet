@@ -114,6 +114,12 @@ pub fn advise(ranking: Ranking, candidates: [RowerId], places: Places) -> Advice
     one != other and candidates.has(one) and candidates.has(other)
   }
 
+  // Nobody who's sure of her place is asked to link two groups.
+  claim if result is :link(one, other) {
+    verdict(ranking, candidates, places, one) != :seated
+      and verdict(ranking, candidates, places, other) != :seated
+  }
+
   // A link joins two groups. It tries the fastest of the second against whoever has the last place
   // in the first, or its slowest if it can't fill the boat.
   claim if result is :link(one, other) {

@@ -1,4 +1,4 @@
-import ./helpers { Drawn, generated_sheet, sheet_of }
+import ./helpers { Drawn, generated_sheet, sheet_of, small_squad }
 import ./sheet { Rower }
 
 fn verdicts(sheet: Sheet, places: Places) -> List<Verdict> {
@@ -58,6 +58,16 @@ test "groups are taken by how many candidates they have, and not by their size" 
 test "a link is from the last place in the first group to the fastest of the second" {
   (places, last_in) = each((1, 9), (2, 7), (3, 8), (4, 6), (7, 6))
   expect advice(three_groups(), places) == :link(last_in, 11)
+}
+
+test "a link is between two rowers whose places are both undecided" (drawn: List<Drawn>) {
+  split = each(1..small_squad)
+  sheet = generated_sheet(drawn.filter(race => (race.first <= split) == (race.second <= split)))
+  for places in 1..small_squad {
+    :link(one, other) = advice(sheet, places) else panic("no race crosses the split")
+    standing = verdicts(sheet, places)
+    expect (standing[one - 1], standing[other - 1]) == (:undecided, :undecided)
+  }
 }
 
 test "a challenger who has hardly been tested comes before one who has lost four times" {
