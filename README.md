@@ -40,9 +40,10 @@ old text in local storage, under `sheet.unread`.
   one that's no longer.
 - **A race is singled out** in a stamped loop if it fits the other results over a tenth worse than any
   other race in that loop.
-- **The next swap** links the two groups that have the most candidates, if they're in several. The fastest
-  of the second races whoever has the last place in the first, or its slowest if it can't fill the boat.
-  Otherwise it's the pair, one in the boat and one out, whose order one more race is likeliest to overturn.
+- **The next swap** links the two groups that have the most candidates, if they're in several. With the
+  boat filled from the first and then the second, the first's last rower in races the second's first rower
+  out, or its slowest if they all fit. Otherwise it's the pair, one in the boat and one out, whose order one
+  more race is likeliest to overturn.
 
 ## The rules that it keeps
 
@@ -56,7 +57,7 @@ old text in local storage, under `sheet.unread`.
 | A change keeps what wasn't touched. | Adding or editing a rower, and adding, editing, reconnecting or removing a race, alter no other rower, race, box or setting. A rerun sets aside only the race that it replaces. A change that's refused changes nothing. Edit race keeps every part that isn't retyped, except for spaces at the ends of a note. | That the forms' fields are tied to the right parts, and that a race form which is filled in properly is accepted. |
 | A sheet makes sense. | Every race is between two different rowers on the sheet. Every rower has a box, and a name of at most 24 letters that isn't blank or anyone else's, in any case. Rowers and races are numbered from 1 to 999,999,999. A change is refused only if it would break one of these, or names a rower or a race that isn't there. | What the page says when it refuses. A file or a saved sheet is checked against these rules at run time, whenever it's read. |
 | The right rowers are in the boat. | No more are seated than there are places. A candidate is seated exactly when the rule for a place says so, and never over one whom the ranking puts ahead of her or level with her. | The ranks that are shown, and who is marked as in the boat, out or undecided. |
-| The next swap bears on the last place. | One is suggested exactly when candidates outnumber places, and it's between two different candidates. A link is between the two rowers described above. Any other swap reaches across the cut. | That it's the likeliest to be overturned, and how safe a lead is called. |
+| The next swap bears on the last place. | One is suggested exactly when candidates outnumber places, and it's between two different candidates. A link is between the two rowers described above, and neither has a place yet. Any other swap reaches across the cut. | That neither rower in a link is out already, that any other swap is the likeliest to be overturned, and how safe a lead is called. |
 | Chains are real. | Each one runs without a break from one rower to the other, by races that count and with their margins. | That the shortest are all found, and pass nobody twice. |
 | Loops that fail are stamped. | Whatever is stamped runs without a break back to its start, by races that count, and its margins add up to more than its allowance. | That it passes nobody twice, that no failing loop is overlooked, and which race is singled out. |
 | A likely slip gets a warning. | Times look mistyped exactly when the slowest is over a fifth longer than the fastest. | That the form shows the warning. |

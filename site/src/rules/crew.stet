@@ -120,17 +120,13 @@ pub fn advise(ranking: Ranking, candidates: [RowerId], places: Places) -> Advice
       and verdict(ranking, candidates, places, other) != :seated
   }
 
-  // A link joins two groups. It tries the fastest of the second against whoever has the last place
-  // in the first, or its slowest if it can't fill the boat.
-  claim if result is :link(one, other) {
-    ranking.lead(one, other) is none
-      and every rival in candidates { not ranking.is_ahead(rival, other) }
-  }
-
+  // A link joins two groups. With the boat filled from the first and then the second, it tries the
+  // first's last rower in against the second's first rower out, or its slowest if they all fit.
+  claim if result is :link(one, other) { ranking.lead(one, other) is none }
   claim if result is :link(one, other) and candidates_by_group(ranking, candidates) returns groups {
     groups is [first, second, ..]
       and one == (first.get(places - 1) else first[first.size - 1])
-      and second.has(other)
+      and other == (second.get(max(places - first.size, 0)) else second[second.size - 1])
   }
 
   // Otherwise the swap reaches across the cut, so that it could change the crew.
@@ -149,9 +145,62 @@ pub fn advise(ranking: Ranking, candidates: [RowerId], places: Places) -> Advice
   if candidates.size <= places { return :room_for_all }
   orders = candidates_by_group(ranking, candidates)
   order = orders[0]
-  if orders.get(1) is some(apart) { return :link(order[min(places, order.size) - 1], apart[0]) }
+  if orders.get(1) is some(apart) {
+    (one, other) = pair_to_link(ranking, candidates, places, order, apart)
+    return :link(one, other)
+  }
+
   last_place = contest(ranking, order[places - 1], order[places])
   :settle(last_place, likeliest_upset(ranking, order[..places], order[places..]))
+}
+
+fn pair_to_link(
+  ranking: Ranking,
+  candidates: [RowerId],
+  places: Places,
+  first: [RowerId],
+  second: [RowerId],
+) -> (RowerId, RowerId) {
+  proved require candidates.size > places, first.size > 0, second.size > 0
+  proved require any group in ranking.groups { is_order_of(ranking, candidates, group, first) }
+  proved require any group in ranking.groups { is_order_of(ranking, candidates, group, second) }
+  proved require every rower in first { not second.has(rower) }
+  claim worst_rank(ranking, candidates, result.0) > places
+  claim worst_rank(ranking, candidates, result.1) > places
+
+  last_in = min(places, first.size) - 1
+  first_out = min(places - (last_in + 1), second.size - 1)
+  (one, other) = (first[last_in], second[first_out])
+
+  // Neither is ahead of any of these. They're more than a boatful, unless both are the slowest of
+  // their groups.
+  spec rivals = first[..last_in + 1] + second[..first_out + 1]
+  proof rivals_count_against(ranking, candidates, rivals, one)
+  proof rivals_count_against(ranking, candidates, rivals, other)
+  proof slowest_may_come_last(ranking, candidates, first)
+  proof slowest_may_come_last(ranking, candidates, second)
+  (one, other)
+}
+
+proof fn rivals_count_against(
+  ranking: Ranking,
+  candidates: [RowerId],
+  rivals: [RowerId],
+  rower: RowerId,
+) {
+  require rivals.all_distinct(rival => rival)
+  require every rival in rivals { candidates.has(rival) and not ranking.is_ahead(rower, rival) }
+  claim worst_rank(ranking, candidates, rower) >= rivals.size
+
+  pigeonhole(rivals, rival => rival, candidates.filter(other => not ranking.is_ahead(rower, other)))
+}
+
+proof fn slowest_may_come_last(ranking: Ranking, candidates: [RowerId], order: [RowerId]) {
+  require order.size > 0
+  require any group in ranking.groups { is_order_of(ranking, candidates, group, order) }
+  claim worst_rank(ranking, candidates, order[order.size - 1]) == candidates.size
+
+  prove every rival in candidates { not ranking.is_ahead(order[order.size - 1], rival) }
 }
 
 // Each group's candidates, fastest first. The group that has the most of them comes first.

@@ -55,9 +55,10 @@ test "groups are taken by how many candidates they have, and not by their size" 
     == [[9, 7, 8, 6], [11, 12, 10], [1]]
 }
 
-test "a link is from the last place in the first group to the fastest of the second" {
-  (places, last_in) = each((1, 9), (2, 7), (3, 8), (4, 6), (7, 6))
-  expect advice(three_groups(), places) == :link(last_in, 11)
+test "a link is from the first group's last rower in to the second's first rower out" {
+  (places, last_in, first_out) =
+    each((1, 9, 11), (2, 7, 11), (3, 8, 11), (4, 6, 11), (5, 6, 12), (6, 6, 10), (7, 6, 10))
+  expect advice(three_groups(), places) == :link(last_in, first_out)
 }
 
 test "a link is between two rowers whose places are both undecided" (drawn: List<Drawn>) {
