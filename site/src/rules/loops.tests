@@ -20,6 +20,17 @@ test "stamps come shortest first, and then worst first" {
   expect stamped(7, triangle[..] + pairs) == [([6, 7], 400), ([4, 5], 200), ([1, 2, 3], 900)]
 }
 
+test "a pair who disagree slightly don't hide a loop that's far out" {
+  races = [(1, 2, 100), (1, 2, 210), (2, 3, 500), (3, 1, 500)]
+  expect stamped(3, races) == [([1, 2], 110), ([2, 3, 4], 1210)]
+}
+
+// Race 1 would have to be too wide to spoil the triangle, and too narrow to spoil the square.
+test "a stamp doesn't hide a loop that misses the other way" {
+  races = [(1, 2, 100), (2, 3, 100), (3, 1, 100), (2, 4, -150), (4, 5, -100), (5, 1, -100)]
+  expect stamped(5, races) == [([1, 2, 3], 300), ([1, 4, 5, 6], 250)]
+}
+
 test "a long loop is found, however many ways there are round it" {
   var races: List<(Int, Int, Int)> = [(20, 1, 100)]
   for rower in 1..20 {
