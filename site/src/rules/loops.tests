@@ -1,4 +1,4 @@
-import ./helpers { Drawn, all_routes, generated_sheet, sheet_of }
+import ./helpers { Drawn, all_routes, generated_sheet, sheet_of, swap }
 
 fn stamped(rowers: Int, races: [(Int, Int, Int)]) -> List<(List<RaceNumber>, Int)> {
   to_stamp(sheet_of(rowers, races).races, 50).map(round => (round.races().sorted(), round.lead()))
@@ -74,6 +74,39 @@ test "every failing loop shares a race with a stamp that's no longer" (
       expect found.any(
         round => round.steps.size <= numbers.size and numbers.any(it => round.races().has(it))
       )
+    }
+  }
+}
+
+test "a race that's minutes out gets a stamp if it's on any loop, whatever else disagrees" (
+  drawn: List<Drawn>,
+  allowance: Allowance,
+) {
+  var sheet = generated_sheet(drawn)
+  closes_a_loop = not all_routes(sheet, 1, 2).is_empty()
+  blunder = sheet.add_race(swap(1, 2, 30_000))
+  expect to_stamp(sheet.races, allowance).any(round => round.races().has(blunder)) == closes_a_loop
+}
+
+// The most that a stamp shows a race could flatter a rower by, if the rest of its loop is sound.
+fn most_flattery(stamps: [Chain], allowance: Allowance, race: RaceNumber, rower: RowerId) -> Int {
+  through = stamps.filter(round => round.steps.any(step => (step.race, step.from) == (race, rower)))
+  through.map(round => round.lead() + (round.steps.size - 1) * allowance).max() else allowance
+}
+
+test "no loop misses by more than the stamps can account for" (drawn: List<Drawn>) {
+  (sheet, allowance) = (generated_sheet(drawn), each(0, 50))
+  found = to_stamp(sheet.races, allowance)
+  for last in chains.steps_of(sheet.races) {
+    for route in all_routes(sheet, last.to, last.from) {
+      var rower = last.to, accounted_for = 0
+      for number in route.races + [last.race] {
+        accounted_for += most_flattery(found, allowance, number, rower)
+        race = sheet.races[number]
+        rower = if race.first == rower { race.second } else { race.first }
+      }
+
+      expect route.lead + last.lead <= accounted_for
     }
   }
 }
