@@ -36,8 +36,9 @@ old text in local storage, under `sheet.unread`.
 - **A place** goes only to a rower who would keep it after losing every tie, and losing to everyone whom no
   chain reaches. So a rower who hasn't raced holds a place open, unless she isn't up for selection.
 - **A loop fails** if it misses by more than its races may be off by, which is 0.5 s each unless you change
-  it. One bad race spoils many loops, so a failing loop may go unstamped if it shares a race with a stamped
-  one that's no longer.
+  it. One bad race spoils many loops, so a failing loop may go unstamped if the races that it shares with
+  stamped ones could account for its miss. Each race in a stamped loop may be off, in that loop's direction,
+  by its whole miss plus the allowances of its other races.
 - **A race is singled out** in a stamped loop if it fits the other results over a tenth worse than any
   other race in that loop.
 - **The next swap** links the two groups that have the most candidates, if they're in several. With the
@@ -59,7 +60,7 @@ old text in local storage, under `sheet.unread`.
 | The right rowers are in the boat. | No more are seated than there are places. A candidate is seated exactly when the rule for a place says so, and never over one whom the ranking puts ahead of her or level with her. | The ranks that are shown, and who is marked as in the boat, out or undecided. |
 | The next swap bears on the last place. | One is suggested exactly when candidates outnumber places, and it's between two different candidates. A link is between the two rowers described above, and neither has a place yet. Any other swap reaches across the cut. | That neither rower in a link is out already, that any other swap is the likeliest to be overturned, and how safe a lead is called. |
 | Chains are real. | Each one runs without a break from one rower to the other, by races that count and with their margins. | That the shortest are all found, and pass nobody twice. |
-| Loops that fail are stamped. | Whatever is stamped runs without a break back to its start, by races that count, and its margins add up to more than its allowance. | That it passes nobody twice, that no failing loop is overlooked, and which race is singled out. |
+| Loops that fail are stamped. | Whatever is stamped runs without a break back to its start, by races that count, and its margins add up to more than its allowance. | That it passes nobody twice, that the stamps account for every failing loop, and which race is singled out. |
 | A likely slip gets a warning. | Times look mistyped exactly when the slowest is over a fifth longer than the fastest. | That the form shows the warning. |
 
 The proofs are about the functions in `rules/`, and stop where the page calls them and draws their answers.

@@ -12,7 +12,15 @@ pub fn races_in(round: Chain) -> List<RaceNumber> { round.races().sorted() }
 // The most that a loop may miss by.
 pub fn allowed(round: Chain, allowance: Allowance) -> Int { round.steps.size * allowance }
 
-fn excess(round: Chain, allowance: Allowance) -> Int { round.lead() - allowed(round, allowance) }
+// For each step of a stamped loop, how much more than the allowance its lead may be too great by.
+type Excuses = Map<Step, Int>
+
+fn excuse_for(step: Step, excuses: Excuses) -> Int { excuses.get(step) else 0 }
+
+fn is_accounted_for(round: Chain, allowance: Allowance, excuses: Excuses) -> Bool {
+  excess = round.lead() - allowed(round, allowance)
+  excess <= 0 or excess <= round.steps.sum(step => excuse_for(step, excuses))
+}
 
 spec fn is_loop(round: Chain, steps: [Step]) -> Bool {
   round.steps.first() is some(step) and round.runs(steps, step.from, step.from)
@@ -22,8 +30,8 @@ spec fn is_loop(round: Chain, steps: [Step]) -> Bool {
 // positive.
 //
 // One bad race spoils every long way round that includes it, and stamping all of those would bury
-// the map. So a failing loop may go unstamped, but only if it shares a race with a stamped one
-// that's no longer.
+// the map. So a failing loop may go unstamped, but only if the races that it shares with stamped
+// ones could account for its miss.
 pub fn to_stamp(races: Map<RaceNumber, Race>, allowance: Allowance) -> List<Chain> {
   claim every round in result {
     round.steps.sum(step => step.lead) > round.steps.size * allowance
@@ -32,60 +40,87 @@ pub fn to_stamp(races: Map<RaceNumber, Race>, allowance: Allowance) -> List<Chai
   claim every round in result { is_loop(round, chains.steps_of(races)) }
 
   steps = chains.steps_of(races)
-  var stamped = List<Chain>(), marked = Set<RaceNumber>()
+  var stamped = List<Chain>(), marked = Set<RaceNumber>(), excuses: Excuses = Map()
   loop {
-    unmarked = steps.filter(step => not marked.has(step.race))
-    failing = shortest_failing(unmarked, allowance)
+    failing = shortest_failing(steps, allowance, excuses)
     prove every round in failing { is_loop(round, steps) }
     if failing.is_empty() { return stamped }
     for round in failing.sorted_by(round => -round.lead()) {
-      if round.steps.all(step => marked.has(step.race)) { continue }
+      adds_no_race = round.steps.all(step => marked.has(step.race))
+      if adds_no_race and is_accounted_for(round, allowance, excuses) { continue }
       marked.extend(round.races())
+      add_excuses(edit excuses, round, allowance)
       stamped.push(round)
     }
   }
 }
 
-// For each start and end, the walk of a given length that has the greatest lead.
-type Walks = Map<(RowerId, RowerId), Chain>
-
-spec fn join_their_ends(walks: Walks, steps: [Step]) -> Bool {
-  every ends, walk in walks { walk.runs(steps, ends.0, ends.1) }
+// Any one race may be off by the whole miss, and by as much again as the others could have hidden.
+fn add_excuses(edit excuses: Excuses, round: Chain, allowance: Allowance) {
+  off_by = round.lead() + (round.steps.size - 1) * allowance
+  for step in round.steps {
+    excuses[step] = max(excuse_for(step, excuses), off_by - allowance)
+  }
 }
 
-// Of the failing loops that have the fewest races, the worst that begins with each step. None
+type Walk { chain: Chain, unexcused_lead: Int }
+
+// For each start and end, the walk of a given length that has the greatest unexcused lead.
+type Walks = Map<(RowerId, RowerId), Walk>
+
+spec fn join_their_ends(walks: Walks, steps: [Step]) -> Bool {
+  every ends, walk in walks { walk.chain.runs(steps, ends.0, ends.1) }
+}
+
+// Of the shortest loops that aren't accounted for, the worst that begins with each step. None
 // passes a rower twice, since it would then split into two shorter loops, and one of those would
-// fail too.
-fn shortest_failing(steps: [Step], allowance: Allowance) -> List<Chain> {
+// have been found first.
+fn shortest_failing(steps: [Step], allowance: Allowance, excuses: Excuses) -> List<Chain> {
   claim every round in result { round.lead() > round.steps.size * allowance }
   claim every round in result { is_loop(round, steps) }
 
   rowers = Set.of(steps.map(step => step.from)).keys()
-  var walks: Walks = Map.of(rowers, rower => ((rower, rower), Chain { steps: [] }))
+  no_steps = Walk { chain: Chain { steps: [] }, unexcused_lead: 0 }
+  var walks: Walks = Map.of(rowers, rower => ((rower, rower), no_steps))
   for _ in 1..rowers.size {
-    walks = lengthened(walks, rowers, steps)
-    rounds = steps.filter_map(step => Chain {
-      steps: [step] + (try walks.get((step.to, step.from))).steps,
-    })
-
-    failing = rounds.filter(round => excess(round, allowance) > 0)
+    walks = lengthened(walks, rowers, steps, excuses)
+    rounds = closed(walks, steps)
+    failing = rounds.filter(round => not is_accounted_for(round, allowance, excuses))
     if not failing.is_empty() { return failing }
   }
 
   []
 }
 
-fn lengthened(walks: Walks, rowers: [RowerId], steps: [Step]) -> Walks {
+// For each step, the loop that goes on by a walk back to its start.
+fn closed(walks: Walks, steps: [Step]) -> List<Chain> {
+  proved require join_their_ends(walks, steps)
+  claim every round in result { is_loop(round, steps) }
+
+  var rounds = List<Chain>()
+  for step in steps {
+    back = walks.get((step.to, step.from)) else continue
+    round = Chain { steps: [step] + back.chain.steps }
+    prove round.runs(steps, step.from, step.from)
+    rounds.push(round)
+  }
+
+  rounds
+}
+
+fn lengthened(walks: Walks, rowers: [RowerId], steps: [Step], excuses: Excuses) -> Walks {
   proved require join_their_ends(walks, steps)
   claim join_their_ends(result, steps)
 
   var longer: Walks = Map()
-  for start in rowers {
-    for step in steps {
+  for step in steps {
+    gain = step.lead - excuse_for(step, excuses)
+    for start in rowers {
       walk = walks.get((start, step.from)) else continue
       ends = (start, step.to)
-      if longer.get(ends) is some(best) and best.lead() >= walk.lead() + step.lead { continue }
-      longer[ends] = walk.followed_by(step)
+      unexcused_lead = walk.unexcused_lead + gain
+      if longer.get(ends) is some(best) and best.unexcused_lead >= unexcused_lead { continue }
+      longer[ends] = Walk { chain: walk.chain.followed_by(step), unexcused_lead }
     }
   }
 

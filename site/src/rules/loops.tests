@@ -31,6 +31,15 @@ test "a stamp doesn't hide a loop that misses the other way" {
   expect stamped(5, races) == [([1, 2, 3], 300), ([1, 4, 5, 6], 250)]
 }
 
+test "one bad race is stamped only on its shortest loops" {
+  var races: List<(Int, Int, Int)> = [(1, 2, each(900, -900))]
+  for first in 3..=6 {
+    for second in 1..first { races.push((first, second, 0)) }
+  }
+
+  expect stamped(6, races).map(((numbers, _)) => numbers.size) == [3, 3, 3, 3]
+}
+
 test "a long loop is found, however many ways there are round it" {
   var races: List<(Int, Int, Int)> = [(20, 1, 100)]
   for rower in 1..20 {

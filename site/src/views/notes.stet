@@ -38,8 +38,8 @@ pub view SmallPrint() {
       </li>
       <li>
         <strong>"A loop"</strong>
-        " fails if it misses by more than its races may be off by. A longer way round through a"
-        " stamped loop's race isn't stamped again."
+        " fails if it misses by more than its races may be off by. It may go unstamped if races"
+        " that are stamped already could account for that."
       </li>
       <li>
         <strong>"The sheet"</strong>
