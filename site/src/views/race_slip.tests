@@ -87,3 +87,38 @@ test "a rerun still counts if another tab has undone the race that it repeats" {
   tab.click("Save")
   expect result_of(tab, 14) == "Race 14: Tess Okafor beat Freya Lind by 1.0 s"
 }
+
+test "a form that was left open doesn't put back a time that another tab has corrected" {
+  (tab, other) = (open_tab("/"), open_tab("/"))
+  tab.click(css("#race-9"))
+  tab.click("Edit race")
+  tab.type("Note", "Wash")
+  other.click(css("#race-9"))
+  other.click("Edit race")
+  other.type("Boat B, second piece", "3:46.4")
+  other.click("Save")
+  tab.click("Save")
+  expect result_of(other, 9) == "Race 9: Freya Lind beat Carys Bevan by 3.1 s"
+  expect tab.has_text(css("#preview"), "has changed") and tab.value("Note") == "Wash"
+}
+
+test "a rerun doesn't set aside another race that has taken the earlier one's number" {
+  (tab, other) = (open_tab("/"), open_tab("/"))
+  other.click("Enter this swap's times")
+  type_times(other, ["3:33", "3:30", "3:31", "3:31"])
+  other.click("Save")
+  tab.click(css("#race-14"))
+  tab.click("Rerun")
+  type_times(tab, ["3:30", "3:31", "3:31", "3:31"])
+  other.press("ctrl+z")
+  other.type("Places in the boat", "1")
+  other.click("Enter this swap's times")
+  type_times(other, ["3:30", "3:32", "3:31", "3:31"])
+  other.click("Save")
+  tab.click("Save")
+  expect result_of(other, 14) == "Race 14: Imogen Hale beat Priya Nair by 2.0 s"
+  expect tab.has_text(css("#preview"), "has changed")
+  tab.click("Set race 14 aside, keeping its times")
+  tab.click("Save")
+  expect result_of(tab, 15) == "Race 15: Tess Okafor beat Freya Lind by 1.0 s"
+}

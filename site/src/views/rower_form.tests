@@ -48,3 +48,17 @@ test "a shortcut doesn't reach the sheet from an open form" {
   tab.press_in("Cancel", "delete")
   expect tab.count(css(".box")) == 10
 }
+
+test "a form that was left open doesn't seat a rower whom another tab has withdrawn" {
+  (tab, other) = (open_tab("/"), open_tab("/"))
+  choose(tab, "Tess Okafor")
+  tab.click("Edit rower")
+  tab.type("Name", "Tessa Okafor")
+  choose(other, "Tess Okafor")
+  other.click("Edit rower")
+  other.click("Up for selection")
+  other.click("Save")
+  tab.click("Save")
+  expect crew(other) == ["Freya Lind", "Imogen Hale", "Maeve Doyle", "Priya Nair"]
+  expect tab.has_text(css("dialog .danger"), "has changed") and tab.value("Name") == "Tessa Okafor"
+}
