@@ -43,7 +43,10 @@ fn three_groups() -> Sheet {
   var sheet =
     sheet_of(12, spares + [(9, 7, 100), (7, 8, 100), (8, 6, 100), (11, 12, 100), (12, 10, 100)])
   for spare in 2..=5 {
-    sheet.amend_rower(spare, Rower { name: "Spare {spare}", is_candidate: false })
+    sheet.amend_rower(spare, copy sheet.rowers[spare], Rower {
+      name: "Spare {spare}",
+      is_candidate: false,
+    })
   }
 
   sheet

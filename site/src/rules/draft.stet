@@ -4,7 +4,20 @@ import ./race { Piece, Race, RaceNumber, RowerId }
 import ./sheet { Refusal, Sheet, agree_apart_from_races, differ_only_in_race }
 import ./stopwatch { Time, clock }
 
-pub type Purpose = new | amend(RaceNumber) | rerun(RaceNumber)
+// `seen` is the race as it was when the form opened. Another tab may have changed it since.
+pub type Purpose =
+  | new
+  | amend(number: RaceNumber, seen: Race)
+  | rerun(number: RaceNumber, seen: Race)
+
+// The mark of being set aside doesn't matter, since no form shows it.
+spec fn Purpose.has_seen(self, number: RaceNumber, race: Race) -> Bool {
+  match self {
+    :new => false
+    :amend(opened, seen) | :rerun(opened, seen) => opened == number
+      and race == Race { ..seen, is_set_aside: race.is_set_aside }
+  }
+}
 
 pub data PieceDraft { boat_a: Text = "", boat_b: Text = "" }
 
@@ -32,7 +45,7 @@ pub fn Problem.message(self) -> Text {
 }
 
 pub fn amending(number: RaceNumber, race: Race) -> RaceDraft {
-  claim result.purpose == :amend(number)
+  claim result.purpose == :amend(number, race)
   claim result.before.reads_as(race.before) and result.after.reads_as(race.after)
 
   // A form that's saved untouched gives the race back. `enter` keeps its mark of being set aside.
@@ -41,7 +54,7 @@ pub fn amending(number: RaceNumber, race: Race) -> RaceDraft {
   }
 
   RaceDraft {
-    purpose: :amend(number),
+    purpose: :amend(number, race),
     first: race.first,
     second: race.second,
     before: written_out(race.before),
@@ -95,7 +108,13 @@ pub fn RaceDraft.race(self) -> Race {
 // Enters the race that was read from this draft, and returns its number.
 pub fn RaceDraft.enter(self, race: Race, edit sheet: Sheet) -> RaceNumber {
   claim if fails { identical(sheet, old sheet) } else { agree_apart_from_races(sheet, old sheet) }
-  claim if succeeds and @purpose is :amend(number) {
+
+  // A form alters no race but the very one that it was opened on.
+  claim every number, was in (old sheet).races {
+    sheet.races.get(number) == was or @purpose.has_seen(number, was)
+  }
+
+  claim if succeeds and @purpose is :amend(number, _) {
     result == number
       and differ_only_in_race(sheet, old sheet, number)
       and sheet.races.get(number)
@@ -103,14 +122,14 @@ pub fn RaceDraft.enter(self, race: Race, edit sheet: Sheet) -> RaceNumber {
   }
 
   // A new race goes in as it was typed, and sets aside only a race that it replaces.
-  claim if succeeds and @purpose is not :amend(_) {
+  claim if succeeds and @purpose is not :amend(_, _) {
     sheet.races.get(result) == race and every other, was in (old sheet).races {
-      is_replaced = @purpose == :rerun(other) and @replaces_earlier
+      is_replaced = @purpose is :rerun(earlier, _) and earlier == other and @replaces_earlier
       sheet.races.get(other) == Race { ..was, is_set_aside: was.is_set_aside or is_replaced }
     }
   }
 
-  if @purpose is :amend(number) {
+  if @purpose is :amend(number, _) {
     is_set_aside = sheet.races.get(number)?.is_set_aside else false
     sheet.amend_race(number, Race { ..race, is_set_aside })
     return number
@@ -119,7 +138,7 @@ pub fn RaceDraft.enter(self, race: Race, edit sheet: Sheet) -> RaceNumber {
   number = sheet.add_race(race)
 
   // If another tab has undone the earlier race, its rerun is given the same number.
-  if @purpose is :rerun(earlier) and @replaces_earlier and earlier != number {
+  if @purpose is :rerun(earlier, _) and @replaces_earlier and earlier != number {
     sheet.set_aside(earlier, true)
   }
 

@@ -138,7 +138,8 @@ pub fn Sheet.add_rower(edit self, rower: Rower, spot: Spot) -> RowerId {
   id
 }
 
-pub fn Sheet.amend_rower(edit self, id: RowerId, rower: Rower) {
+// `seen` is the rower as she was when the edit began. Another tab may have changed her since.
+pub fn Sheet.amend_rower(edit self, id: RowerId, seen: Rower, rower: Rower) {
   spec is_free = every other_id, other in old @rowers {
     other_id == id or not is_same_name(other.name, rower.name)
   }
@@ -147,6 +148,9 @@ pub fn Sheet.amend_rower(edit self, id: RowerId, rower: Rower) {
   claim if fails { identical(self, old self) } else { @rowers.get(id) == rower }
   claim identical(self, Sheet { ..old self, rowers: @rowers })
   claim agree_except(@rowers, old @rowers, id)
+
+  // Nothing is overwritten unseen.
+  claim @rowers.get(id) == (old @rowers).get(id) or (old @rowers).get(id) == seen
 
   if not @rowers.has(id) { fail Refusal.unknown_rower }
   @check_name(id, rower.name)

@@ -6,9 +6,13 @@ test "a name has to be there, fit its box and be nobody else's" {
   expect sheet.add_rower(Rower { name: " " }, spot) fails Refusal.blank_name
   expect sheet.add_rower(Rower { name: "é".repeat(25) }, spot) fails Refusal.long_name
   expect sheet.add_rower(Rower { name: "ROWER 1" }, spot) fails Refusal.name_taken
-  expect sheet.amend_rower(2, Rower { name: "rower 1" }) fails Refusal.name_taken
+  expect sheet.amend_rower(
+    2,
+    Rower { name: "Rower 2" },
+    Rower { name: "rower 1" },
+  ) fails Refusal.name_taken
   expect sheet.add_rower(Rower { name: "é".repeat(24) }, spot) == 3
-  sheet.amend_rower(1, Rower { name: "ROWER 1" })
+  sheet.amend_rower(1, Rower { name: "Rower 1" }, Rower { name: "ROWER 1" })
   expect sheet.name(1) == "ROWER 1"
 }
 
@@ -29,7 +33,11 @@ test "either end of an arrow can be reconnected" {
 
 test "a change to what has gone from the sheet is refused" {
   var sheet = sheet_of(3, [(1, 2, 100)])
-  expect sheet.amend_rower(4, Rower { name: "Ada" }) fails Refusal.unknown_rower
+  expect sheet.amend_rower(
+    4,
+    Rower { name: "Rower 4" },
+    Rower { name: "Ada" },
+  ) fails Refusal.unknown_rower
   expect sheet.reconnect(2, 1, 3) fails Refusal.unknown_race
   expect sheet.reconnect(1, 3, 1) fails Refusal.unknown_rower
 }

@@ -18,5 +18,5 @@ pub fn record_race(first: RowerId?, second: RowerId?, purpose: draft.Purpose = :
 
 pub fn rerun(number: RaceNumber) {
   earlier = desk.current.races[number]
-  record_race(earlier.first, earlier.second, purpose: :rerun(number))
+  record_race(earlier.first, earlier.second, purpose: :rerun(number, earlier))
 }

@@ -70,7 +70,7 @@ pub view RaceForm(start: RaceDraft) {
         <label>"Date" <input type="date" value={edit @entry.day}/></label>
         <label>"Note" <input maxlength="200" value={edit @entry.note}/></label>
       </div>
-      if start.purpose is :rerun(earlier) {
+      if start.purpose is :rerun(earlier, _) {
         <label>
           <input type="checkbox" checked={edit @entry.replaces_earlier}/>
           "Set race {earlier} aside, keeping its times"
@@ -122,8 +122,8 @@ fn rowers_by_name() -> List<RowerId> {
 fn title_for(purpose: Purpose) -> Text {
   match purpose {
     :new => "Record a race"
-    :amend(number) => "Edit race {number}"
-    :rerun(number) => "Rerun of race {number}"
+    :amend(number, _) => "Edit race {number}"
+    :rerun(number, _) => "Rerun of race {number}"
   }
 }
 

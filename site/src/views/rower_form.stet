@@ -9,6 +9,7 @@ import ../state/forms
 
 // `id` is none for a new rower.
 pub view RowerForm(id: RowerId?) {
+  var seen = first_values(id)
   var rower = first_values(id)
   var problem = ""
 
@@ -16,7 +17,7 @@ pub view RowerForm(id: RowerId?) {
     tidied = Rower { ..@rower, name: unicode.trim(@rower.name) }
     desk.change(it => {
       if id is some(known) {
-        it.amend_rower(known, tidied)
+        it.amend_rower(known, @seen, tidied)
       } else {
         _ = it.add_rower(tidied, placing.free_spot(it.spots.values()))
       }
