@@ -23,8 +23,8 @@ To begin your own, choose **Sheet → Start a blank sheet**.
   undoes. Record race and Edit race do what dragging an arrow does.
 
 The sheet is kept in the browser, and can be printed or saved to a file. Undo lasts until the page is
-reloaded, or another tab changes the sheet. If two tabs edit one race or rower at once, the form that's
-saved last wins. A file that breaks a rule of the sheet, as with two rowers of one name, isn't opened. If
+reloaded, or another tab changes the sheet. A form won't save over a race or a rower that has changed since
+it was opened. A file that breaks a rule of the sheet, as with two rowers of one name, isn't opened. If
 the sheet in the browser breaks one, the page says so and shows the sample, and the next save keeps the
 old text in local storage, under `sheet.unread`.
 
@@ -55,7 +55,7 @@ old text in local storage, under `sheet.unread`.
 | Rowers with no chain between them aren't ranked against each other. | The ranking gives a margin between two rowers exactly when races that count link them. Nobody is in two groups. | The size of that margin, its "give or take", and that the page shows each group apart. |
 | A race that's set aside keeps its times, and counts for nothing. | Setting it aside or counting it again changes only that mark. It links nobody, and is in no chain or stamped loop. Two sheets that differ only in the races they've set aside have the same fit. | How the page shows it. |
 | Undo restores a removed rower with every link. | Removing her takes her box and her races, and changes nothing else. Whatever came before, undoing that step brings back the very same sheet. | That the buttons and keys take those steps and save the result. Undoing several steps, redo, and what another tab does to the history. |
-| A change keeps what wasn't touched. | Adding or editing a rower, and adding, editing, reconnecting or removing a race, alter no other rower, race, box or setting. A rerun sets aside only the race that it replaces. A change that's refused changes nothing. Edit race keeps every part that isn't retyped, except for spaces at the ends of a note. | That the forms' fields are tied to the right parts, and that a race form which is filled in properly is accepted. |
+| A change keeps what wasn't touched. | Adding or editing a rower, and adding, editing, reconnecting or removing a race, alter no other rower, race, box or setting. A rerun sets aside only the race that it replaces. A form alters a race or a rower only if it's as it was when the form opened, apart from being set aside. A change that's refused changes nothing. Edit race keeps every part that isn't retyped, except for spaces at the ends of a note. | That the forms' fields are tied to the right parts, and that a race form which is filled in properly is accepted. |
 | A sheet makes sense. | Every race is between two different rowers on the sheet. Every rower has a box, and a name of at most 24 letters that isn't blank or anyone else's, in any case. Rowers and races are numbered from 1 to 999,999,999. A change is refused only if it would break one of these, or names a rower or a race that isn't there. | What the page says when it refuses. A file or a saved sheet is checked against these rules at run time, whenever it's read. |
 | The right rowers are in the boat. | No more are seated than there are places. A candidate is seated exactly when the rule for a place says so, and never over one whom the ranking puts ahead of her or level with her. | The ranks that are shown, and who is marked as in the boat, out or undecided. |
 | The next swap bears on the last place. | One is suggested exactly when candidates outnumber places, and it's between two different candidates. A link is between the two rowers described above, and neither has a place yet. Any other swap reaches across the cut. | That neither rower in a link is out already, that any other swap is the likeliest to be overturned, and how safe a lead is called. |

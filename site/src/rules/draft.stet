@@ -114,6 +114,10 @@ pub fn RaceDraft.enter(self, race: Race, edit sheet: Sheet) -> RaceNumber {
     sheet.races.get(number) == was or @purpose.has_seen(number, was)
   }
 
+  claim if @purpose is :amend(number, _) and (old sheet).races.get(number) is some(was) {
+    succeeds == (@purpose.has_seen(number, was) and (old sheet).can_swap(race.first, race.second))
+  }
+
   claim if succeeds and @purpose is :amend(number, _) {
     result == number
       and differ_only_in_race(sheet, old sheet, number)
@@ -129,10 +133,15 @@ pub fn RaceDraft.enter(self, race: Race, edit sheet: Sheet) -> RaceNumber {
     }
   }
 
-  if @purpose is :amend(number, _) {
+  if @purpose is :amend(number, seen) {
+    if has_changed(sheet, number, seen) { fail Refusal.race_changed }
     is_set_aside = sheet.races.get(number)?.is_set_aside else false
     sheet.amend_race(number, Race { ..race, is_set_aside })
     return number
+  }
+
+  if @purpose is :rerun(earlier, seen) and @replaces_earlier and has_changed(sheet, earlier, seen) {
+    fail Refusal.earlier_changed
   }
 
   number = sheet.add_race(race)
@@ -143,6 +152,10 @@ pub fn RaceDraft.enter(self, race: Race, edit sheet: Sheet) -> RaceNumber {
   }
 
   number
+}
+
+fn has_changed(sheet: Sheet, number: RaceNumber, seen: Race) -> Bool {
+  sheet.races.get(number) is some(race) and Race { ..race, is_set_aside: seen.is_set_aside } != seen
 }
 
 // Boats in a seat race finish close together, so a time that's over a fifth longer than another was

@@ -32,6 +32,9 @@ pub table Refusal | message: Str {
   same_rower      | "A swap needs two different rowers."
   unknown_rower   | "That rower is no longer on the sheet."
   unknown_race    | "That race is no longer on the sheet."
+  rower_changed   | "This rower has changed since you opened the form. Cancel, and edit her again."
+  race_changed    | "This race has changed since you opened the form. Cancel, and edit it again."
+  earlier_changed | "The earlier race has changed. Untick the box to save this one beside it."
   out_of_numbers  | "This sheet is full. Start a new one to add more."
 }
 
@@ -144,7 +147,7 @@ pub fn Sheet.amend_rower(edit self, id: RowerId, seen: Rower, rower: Rower) {
     other_id == id or not is_same_name(other.name, rower.name)
   }
 
-  claim succeeds == ((old @rowers).has(id) and fits_a_box(rower.name) and is_free)
+  claim succeeds == ((old @rowers).get(id) == seen and fits_a_box(rower.name) and is_free)
   claim if fails { identical(self, old self) } else { @rowers.get(id) == rower }
   claim identical(self, Sheet { ..old self, rowers: @rowers })
   claim agree_except(@rowers, old @rowers, id)
@@ -152,7 +155,8 @@ pub fn Sheet.amend_rower(edit self, id: RowerId, seen: Rower, rower: Rower) {
   // Nothing is overwritten unseen.
   claim @rowers.get(id) == (old @rowers).get(id) or (old @rowers).get(id) == seen
 
-  if not @rowers.has(id) { fail Refusal.unknown_rower }
+  current = @rowers.get(id) else fail Refusal.unknown_rower
+  if current != seen { fail Refusal.rower_changed }
   @check_name(id, rower.name)
   @rowers[id] = rower
 }

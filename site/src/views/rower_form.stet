@@ -10,7 +10,7 @@ import ../state/forms
 // `id` is none for a new rower.
 pub view RowerForm(id: RowerId?) {
   var seen = first_values(id)
-  var rower = first_values(id)
+  var rower = @seen
   var problem = ""
 
   fn save() -> Bool {
