@@ -54,6 +54,16 @@ test "a time that's a minute out gets a warning, but can still be saved" {
   expect result_of(tab, 14) == "Race 14: Tess Okafor beat Freya Lind by 61.0 s"
 }
 
+// Boat A wins by 2 s with Tess and by 5 s with Freya, but as seconds these give Tess the race.
+test "minutes and seconds that are typed with a point get a warning" {
+  tab = open_tab("/")
+  tab.click("Enter this swap's times")
+  type_times(tab, ["3.59", "4.01", "4.02", "4.07"])
+  expect tab.has_text(css("#preview"), "3:24 is written 3.24.0")
+  type_times(tab, ["3.59.0", "4.01.0", "4.02.0", "4.07.0"])
+  expect tab.texts(css("#preview")) == ["Freya Lind beat Tess Okafor by 3.0 s."]
+}
+
 // A test's clock starts on 1 March at 09:00 UTC, when it's still February in Hawaii.
 test "a new race is dated by the coach's own calendar" {
   (zone, today) = each(("Europe/London", "2027-03-01"), ("Pacific/Honolulu", "2027-02-28"))
