@@ -37,3 +37,19 @@ test "any of the four times looks mistyped once it's over a fifth longer than an
   expect not looks_mistyped(with_odd_time(24000, position, 20000))
   expect looks_mistyped(with_odd_time(24000, position, 19999))
 }
+
+// From a half-minute sprint to a head race, in seconds.
+type Length = Int where 30 <= it < 1795
+type Behind = Int where 0 <= it <= 5
+
+test "however a close race is typed, it gets a warning just when it's misread" (
+  length: Length,
+  behind: Behind,
+) {
+  (mark, ending) = each((":", ""), (":", ".0"), (".", ""), (".", ".0"), (",", ""), (",", ",0"))
+  typed = [length, length + behind].map(it => "{it / 60}{mark}{(it % 60).zero_pad(2)}{ending}")
+  piece = PieceDraft { boat_a: typed[0], boat_b: typed[1] }
+  race = RaceDraft { first: 1, second: 2, before: piece, after: piece }.race()
+  meant = Piece { boat_a: length * 100, boat_b: (length + behind) * 100 }
+  expect looks_mistyped(race) == (race.before != meant)
+}
