@@ -61,7 +61,7 @@ old text in local storage, under `sheet.unread`.
 | The next swap bears on the last place. | One is suggested exactly when candidates outnumber places, and it's between two different candidates. A link is between the two rowers described above, and neither has a place yet. Any other swap reaches across the cut. | That neither rower in a link is out already, that any other swap is the likeliest to be overturned, and how safe a lead is called. |
 | Chains are real. | Each one runs without a break from one rower to the other, by races that count and with their margins. | That the shortest are all found, and pass nobody twice. |
 | Loops that fail are stamped. | Whatever is stamped runs without a break back to its start, by races that count, and its margins add up to more than its allowance. | That it passes nobody twice, that the stamps account for every failing loop, and which race is singled out. |
-| A likely slip gets a warning. | Times look mistyped exactly when the slowest is over a fifth longer than the fastest. | That the form shows the warning. |
+| A likely slip gets a warning. | Times look mistyped exactly when the slowest is over a fifth longer than the fastest, or one is under 30 s, as 3.24 typed for 3:24 is. | That the form shows the warning. |
 
 The proofs are about the functions in `rules/`, and stop where the page calls them and draws their answers.
 They're about calls that return, so they don't rule out a panic. They take Stet's own libraries, such as

@@ -158,15 +158,18 @@ fn has_changed(sheet: Sheet, number: RaceNumber, seen: Race) -> Bool {
   sheet.races.get(number) is some(race) and Race { ..race, is_set_aside: seen.is_set_aside } != seen
 }
 
+// No piece takes under half a minute, so such a time is probably minutes, as in 3.24 for 3:24.
+pub fn looks_too_quick(race: Race) -> Bool { race.times().any(time => time < 3000) }
+
 // Boats in a seat race finish close together, so a time that's over a fifth longer than another was
-// probably mistyped.
+// probably mistyped too.
 pub fn looks_mistyped(race: Race) -> Bool {
   spec slowest =
     max(max(race.before.boat_a, race.before.boat_b), max(race.after.boat_a, race.after.boat_b))
   spec fastest =
     min(min(race.before.boat_a, race.before.boat_b), min(race.after.boat_a, race.after.boat_b))
-  claim result == (5 * (slowest - fastest) > fastest)
+  claim result == (fastest < 30 * 100 or 5 * (slowest - fastest) > fastest)
 
   times = race.times()
-  times.any(slow => times.any(fast => slow * 5 > fast * 6))
+  looks_too_quick(race) or times.any(slow => times.any(fast => slow * 5 > fast * 6))
 }

@@ -1,8 +1,8 @@
 // Takes the four times behind an arrow.
 import locale
 import widgets/dialog
-import ../rules/draft { Purpose, RaceDraft, looks_mistyped }
-import ../rules/race { RowerId }
+import ../rules/draft { Purpose, RaceDraft, looks_mistyped, looks_too_quick }
+import ../rules/race { Race, RowerId }
 import ../rules/stopwatch
 import ../rules/wording
 import ../state/desk
@@ -134,11 +134,14 @@ fn preview(entry: RaceDraft) -> Text {
 
   // Another tab may have removed one of the two while this form was open.
   if name_of(race.first) is none or name_of(race.second) is none { return "" }
-  warning = if looks_mistyped(race) {
-    " Those times are far apart, so check them for a slip."
-  } else {
-    ""
-  }
-
+  warning = if looks_mistyped(race) { " {advice_on_slip(race)}" } else { "" }
   "{wording.result(desk.current, race.outcome())}.{warning}"
+}
+
+fn advice_on_slip(race: Race) -> Literal {
+  if looks_too_quick(race) {
+    "A time is under 30 seconds, so check them for a slip. On a number pad, 3:24 is written 3.24.0."
+  } else {
+    "Those times are far apart, so check them for a slip."
+  }
 }
