@@ -1,5 +1,5 @@
 import json
-import test_tabs { css, open_blank_tab, open_tab }
+import test_tabs { BrowserTab, css, open_blank_tab, open_tab }
 import ./page_helpers { choose, crew, open_with, slip_lines }
 import ./rules/helpers { sheet_of }
 import ./rules/sample
@@ -139,6 +139,25 @@ test "a printout has the map and the crew, but no buttons" {
   expect tab.is_visible(css("#map"))
     and tab.is_visible(css("#boat"))
     and not tab.is_visible("Add rower")
+}
+
+fn shows_whole_map(tab: BrowserTab) -> Bool {
+  frame = tab.bounding_box(css(".frame"))
+  tab.bounding_boxes(css(".box, .label, .stamp")).all(part => {
+    frame.x <= part.x
+      and part.x + part.width <= frame.x + frame.width
+      and frame.y <= part.y
+      and part.y + part.height <= frame.y + frame.height
+  })
+}
+
+test "a printout from a phone has the whole map" {
+  tab = open_blank_tab()
+  tab.resize(360, 740)
+  tab.visit("/")
+  expect not shows_whole_map(tab)
+  tab.set_printing(true)
+  expect shows_whole_map(tab)
 }
 
 test "nothing that's done at random breaks the page" {
