@@ -1,5 +1,5 @@
 import json
-import test_tabs { BrowserTab, css, open_blank_tab, open_tab }
+import test_tabs { BrowserTab, css, open_blank_tab, open_tab, wait }
 import ./page_helpers { choose, crew, open_with, slip_lines }
 import ./rules/helpers { sheet_of }
 import ./rules/sample
@@ -158,6 +158,32 @@ test "a printout from a phone has the whole map" {
   expect not shows_whole_map(tab)
   tab.set_printing(true)
   expect shows_whole_map(tab)
+}
+
+type Browsing = zooming | searching | paging
+
+test "a printout has the whole sheet, however it was being looked at" {
+  set_time_limit(3m)
+  browsing = each(Browsing.searching, :zooming, :paging)
+  var sheet = sample.squad()
+  while browsing == :paging and sheet.races.size <= 100 {
+    _ = sheet.add_race(copy sheet.races[sheet.races.size % 13 + 1])
+  }
+
+  tab = open_with(sheet)
+  match browsing {
+    :zooming => tab.click("Zoom in")
+    :searching => tab.type("Search the races", "imogen")
+    :paging => {}
+  }
+
+  wait(1s)
+  on_screen = tab.texts(css("#notebook td .link"))
+  tab.set_printing(true)
+  expect tab.count(css("#notebook td .link")) == sheet.races.size
+  expect shows_whole_map(tab)
+  tab.set_printing(false)
+  expect tab.texts(css("#notebook td .link")) == on_screen
 }
 
 test "nothing that's done at random breaks the page" {
