@@ -180,7 +180,7 @@ test "a printout has the whole sheet, however it was being looked at" {
   wait(1s)
   on_screen = tab.texts(css("#notebook td .link"))
   tab.set_printing(true)
-  expect tab.count(css("#notebook td .link")) == sheet.races.size
+  expect tab.texts(css("#notebook td .link")) == sheet.races.map((number, _) => "No. {number}")
   expect shows_whole_map(tab)
   tab.set_printing(false)
   expect tab.texts(css("#notebook td .link")) == on_screen

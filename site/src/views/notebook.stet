@@ -40,36 +40,53 @@ pub view Notebook() {
   live table =
     data_table.table(@rows, row => "{row.number}", columns, @query, on.query: @query = value)
 
+  is_partial = @query.is_filtered() or @table.page_count > 1
+
   <section id="notebook">
     <header><h2>"Notebook"</h2><data_table.Search table={@table} label="Search the races"/></header>
-    <data_table.Table
-      table={@table}
-      label="Races"
-      empty="No races have been recorded yet."
-      class="ruled"
-    >
-      view cell(row, field) {
-        match field {
-          "number" => <button
-            class="link"
-            aria-label="Open race {row.number}"
-            on.click={open(row.number)}
-          >
-            "No. {row.number}"
-          </button>
-          "day" => if row.day is some(day) {
-            <time>{locale.date(day, style: :month_and_day)}</time>
-          }
-          "margin" => "{seconds(row.margin)}"
-          "status" => <span class="remarks">
-            <strong class="danger">{row.status}</strong>" {row.note}"
-          </span>
-          else => "{@table.cell_text(row, field)}"
-        }
-      }
-    </data_table.Table>
-    if @table.page_count > 1 { <data_table.Footer table={@table}/> }
+    <div class.screen-only={is_partial}>
+      <Races table={@table}/>
+      if @table.page_count > 1 { <data_table.Footer table={@table}/> }
+    </div>
+    if is_partial { <AllRacesOnPaper rows={@rows} sort={@query.sort}/> }
   </section>
+}
+
+// A printout has no search field or next page.
+view AllRacesOnPaper(rows: List<Row>, sort: Text) {
+  live table =
+    data_table.table(rows, row => "{row.number}", columns, default_sort: sort, is_paged: false)
+
+  <div class="paper-only"><Races table={@table}/></div>
+}
+
+view Races(table: data_table.table<Row>) {
+  <data_table.Table
+    table={table}
+    label="Races"
+    empty="No races have been recorded yet."
+    class="ruled"
+  >
+    view cell(row, field) {
+      match field {
+        "number" => <button
+          class="link"
+          aria-label="Open race {row.number}"
+          on.click={open(row.number)}
+        >
+          "No. {row.number}"
+        </button>
+        "day" => if row.day is some(day) {
+          <time>{locale.date(day, style: :month_and_day)}</time>
+        }
+        "margin" => "{seconds(row.margin)}"
+        "status" => <span class="remarks">
+          <strong class="danger">{row.status}</strong>" {row.note}"
+        </span>
+        else => "{table.cell_text(row, field)}"
+      }
+    }
+  </data_table.Table>
 }
 
 fn open(number: RaceNumber) {

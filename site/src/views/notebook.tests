@@ -1,4 +1,6 @@
 import test_tabs { css, open_tab, wait }
+import ../page_helpers { open_with }
+import ../rules/helpers { sheet_of }
 
 with test_tabs
 
@@ -15,4 +17,12 @@ test "the notebook finds a rower's races, with their times, and opens one" {
 
   tab.click("Open race 3")
   expect tab.texts(css("#slip .headline")) == ["Imogen Hale beat Maeve Doyle by 3.1 s"]
+}
+
+test "a notebook with no races can be printed" {
+  tab = open_with(sheet_of(2, []))
+  tab.type("Search the races", "rower")
+  wait(1s)
+  tab.set_printing(true)
+  expect tab.is_visible("No races have been recorded yet.")
 }
