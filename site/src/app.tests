@@ -3,6 +3,7 @@ import test_tabs { BrowserTab, css, open_blank_tab, open_tab, wait }
 import ./page_helpers { choose, crew, open_with, slip_lines }
 import ./rules/helpers { sheet_of }
 import ./rules/sample
+import ./rules/sheet { Sheet }
 
 with test_tabs
 
@@ -87,6 +88,13 @@ test "a change builds on a save that this tab never heard of" {
   tab.store(:local, "sheet", renamed, is_heard: false)
   tab.type("Places in the boat", "3")
   expect tab.value("Club and crew") == "Elm RC, women's quad"
+}
+
+// A page test can't kill the browser, so this looks in the one area that outlasts that.
+test "a change is saved where a crash can't undo it" {
+  tab = open_tab("/")
+  tab.type("Places in the boat", "2")
+  expect json.try_decode<Sheet>(tab.stored(:unsent, "sheet") else "")?.places == 2
 }
 
 test "work goes on when the browser can't save it" {
