@@ -1,6 +1,6 @@
 import json
-import test_tabs { BrowserTab, css, open_blank_tab, open_tab, wait }
-import ./page_helpers { choose, crew, open_with, slip_lines }
+import test_tabs { BrowserTab, TabStorageArea, css, open_blank_tab, open_tab, wait }
+import ./page_helpers { choose, crew, open_with, open_with_text, slip_lines }
 import ./rules/helpers { sheet_of }
 import ./rules/sample
 import ./rules/sheet { Sheet }
@@ -84,8 +84,8 @@ test "two tabs share the sheet, and neither can undo the other's work" {
 test "a change builds on a save that this tab never heard of" {
   tab = open_tab("/")
   tab.type("Places in the boat", "2")
-  renamed = (tab.stored(:local, "sheet") else "").replace("Alder Lock RC", "Elm RC")
-  tab.store(:local, "sheet", renamed, is_heard: false)
+  renamed = (tab.stored(:unsent, "sheet") else "").replace("Alder Lock RC", "Elm RC")
+  tab.store(:unsent, "sheet", renamed, is_heard: false)
   tab.type("Places in the boat", "3")
   expect tab.value("Club and crew") == "Elm RC, women's quad"
 }
@@ -97,6 +97,15 @@ test "a change is saved where a crash can't undo it" {
   expect json.try_decode<Sheet>(tab.stored(:unsent, "sheet") else "")?.places == 2
 }
 
+test "a sheet that an earlier version saved is opened, and carried on from" {
+  tab = open_with_text(:local, json.encode(sheet_of(3, [(1, 2, 100)])))
+  expect tab.count(css(".box")) == 3
+  choose(tab, "Rower 3")
+  tab.click("Remove rower")
+  tab.reload()
+  expect tab.texts(css(".box .name")) == ["Rower 1", "Rower 2"]
+}
+
 test "work goes on when the browser can't save it" {
   tab = open_tab("/")
   tab.set_storage_full(true)
@@ -106,9 +115,7 @@ test "work goes on when the browser can't save it" {
 }
 
 test "a saved sheet that can't be read isn't passed off as the sample" {
-  tab = open_blank_tab()
-  tab.store(:local, "sheet", "damaged")
-  tab.visit("/")
+  tab = open_with_text(each(TabStorageArea.unsent, :local), "damaged")
   expect tab.has_text(css("[role=alert]"), "couldn't be read")
 }
 
@@ -117,15 +124,14 @@ test "a saved sheet that breaks a rule is refused, and its text is kept once wor
     each((`"next_rower":11`, `"next_rower":9223372036854775807`), ("Priya Nair", "Imogen Hale"))
 
   broken = json.encode(sample.squad()).replace(good, bad)
-  tab = open_blank_tab()
-  tab.store(:local, "sheet", broken)
-  tab.visit("/")
+  (area, kept_as) = each((TabStorageArea.unsent, "sheet.unread"), (TabStorageArea.local, "sheet"))
+  tab = open_with_text(area, broken)
   expect tab.has_text(css("[role=alert]"), "couldn't be read")
   tab.click("Add rower")
   tab.type("Name", "Ada")
   tab.click("Save")
   expect tab.texts(css("#rower-11 .name")) == ["Ada"]
-  expect tab.stored(:local, "sheet.unread") == broken
+  expect tab.stored(area, kept_as) == broken
 }
 
 test "the page fits a phone" {

@@ -1,11 +1,13 @@
 import json
-import test_tabs { BrowserTab, css, open_blank_tab }
+import test_tabs { BrowserTab, TabStorageArea, css, open_tab }
 import ./rules/sheet { Sheet }
 
-pub fn open_with(saved: Sheet) -> BrowserTab {
-  tab = open_blank_tab()
-  tab.store(:local, "sheet", json.encode(saved))
-  tab.visit("/")
+pub fn open_with(saved: Sheet) -> BrowserTab { open_with_text(:unsent, json.encode(saved)) }
+
+pub fn open_with_text(area: TabStorageArea, saved: Str) -> BrowserTab {
+  tab = open_tab("/")
+  tab.store(area, "sheet", saved, is_heard: false)
+  tab.reload()
   tab
 }
 

@@ -8,10 +8,16 @@ import ../rules/undoing { History }
 var history: History = undoing.no_history()
 
 // Undo would erase another tab's work, so the history ends whenever that arrives.
-live saved = storage.slot("sheet", sample.squad(), on.outside_change: forget_history())
+live saved =
+  storage.slot("sheet", sample.squad(), area: :unsent, on.outside_change: forget_history())
 
-pub live current = @saved.value
-pub live is_unreadable = @saved.is_unreadable
+// Earlier versions kept the sheet in `:local`, where a crash could undo a minute of saves. That one
+// stands in until the first change.
+live earlier = storage.slot("sheet", sample.squad())
+live is_moved = @saved.found is not none or @saved.is_unreadable
+
+pub live current = if @is_moved { @saved.value } else { @earlier.value }
+pub live is_unreadable = if @is_moved { @saved.is_unreadable } else { @earlier.is_unreadable }
 pub live can_undo = @history.can_undo()
 pub live can_redo = @history.can_redo()
 
@@ -53,5 +59,6 @@ fn forget_history() {
 // A tab that has been asleep may not have heard of another's changes.
 fn latest() -> Sheet {
   @saved.read_again()
-  @saved.value
+  @earlier.read_again()
+  @current
 }

@@ -45,7 +45,7 @@ test "every result on the page is the same, wherever the boxes are" {
     moved.move_box(id, if is_heaped { Spot { x: 880, y: 275 } } else { opposite })
   }
 
-  tab.store(:local, "sheet", json.encode(moved))
+  tab.store(:unsent, "sheet", json.encode(moved))
   expect place_of(tab, 4) == "translate(880 275)" and tab.screen() == shown
 }
 

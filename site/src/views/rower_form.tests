@@ -38,7 +38,7 @@ test "renaming a spare doesn't put her up for selection, and changes nothing els
   tab.click("Edit rower")
   tab.type("Name", " Nell Quill ")
   tab.click("Save")
-  expect tab.stored(:local, "sheet") == json.encode(sample.squad()).replace("Ashby", "Quill")
+  expect tab.stored(:unsent, "sheet") == json.encode(sample.squad()).replace("Ashby", "Quill")
 }
 
 test "a shortcut doesn't reach the sheet from an open form" {

@@ -21,39 +21,39 @@ test "undo restores a removed rower with every link, even one that's set aside" 
   set_time_limit(2m)
   tab = open_tab("/")
   tab.type("Places in the boat", "5")
-  (saved, shown) = (tab.stored(:local, "sheet"), tab.texts(css("#map text")))
+  (saved, shown) = (tab.stored(:unsent, "sheet"), tab.texts(css("#map text")))
   choose(tab, "Tess Okafor")
   if each(true, false) { tab.click("Remove rower") } else { tab.press("delete") }
   expect tab.is_visible("Removed Tess Okafor and 3 races.")
   expect tab.count(css(".box")) == 9 and tab.count(css(".arrow")) == 10
   tab.click(css(each(".toast button", ".buttons button"), text: "Undo"))
-  expect saved is not none and tab.stored(:local, "sheet") == saved
+  expect saved is not none and tab.stored(:unsent, "sheet") == saved
   expect tab.texts(css("#map text")) == shown
 }
 
 test "undo goes back through several removals and what came between, and redo repeats them" {
   tab = open_tab("/")
   tab.type("A race may be off by", "1.0 s")
-  var versions: List<Text?> = [tab.stored(:local, "sheet")]
+  var versions: List<Text?> = [tab.stored(:unsent, "sheet")]
   for at, name in ["Tess Okafor", "Hana Sato", "Imogen Hale"] {
     choose(tab, name)
     tab.click("Remove rower")
-    versions.push(tab.stored(:local, "sheet"))
+    versions.push(tab.stored(:unsent, "sheet"))
     tab.type("Places in the boat", "{at + 1}")
-    versions.push(tab.stored(:local, "sheet"))
+    versions.push(tab.stored(:unsent, "sheet"))
   }
 
   expect tab.count(css(".arrow")) == 6 and tab.value("A race may be off by") == "100"
   tab.focus(css("#rower-2"))
   for version in reverse versions[..versions.size - 1] {
     tab.press("ctrl+z")
-    expect tab.stored(:local, "sheet") == version
+    expect tab.stored(:unsent, "sheet") == version
   }
 
   expect tab.count(css(".arrow")) == 13
   for version in versions[1..] {
     tab.click("Redo")
-    expect tab.stored(:local, "sheet") == version
+    expect tab.stored(:unsent, "sheet") == version
   }
 }
 

@@ -72,5 +72,5 @@ test "a saved file opens in another browser, and a damaged one is refused" {
   }
 
   other.type(css("[type=file]"), "good.json")
-  expect other.stored(:local, "sheet") == saved and crew(other) == ["Imogen Hale", "Priya Nair"]
+  expect other.stored(:unsent, "sheet") == saved and crew(other) == ["Imogen Hale", "Priya Nair"]
 }
