@@ -1,5 +1,5 @@
-import test_tabs { open_tab }
-import ../page_helpers { type_times }
+import test_tabs { BrowserTab, css, open_tab }
+import ../page_helpers { choose, type_times }
 
 with test_tabs
 
@@ -9,4 +9,55 @@ test "the browser asks before a reload takes four times that have been typed" {
   type_times(tab, ["3:30", "3:31", "3:32", "3:35"])
   tab.reload()
   expect tab.browser_messages() == ["Leave site?"]
+}
+
+type Place = new_race | edited_race | rerun | new_rower | edited_rower | title
+
+// Opens a place where the coach can type, and returns the label of a field there.
+fn go_to(tab: BrowserTab, place: Place) -> Literal {
+  match place {
+    :new_race => tab.click("Record race")
+    :edited_race | :rerun => {
+      tab.click(css("#race-9"))
+      tab.click(if place == :rerun { "Rerun" } else { "Edit race" })
+    }
+    :new_rower => tab.click("Add rower")
+    :edited_rower => {
+      choose(tab, "Hana Sato")
+      tab.click("Edit rower")
+    }
+    :title => return "Club and crew"
+  }
+
+  if place is :new_rower | :edited_rower { "Name" } else { "Note" }
+}
+
+test "wherever the coach is, the browser asks before leaving just when she has typed something" {
+  tab = open_tab("/")
+  field = go_to(tab, Place.all[each(0..Place.all.size)])
+  has_typed = each(false, true)
+  if has_typed { tab.type(field, "Elm") }
+  tab.reload()
+  expect tab.browser_messages().has("Leave site?") == has_typed
+}
+
+test "once a change is made, the browser asks before leaving just when it couldn't be saved" {
+  tab = open_tab("/")
+  is_full = each(false, true)
+  tab.set_storage_full(is_full)
+  tab.type(go_to(tab, each(Place.edited_race, :new_rower, :title)), "Elm")
+  tab.press("enter")
+  tab.reload()
+  expect tab.browser_messages().has("Leave site?") == is_full
+}
+
+test "a stray click beside a form keeps what has been typed" {
+  set_time_limit(2m)
+  tab = open_tab("/")
+  field = go_to(tab, each(Place.new_race, :new_rower))
+  tab.type(field, "Elm")
+  tab.point_at(css("dialog"), -40.0, 40.0)
+  tab.pointer_down()
+  tab.pointer_up()
+  expect tab.is_visible(css("dialog")) and tab.value(field) == "Elm"
 }
