@@ -22,7 +22,8 @@ To begin your own, choose **Sheet → Start a blank sheet**.
 - **With a keyboard,** Enter chooses, the arrow keys move a box, Delete removes, Escape cancels and Ctrl+Z
   undoes. Record race and Edit race do what dragging an arrow does.
 
-The sheet is kept in the browser, where it outlasts a crash, and can be printed or saved to a file. Undo lasts until the page is
+The sheet is kept in the browser, where it outlasts a crash, and can be printed or saved to a file. The browser asks before
+leaving while anything is unsaved. Undo lasts until the page is
 reloaded, or another tab changes the sheet. A form won't save over a race or a rower that has changed since
 it was opened. A file that breaks a rule of the sheet, as with two rowers of one name, isn't opened. If
 the sheet in the browser breaks one, the page says so and shows the sample, and the next save keeps the

@@ -19,6 +19,7 @@ import ./views/reruns { Reruns, StampSlip }
 import ./views/rower_form { RowerForm }
 import ./views/rower_slip { RowerSlip }
 import ./views/toolbar { Toolbar }
+import ./views/unsaved { AskBeforeLeaving }
 
 type Shortcut = undo | redo | remove | cancel
 
@@ -72,6 +73,7 @@ view Page() {
       <Notebook/>
     </div>
     <OpenForm/>
+    if desk.has_save_failed { <AskBeforeLeaving/> }
     <dialog.ConfirmDialog/>
     <toasts.ToastList/>
   </main>

@@ -18,6 +18,7 @@ live is_moved = @saved.found is not none or @saved.is_unreadable
 
 pub live current = if @is_moved { @saved.value } else { @earlier.value }
 pub live is_unreadable = if @is_moved { @saved.is_unreadable } else { @earlier.is_unreadable }
+pub live has_save_failed = @saved.has_failed
 pub live can_undo = @history.can_undo()
 pub live can_redo = @history.can_redo()
 

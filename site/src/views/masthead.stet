@@ -2,10 +2,14 @@
 import ../rules/sheet { Allowance, Places }
 import ../rules/stopwatch { seconds }
 import ../state/desk
+import ./unsaved { AskBeforeLeaving }
 
 const usual_allowances: List<Int> = [0, 10, 20, 30, 50, 70, 100, 150, 200, 300]
 
 pub view Masthead() {
+  // The title while it's being retyped. It's saved once, so that one Undo takes it back.
+  var new_title: Text? = none
+
   // A sheet from a file may have an allowance that isn't one of the usual ones.
   allowances = Set.of(usual_allowances + [desk.current.allowance]).keys().sorted()
 
@@ -19,8 +23,12 @@ pub view Masthead() {
       "Club and crew"
       <input
         maxlength="60"
-        value={desk.current.title}
-        on.change={desk.change(it => it.title = value.trim())}
+        value={@new_title else desk.current.title}
+        on.input={@new_title = if value == desk.current.title { none } else { value }}
+        on.change={
+          desk.change(it => it.title = value.trim())
+          @new_title = none
+        }
       />
     </label>
     <label>
@@ -36,6 +44,7 @@ pub view Masthead() {
       </select>
     </label>
   </header>
+  if @new_title is not none { <AskBeforeLeaving/> }
 }
 
 // Crossed oars.

@@ -7,6 +7,7 @@ import ../rules/stopwatch
 import ../rules/wording
 import ../state/desk
 import ../state/forms
+import ./unsaved { AskBeforeLeaving }
 
 pub view RaceForm(start: RaceDraft) {
   var entry = start
@@ -82,6 +83,7 @@ pub view RaceForm(start: RaceDraft) {
       </footer>
     </form>
   </dialog.AlertDialog>
+  if @entry != start { <AskBeforeLeaving/> }
 }
 
 view RowerField(label: Str, edit rower: RowerId?) {

@@ -6,6 +6,7 @@ import ../rules/race { RowerId }
 import ../rules/sheet { Rower }
 import ../state/desk
 import ../state/forms
+import ./unsaved { AskBeforeLeaving }
 
 // `id` is none for a new rower.
 pub view RowerForm(id: RowerId?) {
@@ -36,7 +37,7 @@ pub view RowerForm(id: RowerId?) {
 
   title = if id is none { "Add a rower" } else { "Edit rower" }
 
-  <dialog.Dialog aria-label={title} on.close={forms.close()}>
+  <dialog.AlertDialog aria-label={title} on.close={forms.close()}>
     <form on.submit={if save() { forms.close() }}>
       <h2>{title}</h2>
       <label>
@@ -65,7 +66,8 @@ pub view RowerForm(id: RowerId?) {
         <button class="primary">"Save"</button>
       </footer>
     </form>
-  </dialog.Dialog>
+  </dialog.AlertDialog>
+  if @rower != @seen { <AskBeforeLeaving/> }
 }
 
 fn first_values(id: RowerId?) -> Rower {

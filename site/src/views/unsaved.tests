@@ -33,6 +33,7 @@ fn go_to(tab: BrowserTab, place: Place) -> Literal {
 }
 
 test "wherever the coach is, the browser asks before leaving just when she has typed something" {
+  set_time_limit(3m)
   tab = open_tab("/")
   field = go_to(tab, Place.all[each(0..Place.all.size)])
   has_typed = each(false, true)
@@ -42,6 +43,7 @@ test "wherever the coach is, the browser asks before leaving just when she has t
 }
 
 test "once a change is made, the browser asks before leaving just when it couldn't be saved" {
+  set_time_limit(2m)
   tab = open_tab("/")
   is_full = each(false, true)
   tab.set_storage_full(is_full)
@@ -60,4 +62,12 @@ test "a stray click beside a form keeps what has been typed" {
   tab.pointer_down()
   tab.pointer_up()
   expect tab.is_visible(css("dialog")) and tab.value(field) == "Elm"
+}
+
+test "a title that's half typed outlasts another tab's change" {
+  (tab, other) = (open_tab("/"), open_tab("/"))
+  tab.type("Club and crew", "Elm")
+  other.type("Places in the boat", "2")
+  tab.press("enter")
+  expect other.value("Club and crew") == "Elm" and other.value("Places in the boat") == "2"
 }
