@@ -30,6 +30,12 @@ test "an arrow goes round a box that's in its way" {
   expect not box_at(middle).has(curve.at(F64(each(0..100)) / 100.0))
 }
 
+test "a race and its rerun keep apart as they go round a box" {
+  spots = [Spot { x: 485, y: 47 }, Spot { x: 464, y: 407 }, Spot { x: 415, y: 256 }]
+  drawn = arrows(spots, [(1, 2, 100), (1, 2, -100)])
+  expect drawn[0].line.curve.at(0.5).distance(drawn[1].line.curve.at(0.5)) > head_room
+}
+
 test "the labels of arrows that cross keep off the crossing, and off each other" {
   spots = [left, right, Spot { x: 500, y: 50 }, Spot { x: 500, y: 550 }]
   drawn = arrows(spots, [(1, 2, 100), (3, 4, 100)])
