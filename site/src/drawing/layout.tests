@@ -1,3 +1,4 @@
+import random
 import ../rules/helpers { sheet_of }
 import ../rules/loops
 import ../rules/sample
@@ -34,6 +35,28 @@ test "a race and its rerun keep apart as they go round a box" {
   spots = [Spot { x: 485, y: 47 }, Spot { x: 464, y: 407 }, Spot { x: 415, y: 256 }]
   drawn = arrows(spots, [(1, 2, 100), (1, 2, -100)])
   expect drawn[0].line.curve.at(0.5).distance(drawn[1].line.curve.at(0.5)) > head_room
+}
+
+// Eight boxes that don't touch.
+fn scattered(seed: u64) -> List<Spot> {
+  var rng = random.new(seed), spots = List<Spot>()
+  while spots.size < 8 {
+    spot = Spot { x: 100 + rng.below(800), y: 40 + rng.below(580) }
+    if spots.all(other => box_at(other).overlap(box_at(spot)) == 0.0) { spots.push(spot) }
+  }
+
+  spots
+}
+
+test "wherever the boxes are, each race has a line of its own, from winner to loser" (seed: u64) {
+  spots = scattered(seed)
+  races = List.filled_by(each(2..=5), at => (1, 2, if at % 2 == 0 { 100 } else { -100 }))
+  curves = arrows(spots, races).map(arrow => arrow.line.curve)
+  for at, curve in curves {
+    expect box_at(spots[at % 2]).padded(5.0).has(curve.start)
+    expect box_at(spots[1 - at % 2]).padded(5.0).has(curve.end)
+    expect curves[..at].all(other => other.at(0.5).distance(curve.at(0.5)) > 20.0)
+  }
 }
 
 test "the labels of arrows that cross keep off the crossing, and off each other" {
