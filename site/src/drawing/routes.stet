@@ -10,13 +10,16 @@ const detours = [0.0, 30.0, -30.0, 60.0, -60.0, 110.0, -110.0]
 
 // A curve for each pair, from the edge of the first one's box to the edge of the second's.
 pub fn joining(pairs: [Pair], boxes: Map<RowerId, Area>) -> List<Curve> {
-  List.filled_by(pairs.size, at => {
-    (from, to) = pairs[at]
-
+  var curves = List<Curve>(), bulges = Map<Pair, List<F64>>()
+  for at, (from, to) in pairs {
     // Lanes are counted from the same side whichever way an arrow points.
-    curve = route(boxes, min(from, to), max(from, to), lane_of(pairs, at))
-    if from < to { curve } else { curve.reversed() }
-  })
+    (low, high) = (min(from, to), max(from, to))
+    edit taken = bulges.get_or_insert((low, high), [])
+    curve = route(boxes, low, high, lane_of(pairs, at), edit taken)
+    curves.push(if from < to { curve } else { curve.reversed() })
+  }
+
+  curves
 }
 
 // Lines between the same two rowers are spread evenly on either side of lane 0.
@@ -29,12 +32,17 @@ fn lane_of(pairs: [Pair], position: Int) -> F64 {
 }
 
 // A line bends round other boxes if it can, since one that ran under a box would seem to join it.
-fn route(boxes: Map<RowerId, Area>, from: RowerId, to: RowerId, lane: F64) -> Curve {
+// It keeps off the bulges that the pair's earlier lines have `taken`. Their lanes are lower, so its
+// own furthest detour is always free.
+fn route(boxes: Map<RowerId, Area>, from: RowerId, to: RowerId, lane: F64, edit taken: List<F64>) -> Curve {
   (first, last) = (boxes[from], boxes[to])
   others =
     boxes.filter_map((id, box) => if id == from or id == to { none } else { box.padded(6.0) })
-  curves = detours.map(detour => Curve(first.middle, last.middle, lane * lane_width + detour))
-  (curves.first_where(curve => is_clear(curve, others)) else curves[0]).between(first, last)
+  free = detours.map(detour => lane * lane_width + detour)
+    .filter(it => taken.all(other => (it - other).abs() > lane_width / 2.0))
+  bulge = free.first_where(it => is_clear(Curve(first.middle, last.middle, it), others)) else free[0]
+  taken.push(bulge)
+  Curve(first.middle, last.middle, bulge).between(first, last)
 }
 
 fn is_clear(curve: Curve, boxes: [Area]) -> Bool {
