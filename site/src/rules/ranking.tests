@@ -1,4 +1,4 @@
-import ./helpers { Drawn, generated_sheet, sheet_of, small_squad }
+import ./helpers { Drawn, generated_sheet, sheet_of, small_squad, swap }
 
 test "a loop's miss is shared out among its races" {
   ranking = Ranking(sheet_of(3, [(1, 2, 200), (2, 3, 200), (3, 1, -100)]))
@@ -89,4 +89,17 @@ test "each rower's margins add up to what the ranking predicts" (drawn: List<Dra
     surplus = hers.sum(step => step.lead - (ranking.lead(rower, step.to) else panic("unranked")))
     expect surplus.abs() <= hers.size  // Each lead is rounded to a hundredth.
   }
+}
+
+// The "give or take" and the choice of the next swap both rest on this.
+test "a surprising race moves a lead by as much as its variance says" (drawn: List<Drawn>) {
+  var sheet = generated_sheet(drawn)
+  before = Ranking(sheet)
+  lead = before.lead(1, 2) else return
+  variance = before.variance(1, 2)
+  _ = sheet.add_race(swap(1, 2, lead + 10_000))
+  moved = (Ranking(sheet).lead(1, 2) else panic("they've just raced")) - lead
+
+  // Each of the two leads is rounded to a hundredth.
+  expect F64(moved).is_near(10_000.0 * variance / (1.0 + variance), 2.0)
 }
