@@ -34,13 +34,20 @@ fn lane_of(pairs: [Pair], position: Int) -> F64 {
 // A line bends round other boxes if it can, since one that ran under a box would seem to join it.
 // It keeps off the bulges that the pair's earlier lines have `taken`. Their lanes are lower, so its
 // own furthest detour is always free.
-fn route(boxes: Map<RowerId, Area>, from: RowerId, to: RowerId, lane: F64, edit taken: List<F64>) -> Curve {
+fn route(
+  boxes: Map<RowerId, Area>,
+  from: RowerId,
+  to: RowerId,
+  lane: F64,
+  edit taken: List<F64>,
+) -> Curve {
   (first, last) = (boxes[from], boxes[to])
   others =
     boxes.filter_map((id, box) => if id == from or id == to { none } else { box.padded(6.0) })
   free = detours.map(detour => lane * lane_width + detour)
     .filter(it => taken.all(other => (it - other).abs() > lane_width / 2.0))
-  bulge = free.first_where(it => is_clear(Curve(first.middle, last.middle, it), others)) else free[0]
+  clear = free.first_where(it => is_clear(Curve(first.middle, last.middle, it), others))
+  bulge = clear else free[0]
   taken.push(bulge)
   Curve(first.middle, last.middle, bulge).between(first, last)
 }

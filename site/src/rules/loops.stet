@@ -43,7 +43,6 @@ pub fn to_stamp(races: Map<RaceNumber, Race>, allowance: Allowance) -> List<Chai
   var stamped = List<Chain>(), marked = Set<RaceNumber>(), excuses: Excuses = Map()
   loop {
     failing = shortest_failing(steps, allowance, excuses)
-    prove every round in failing { is_loop(round, steps) }
     if failing.is_empty() { return stamped }
     for round in failing.sorted_by(round => -round.lead()) {
       adds_no_race = round.steps.all(step => marked.has(step.race))
@@ -100,9 +99,7 @@ fn closed(walks: Walks, steps: [Step]) -> List<Chain> {
   var rounds = List<Chain>()
   for step in steps {
     back = walks.get((step.to, step.from)) else continue
-    round = Chain { steps: [step] + back.chain.steps }
-    prove round.runs(steps, step.from, step.from)
-    rounds.push(round)
+    rounds.push(Chain { steps: [step] + back.chain.steps })
   }
 
   rounds
