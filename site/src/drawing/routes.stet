@@ -44,7 +44,8 @@ fn route(
   (first, last) = (boxes[from], boxes[to])
   others =
     boxes.filter_map((id, box) => if id == from or id == to { none } else { box.padded(6.0) })
-  free = detours.map(detour => lane * lane_width + detour)
+  free = detours
+    .map(detour => lane * lane_width + detour)
     .filter(it => taken.all(other => (it - other).abs() > lane_width / 2.0))
   clear = free.first_where(it => is_clear(Curve(first.middle, last.middle, it), others))
   bulge = clear else free[0]

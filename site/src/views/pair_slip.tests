@@ -1,5 +1,6 @@
-import test_tabs { css, open_tab }
-import ../page_helpers { choose, slip_lines }
+import test_tabs { BrowserTab, css, open_tab }
+import ../page_helpers { choose, open_with, slip_lines }
+import ../rules/helpers { sheet_of }
 
 with test_tabs
 
@@ -36,6 +37,20 @@ test "the slip says when it has left chains out" {
   choose(tab, "Tess Okafor")
   choose(tab, "Freya Lind")
   expect tab.count(css(".chain")) == 6 and tab.has_text(css("#slip"), "There are others")
+}
+
+// The margin of every chain that the page can be made to list between its first two rowers.
+fn all_margins(tab: BrowserTab) -> List<Text> {
+  choose(tab, "Rower 1")
+  choose(tab, "Rower 2")
+  while tab.is_visible("Show more chains") { tab.click("Show more chains") }
+  tab.texts(css(".chain strong"))
+}
+
+test "repeated races don't crowd out the one chain that disagrees" {
+  repeats = [(1, 3, 100), (1, 3, 100), (1, 3, 100), (3, 2, 100), (3, 2, 100)]
+  tab = open_with(sheet_of(4, repeats + [(1, 4, -200), (4, 2, -200)]))
+  expect all_margins(tab).has("Rower 2 by 4.0 s")
 }
 
 test "rowers with no chain between them aren't compared" {
