@@ -1,6 +1,7 @@
 import test_tabs { BrowserTab, css, open_tab }
 import ../page_helpers { choose, open_with, slip_lines }
-import ../rules/helpers { sheet_of }
+import ../rules/helpers { all_routes, sheet_of }
+import ../rules/stopwatch { seconds }
 
 with test_tabs
 
@@ -51,6 +52,16 @@ test "repeated races don't crowd out the one chain that disagrees" {
   repeats = [(1, 3, 100), (1, 3, 100), (1, 3, 100), (3, 2, 100), (3, 2, 100)]
   tab = open_with(sheet_of(4, repeats + [(1, 4, -200), (4, 2, -200)]))
   expect all_margins(tab).has("Rower 2 by 4.0 s")
+}
+
+test "every route between two rowers can be listed, however many there are" {
+  set_time_limit(3m)
+  (first_leg, second_leg) = (each(1, 3, 4), each(2, 3))
+  races = List.filled_by(first_leg, at => (1, 3, 100 + at))
+    + List.filled_by(second_leg, at => (3, 2, 100 + at * 10))
+  sheet = sheet_of(4, races + [(1, 4, 50), (4, 3, 55)])
+  expected = all_routes(sheet, 1, 2).map(route => "Rower 1 by {seconds(route.lead)}")
+  expect all_margins(open_with(sheet)).sorted() == expected.sorted()
 }
 
 test "rowers with no chain between them aren't compared" {
