@@ -16,8 +16,8 @@ It opens on an invented squad. Click a red stamp and set race 9 aside, and the l
 To begin your own, choose **Sheet → Start a blank sheet**.
 
 - **Record a swap** by dragging a box's ⊕ onto another box, and entering the four times.
-- **Compare two rowers** by choosing both. Up to six of the shortest chains between them are listed, each
-  with its margin. Choose a chain to trace it on the map.
+- **Compare two rowers** by choosing both. The chains between them are listed six at a time, shortest
+  first, each with its margin. Choose a chain to trace it on the map.
 - **Choose an arrow** to see or correct its times, set it aside or rerun it. Drag either end to reconnect it.
 - **With a keyboard,** Enter chooses, the arrow keys move a box, Delete removes, Escape cancels and Ctrl+Z
   undoes. Record race and Edit race do what dragging an arrow does.

@@ -11,23 +11,24 @@ pub type Choice =
   | race(RaceNumber)
   | stamp(List<RaceNumber>)
 
-pub const most_chains = 6
+const chains_at_a_time = 6
 
 var picked = Choice.nothing
 var traced_position = 0
+pub var most_chains = chains_at_a_time
 
 // What was picked may since have gone, through a removal, an undo or another tab.
 pub live current = if is_on_sheet(@picked) { @picked } else { Choice.nothing }
 
 // One chain more than is listed shows whether there are others.
 live found_chains: List<Chain> = if @current is :pair(one, other) {
-  chains.between(desk.current.races, one, other, most_chains + 1)
+  chains.between(desk.current.races, one, other, @most_chains + 1)
 } else {
   []
 }
 
-pub live listed_chains: List<Chain> = @found_chains[..min(most_chains, @found_chains.size)]
-pub live has_more_chains = @found_chains.size > most_chains
+pub live listed_chains: List<Chain> = @found_chains[..min(@most_chains, @found_chains.size)]
+pub live has_more_chains = @found_chains.size > @most_chains
 pub live traced_chain: Chain? = @listed_chains.get(@traced_position) else @listed_chains.first()
 
 // The races to go over with a highlighter.
@@ -63,7 +64,10 @@ fn is_on_sheet(choice: Choice) -> Bool {
 pub fn pick(choice: Choice) {
   @picked = choice
   @traced_position = 0
+  @most_chains = chains_at_a_time
 }
+
+pub fn list_more_chains() { @most_chains += chains_at_a_time }
 
 pub fn trace_chain(position: Int) { @traced_position = position }
 

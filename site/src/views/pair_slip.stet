@@ -31,6 +31,9 @@ pub view PairSlip(one: RowerId, other: RowerId) {
       }
       if choice.has_more_chains {
         <p class="muted">"These are the {choice.most_chains} shortest chains. There are others."</p>
+        <div class="buttons">
+          <button class="small" on.click={choice.list_more_chains()}>"Show more chains"</button>
+        </div>
       }
     } else {
       <p class="headline">"They can't be ranked"</p>

@@ -38,6 +38,10 @@ test "the slip says when it has left chains out" {
   choose(tab, "Tess Okafor")
   choose(tab, "Freya Lind")
   expect tab.count(css(".chain")) == 6 and tab.has_text(css("#slip"), "There are others")
+  tab.click("Show more chains")
+  expect tab.count(css(".chain")) == 7 and not tab.has_text(css("#slip"), "There are others")
+  for name in ["Freya Lind", "Freya Lind"] { choose(tab, name) }
+  expect tab.count(css(".chain")) == 6
 }
 
 // The margin of every chain that the page can be made to list between its first two rowers.
