@@ -10,6 +10,15 @@ Chromium.
     stet run        # serves it on this computer
     stet release    # writes the site to site/dist
 
+## Questions for the owner
+
+- **Should undo outlast a reload?** One key removes a rower and her races, and they're gone for good after
+  a reload, or once another tab so much as moves a box. The page could save what was removed, or ask first.
+- **Should every failing loop get a stamp?** One that the other stamps could account for doesn't, since a
+  busy sheet may have thousands. So a second bad race may show only once the first is set aside.
+- **Should a sheet that can't be read be offered as a file?** Today it takes the browser's developer tools
+  to get its text back.
+
 ## Using it
 
 It opens on an invented squad. Click a red stamp and set race 9 aside, and the last place changes hands.
@@ -22,12 +31,13 @@ To begin your own, choose **Sheet → Start a blank sheet**.
 - **With a keyboard,** Enter chooses, the arrow keys move a box, Delete removes, Escape cancels and Ctrl+Z
   undoes. Record race and Edit race do what dragging an arrow does.
 
-The sheet is kept in the browser, where it outlasts a crash, and can be printed or saved to a file. The browser asks before
-leaving while anything is unsaved. Undo lasts until the page is
-reloaded, or another tab changes the sheet. A form won't save over a race or a rower that has changed since
-it was opened. A file that breaks a rule of the sheet, as with two rowers of one name, isn't opened. If
-the sheet in the browser breaks one, the page says so and shows the sample, and the next save keeps the
-old text in local storage, under a key that ends in `sheet.unread`.
+The sheet is kept in the browser, where it outlasts a crash, and can be saved to a file or printed whole.
+The browser asks before leaving while anything is unsaved. Undo goes back 1,000 steps, until the page is
+reloaded or another tab changes the sheet. A form won't save over a race or a rower that has changed since
+it was opened.
+
+A file that breaks a rule of the sheet, as with two rowers of one name, isn't opened. If the sheet in the
+browser breaks one, the page says so and shows the sample, and the old text stays in local storage.
 
 ## How it decides
 
@@ -57,7 +67,7 @@ old text in local storage, under a key that ends in `sheet.unread`.
 | A race that's set aside keeps its times, and counts for nothing. | Setting it aside or counting it again changes only that mark. It links nobody, and is in no chain or stamped loop. Two sheets that differ only in the races they've set aside have the same fit. | How the page shows it. |
 | Undo restores a removed rower with every link. | Removing her takes her box and her races, and changes nothing else. Whatever came before, undoing that step brings back the very same sheet. | That the buttons and keys take those steps and save the result. Undoing several steps, redo, and what another tab does to the history. |
 | A change keeps what wasn't touched. | Adding or editing a rower, and adding, editing, reconnecting or removing a race, alter no other rower, race, box or setting. A rerun sets aside only the race that it replaces. A form alters a race or a rower only if it's as it was when the form opened, apart from being set aside. A change that's refused changes nothing. Edit race keeps every part that isn't retyped, except for spaces at the ends of a note. | That the forms' fields are tied to the right parts, and that a race form which is filled in properly is accepted. |
-| A sheet makes sense. | Every race is between two different rowers on the sheet. Every rower has a box, and a name of at most 24 letters that isn't blank or anyone else's, in any case. Rowers and races are numbered from 1 to 999,999,999. A change is refused only if it would break one of these, or names a rower or a race that isn't there. | What the page says when it refuses. A file or a saved sheet is checked against these rules at run time, whenever it's read. |
+| A sheet makes sense. | Every race is between two different rowers on the sheet. Every rower has a box, and a name of at most 24 letters that isn't blank or anyone else's, in any case. Rowers and races are numbered from 1 to 999,999,999. A change is refused only if it would break one of these, names a rower or a race that isn't there, or would overwrite one that has changed. | What the page says when it refuses. A file or a saved sheet is checked against these rules at run time, whenever it's read. |
 | The right rowers are in the boat. | No more are seated than there are places. A candidate is seated exactly when the rule for a place says so, and never over one whom the ranking puts ahead of her or level with her. | The ranks that are shown, and who is marked as in the boat, out or undecided. |
 | The next swap bears on the last place. | One is suggested exactly when candidates outnumber places, and it's between two different candidates. A link is between the two rowers described above, and neither has a place yet. Any other swap reaches across the cut. | That neither rower in a link is out already, that any other swap is the likeliest to be overturned, and how safe a lead is called. |
 | Chains are real. | Each one runs without a break from one rower to the other, by races that count and with their margins. | That the shortest are all found, and pass nobody twice. |
@@ -67,7 +77,8 @@ old text in local storage, under a key that ends in `sheet.unread`.
 The proofs are about the functions in `rules/`, and stop where the page calls them and draws their answers.
 They're about calls that return, so they don't rule out a panic. They take Stet's own libraries, such as
 undo, at their word. The fit's arithmetic is only tested, and the searches for chains and loops are tested
-against a slow model that tries every route.
+against a slow model that tries every route. Saving, printing and asking before leaving are only tested,
+and outlasting a crash was tried by hand.
 
 ## The code
 
