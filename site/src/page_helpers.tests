@@ -26,3 +26,12 @@ pub fn crew(tab: BrowserTab) -> List<Text> { tab.texts(css("#boat li")) }
 pub fn choose(tab: BrowserTab, name: Str) { tab.click(css(".box", showing: name)) }
 
 pub fn slip_lines(tab: BrowserTab) -> List<Text> { tab.texts(css("#slip .ledger li")) }
+
+pub fn pick(tab: BrowserTab, item: Str) {
+  tab.click("Sheet")
+  tab.click(item)
+}
+
+pub fn rowers_and_races(tab: BrowserTab) -> (Int, Int) {
+  (tab.count(css(".box")), tab.count(css(".arrow")))
+}

@@ -1,5 +1,5 @@
 import test_tabs { css, open_tab }
-import ../page_helpers { choose, crew, result_of, slip_lines }
+import ../page_helpers { choose, crew, result_of, rowers_and_races, slip_lines }
 
 with test_tabs
 
@@ -67,4 +67,14 @@ test "a rower who isn't up for selection gives up her place, and keeps her races
   expect crew(tab) == ["Freya Lind", "Imogen Hale", "Priya Nair", "Tess Okafor"]
   expect tab.texts(css(".box .rank"))[..5] == ["1", "2", "–", "3", "4"]
   expect result_of(tab, 4) == "Race 4: Maeve (injured) beat Tess Okafor by 1.4 s"
+}
+
+test "a removed rower and her races are still in the browser after a reload" {
+  tab = open_tab("/")
+  choose(tab, "Tess Okafor")
+  tab.press("delete")
+  tab.reload()
+  expect rowers_and_races(tab) == (9, 10)
+  saved = tab.stored(:unsent, "sheet") else ""
+  expect saved.contains("Tess Okafor") and saved.contains("caught a crab")
 }

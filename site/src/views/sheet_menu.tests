@@ -1,12 +1,7 @@
-import test_tabs { BrowserTab, css, open_tab }
-import ../page_helpers { crew, type_times }
+import test_tabs { css, open_tab }
+import ../page_helpers { crew, pick, type_times }
 
 with test_tabs
-
-fn pick(tab: BrowserTab, item: Str) {
-  tab.click("Sheet")
-  tab.click(item)
-}
 
 test "a coach can pick a single from a blank sheet" {
   tab = open_tab("/")
