@@ -61,6 +61,13 @@ pub type Sheet {
   // Every rower has a name, and it's nobody else's.
   claim every _, rower in @rowers { fits_a_box(rower.name) }
   claim are_all_different(@rowers.values().map(rower => unicode.name_key(rower.name)))
+  // No change loses a rower or a race, apart from one that's meant to erase it.
+  claim every method {
+    every id, _ in old @rowers { @rowers.has(id) }
+  }
+  claim every method except [remove_race] {
+    every number, _ in old @races { @races.has(number) }
+  }
 
 pub Sheet is Json
 
