@@ -25,6 +25,9 @@ pub data Rower is Json {
 // Where the middle of a name box is on the map.
 pub data Spot is Json { x: Int, y: Int } where 0 <= x <= map_width and 0 <= y <= map_height
 
+// A rower and her box, as they were when she was removed.
+pub data Removed is Json { rower: Rower, spot: Spot }
+
 pub table Refusal | message: Str {
   blank_name      | "Give the rower a name."
   long_name       | "That name is too long for its box. Use 24 letters or fewer."
@@ -38,8 +41,8 @@ pub table Refusal | message: Str {
   out_of_numbers  | "This sheet is full. Start a new one to add more."
 }
 
-// No field has a default, or any JSON object would read as a blank sheet. A sheet that's read from
-// a file or from the browser is refused unless it meets these claims.
+// Only the fields that older sheets lack have defaults, or any JSON object would read as a blank
+// sheet. One that's read from a file or from the browser is refused unless it meets these claims.
 pub type Sheet {
   pub title: Text,
   pub places: Places,
@@ -47,6 +50,10 @@ pub type Sheet {
   pub readonly rowers: Map<RowerId, Rower>,
   pub readonly races: Map<RaceNumber, Race>,
   pub readonly spots: Map<RowerId, Spot>,
+  // In the order that they were removed.
+  pub readonly removed: Map<RowerId, Removed> = Map(),
+  // A race waits here for as long as either of its rowers is removed.
+  pub readonly waiting: Map<RaceNumber, Race> = Map(),
   next_rower: RowerId,
   next_race: RaceNumber,
 }
@@ -61,12 +68,29 @@ pub type Sheet {
   // Every rower has a name, and it's nobody else's.
   claim every _, rower in @rowers { fits_a_box(rower.name) }
   claim are_all_different(@rowers.values().map(rower => unicode.name_key(rower.name)))
+  // Nothing but her name being taken can keep a removed rower or her races from coming back.
+  claim every id, entry in @removed {
+    not @rowers.has(id) and 1 <= id < @next_rower and fits_a_box(entry.rower.name)
+  }
+  claim every number, _ in @waiting { not @races.has(number) and 1 <= number < @next_race }
+  claim every _, race in @waiting {
+    race.first != race.second
+      and (@removed.has(race.first) or @removed.has(race.second))
+      and (@removed.has(race.first) or @rowers.has(race.first))
+      and (@removed.has(race.second) or @rowers.has(race.second))
+  }
   // No change loses a rower or a race, apart from one that's meant to erase it.
   claim every method {
-    every id, _ in old @rowers { @rowers.has(id) }
+    every id, _ in old @rowers { @rowers.has(id) or @removed.has(id) }
   }
   claim every method except [remove_race] {
-    every number, _ in old @races { @races.has(number) }
+    every number, _ in old @races { @races.has(number) or @waiting.has(number) }
+  }
+  claim every method {
+    every id, entry in old @removed { @removed.get(id) == entry }
+  }
+  claim every method {
+    every number, race in old @waiting { @waiting.get(number) == race }
   }
 
 pub Sheet is Json
@@ -119,6 +143,11 @@ pub spec fn agree_apart_from_races(one: Sheet, other: Sheet) -> Bool {
 
 pub spec fn differ_only_in_boxes(one: Sheet, other: Sheet) -> Bool {
   identical(one, Sheet { ..other, spots: one.spots })
+}
+
+spec fn have_same_particulars(one: Sheet, other: Sheet) -> Bool {
+  (one.title, one.places, one.allowance, one.next_rower, one.next_race)
+    == (other.title, other.places, other.allowance, other.next_rower, other.next_race)
 }
 
 pub fn Sheet.add_rower(edit self, rower: Rower, spot: Spot) -> RowerId {
@@ -185,18 +214,32 @@ pub fn Sheet.move_box(edit self, id: RowerId, spot: Spot) {
   if @rowers.has(id) { @spots[id] = spot }
 }
 
-// A rower's races go with her, and nobody else's do.
+// A rower's races go with her, and nobody else's do. The sheet keeps them all.
 pub fn Sheet.remove_rower(edit self, id: RowerId) {
-  claim identical(self, Sheet { ..old self, rowers: @rowers, races: @races, spots: @spots })
+  claim have_same_particulars(self, old self)
   claim not @rowers.has(id) and agree_except(@rowers, old @rowers, id)
   claim not @spots.has(id) and agree_except(@spots, old @spots, id)
   claim every number, _ in @races { (old @races).has(number) }
   claim every number, race in old @races {
     if race.first == id or race.second == id {
-      not @races.has(number)
+      not @races.has(number) and @waiting.get(number) == race
     } else {
       @races.get(number) == race
     }
+  }
+
+  claim every number, _ in @waiting { (old @waiting).has(number) or (old @races).has(number) }
+  claim if (old @rowers).get(id) is some(rower) {
+    @removed.keys() == (old @removed).keys() + [id]
+      and @removed.get(id) == Removed { rower, spot: (old @spots)[id] }
+  } else {
+    identical(self, old self)
+  }
+
+  if not @rowers.has(id) { return }
+  @removed[id] = Removed { rower: @rowers[id], spot: @spots[id] }
+  for number, race in @races {
+    if race.involves(id) { @waiting[number] = race }
   }
 
   @races.retain((_, race) => not race.involves(id))

@@ -98,3 +98,30 @@ test "a sheet that has given out its last numbers refuses more, and still reads 
   expect sheet.add_race(swap(1, 2, 100)) fails Refusal.out_of_numbers
   expect json.try_decode<Sheet>(json.encode(sheet)) == sheet
 }
+
+test "a sheet that was saved before removed rowers were kept opens with nobody removed" {
+  text = `{"title":"","places":4,"allowance":50,"rowers":[[2,{"name":"Bo","is_candidate":true}]],`
+    + `"races":[],"spots":[[2,{"x":1,"y":1}]],"next_rower":3,"next_race":2}`
+  sheet = json.decode<Sheet>(text)
+  expect sheet.name(2) == "Bo" and sheet.removed.is_empty() and sheet.waiting.is_empty()
+}
+
+test "a sheet that's read keeps the rules for removed rowers and their races too" {
+  var sheet = sheet_of(3, [(1, 2, 100), (2, 3, 100)])
+  sheet.remove_rower(3)
+  text = json.encode(sheet)
+  expect json.try_decode<Sheet>(text) == sheet
+  expect json.try_decode<Sheet>(text.replace("Rower 3", "Rower 1")) is not none
+  (good, bad) = each(
+    ("Rower 3", " "),
+    (`"next_rower":4`, `"next_rower":3`),
+    (`"next_race":3`, `"next_race":2`),
+    (`"removed":[`, `"removed":[[1,{"rower":{"name":"Ada"},"spot":{"x":1,"y":1}}],`),
+    (`"waiting":[[2`, `"waiting":[[1`),
+    (`"first":2,"second":3`, `"first":3,"second":3`),
+    (`"first":2,"second":3`, `"first":9,"second":3`),
+    (`"first":2,"second":3`, `"first":2,"second":1`),
+  )
+
+  expect json.try_decode<Sheet>(text.replace(good, bad)) is none
+}

@@ -62,7 +62,8 @@ view OpenFile() {
 action start_over(next: Sheet, description: Text) {
   skip if running
 
-  if not desk.current.rowers.is_empty() and desk.current != sample.squad() {
+  has_anyone = not desk.current.rowers.is_empty() or not desk.current.removed.is_empty()
+  if has_anyone and desk.current != sample.squad() {
     detail = "Undo can bring this one back until you reload or close the page. To keep it, save it to a file first."
     if not await dialog.confirm(
       "Replace this sheet with {description}?",

@@ -1,5 +1,6 @@
 import test_tabs { css, open_tab }
-import ../page_helpers { crew, pick, type_times }
+import ../page_helpers { crew, open_with, pick, type_times }
+import ../rules/helpers { sheet_of }
 
 with test_tabs
 
@@ -33,6 +34,14 @@ test "a sheet of the coach's own is replaced only if she agrees, and Undo brings
   expect crew(tab).size == 4
   tab.click("Undo")
   expect crew(tab).size == 2
+}
+
+test "a sheet whose rowers are all removed isn't replaced without asking" {
+  var emptied = sheet_of(1, [])
+  emptied.remove_rower(1)
+  tab = open_with(emptied)
+  pick(tab, "Start a blank sheet")
+  expect tab.is_visible("Replace this sheet with a blank sheet?")
 }
 
 test "what was chosen on one sheet isn't carried over to the next" {
