@@ -34,6 +34,7 @@ pub table Refusal | message: Str {
   name_taken      | "There's already a rower with that name."
   same_rower      | "A swap needs two different rowers."
   unknown_rower   | "That rower is no longer on the sheet."
+  not_removed     | "That rower is no longer on this list."
   unknown_race    | "That race is no longer on the sheet."
   rower_changed   | "This rower has changed since you opened the form. Cancel, and edit her again."
   race_changed    | "This race has changed since you opened the form. Cancel, and edit it again."
@@ -86,10 +87,10 @@ pub type Sheet {
   claim every method except [remove_race] {
     every number, _ in old @races { @races.has(number) or @waiting.has(number) }
   }
-  claim every method {
+  claim every method except [bring_back, forget] {
     every id, entry in old @removed { @removed.get(id) == entry }
   }
-  claim every method {
+  claim every method except [bring_back, forget] {
     every number, race in old @waiting { @waiting.get(number) == race }
   }
 
@@ -127,6 +128,11 @@ pub fn Sheet.races_of(self, id: RowerId) -> List<RaceNumber> {
   @races.filter((_, race) => race.involves(id)).keys()
 }
 
+// A race between two removed rowers counts for both.
+pub fn Sheet.count_waiting(self, id: RowerId) -> Int {
+  @waiting.count((_, race) => race.involves(id))
+}
+
 // Whether two maps have the same entries, apart from the one under `changed`.
 pub spec fn agree_except<V: Equal>(one: Map<Int, V>, other: Map<Int, V>, changed: Int) -> Bool {
   every key: Int { key == changed or one.get(key) == other.get(key) }
@@ -143,6 +149,10 @@ pub spec fn agree_apart_from_races(one: Sheet, other: Sheet) -> Bool {
 
 pub spec fn differ_only_in_boxes(one: Sheet, other: Sheet) -> Bool {
   identical(one, Sheet { ..other, spots: one.spots })
+}
+
+pub spec fn differ_only_in_removed(one: Sheet, other: Sheet) -> Bool {
+  identical(one, Sheet { ..other, removed: one.removed, waiting: one.waiting })
 }
 
 spec fn have_same_particulars(one: Sheet, other: Sheet) -> Bool {
@@ -238,10 +248,7 @@ pub fn Sheet.remove_rower(edit self, id: RowerId) {
 
   if not @rowers.has(id) { return }
   @removed[id] = Removed { rower: @rowers[id], spot: @spots[id] }
-  for number, race in @races {
-    if race.involves(id) { @waiting[number] = race }
-  }
-
+  @waiting = merged(@waiting, @races.filter((_, race) => race.involves(id)))
   @races.retain((_, race) => not race.involves(id))
   @rowers.retain((other, _) => other != id)
   @spots.retain((other, _) => other != id)
@@ -254,6 +261,68 @@ pub fn Sheet.remove_rower(edit self, id: RowerId) {
   prove every one, rower in @rowers {
     every two, other in @rowers { one == two or not is_same_name(rower.name, other.name) }
   }
+}
+
+// `seen` is her entry as the coach saw it listed. Another tab may have changed the list since.
+pub fn Sheet.bring_back(edit self, id: RowerId, seen: Removed) {
+  spec is_free = every _, other in old @rowers { not is_same_name(other.name, seen.rower.name) }
+  claim succeeds == ((old @removed).get(id) == seen and is_free)
+  claim if fails { identical(self, old self) } else { have_same_particulars(self, old self) }
+  claim if succeeds {
+    @rowers.get(id) == seen.rower and @spots.get(id) == seen.spot
+  }
+
+  claim if succeeds {
+    identical(@removed, (old @removed).filter((other, _) => other != id))
+  }
+
+  // Each race returns as it was, once both of its rowers are on the sheet.
+  claim every number, race in old @waiting {
+    if @rowers.has(race.first) and @rowers.has(race.second) {
+      @races.get(number) == race
+    } else {
+      @waiting.get(number) == race
+    }
+  }
+
+  // No other rower, box or race is altered, and no race is made up.
+  claim agree_except(@rowers, old @rowers, id) and agree_except(@spots, old @spots, id)
+  claim every number, race in old @races { @races.get(number) == race }
+  claim every number, _ in @races { (old @races).has(number) or (old @waiting).has(number) }
+  claim every number, _ in @waiting { (old @waiting).has(number) }
+
+  if @removed.get(id) != seen { fail Refusal.not_removed }
+  @check_name(id, seen.rower.name)
+  @removed.retain((other, _) => other != id)
+  @rowers = merged(@rowers, Map.of_pairs([(id, seen.rower)]))
+  @spots = merged(@spots, Map.of_pairs([(id, seen.spot)]))
+  returning = @waiting.filter((_, race) => @rowers.has(race.first) and @rowers.has(race.second))
+  @races = merged(@races, returning)
+  @waiting.retain((number, _) => not returning.has(number))
+}
+
+// Erases a removed rower and all her races. `seen` is as it is for `bring_back`.
+pub fn Sheet.forget(edit self, id: RowerId, seen: Removed) {
+  claim succeeds == ((old @removed).get(id) == seen)
+  claim if fails { identical(self, old self) } else { differ_only_in_removed(self, old self) }
+  claim if succeeds {
+    identical(@removed, (old @removed).filter((other, _) => other != id))
+      and identical(@waiting, (old @waiting).filter((_, it) => it.first != id and it.second != id))
+  }
+
+  if @removed.get(id) != seen { fail Refusal.not_removed }
+  @removed.retain((other, _) => other != id)
+  @waiting.retain((_, race) => not race.involves(id))
+}
+
+// The entries of both maps, by number. That puts whatever comes back where it used to be, which
+// matters because ties between chains, stamps and swaps go by that order.
+fn merged<V: Copy + Equal>(one: Map<Int, V>, other: Map<Int, V>) -> Map<Int, V> {
+  claim every key: Int { identical(result.get(key), one.get(key) else other.get(key)) }
+
+  var both = Map<Int, V>()
+  for key in (one.keys() + other.keys()).sorted() { both[key] = one.get(key) else other[key] }
+  both
 }
 
 pub fn Sheet.add_race(edit self, race: Race) -> RaceNumber {

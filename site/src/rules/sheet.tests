@@ -1,4 +1,4 @@
-import ./helpers { sheet_of, swap }
+import ./helpers { Drawn, generated_sheet, sheet_of, small_squad, swap }
 
 test "a name has to be there, fit its box and be nobody else's" {
   var sheet = sheet_of(2, [])
@@ -124,4 +124,67 @@ test "a sheet that's read keeps the rules for removed rowers and their races too
   )
 
   expect json.try_decode<Sheet>(text.replace(good, bad)) is none
+}
+
+test "a rower isn't brought back while someone else has her name" {
+  var sheet = sheet_of(2, [(1, 2, 100)])
+  sheet.remove_rower(2)
+  seen = copy sheet.removed[2]
+  expect sheet.add_rower(Rower { name: "ROWER 2" }, seen.spot) == 3
+  expect sheet.bring_back(2, seen) fails Refusal.name_taken
+  sheet.remove_rower(3)
+  sheet.bring_back(2, seen)
+  expect sheet.name(2) == "Rower 2" and sheet.races_of(2) == [1]
+}
+
+test "a rower is brought back or forgotten only if she's listed as she was seen" {
+  var sheet = sheet_of(3, [])
+  sheet.remove_rower(2)
+  sheet.remove_rower(3)
+  (id, seen) = (each(1, 3, 4), copy sheet.removed[2])
+  expect sheet.bring_back(id, seen) fails Refusal.not_removed
+  expect sheet.forget(id, seen) fails Refusal.not_removed
+}
+
+type Member = Int where 1 <= it <= small_squad
+type Move = remove(Member) | bring_back(Member) | forget(Member)
+
+// The model never changes the first sheet. It only notes who's away, and who's been forgotten.
+test "whoever comes and goes, the sheet is the first one without those who are away" (
+  drawn: List<Drawn>,
+  moves: List<Move>,
+) {
+  whole = generated_sheet(drawn)
+  var sheet = copy whole, away = List<Int>(), forgotten = List<Int>()
+  for move in moves {
+    match move {
+      :remove(id) => {
+        sheet.remove_rower(id)
+        if not away.has(id) { away.push(id) }
+      }
+      :bring_back(id) => {
+        sheet.bring_back(id, copy (sheet.removed.get(id) else continue))
+        away.retain(other => other != id)
+      }
+      :forget(id) => {
+        sheet.forget(id, copy (sheet.removed.get(id) else continue))
+        forgotten.push(id)
+      }
+    }
+
+    expect sheet.rowers.into_list() == whole.rowers.filter((id, _) => not away.has(id)).into_list()
+    expect sheet.spots.into_list() == whole.spots.filter((id, _) => not away.has(id)).into_list()
+    expect sheet.races.into_list() == races_without(whole, away).into_list()
+    expect sheet.removed.keys() == away.filter(id => not forgotten.has(id))
+    kept = races_without(whole, forgotten)
+    for id in away {
+      expect sheet.count_waiting(id) == kept.count((_, race) => race.involves(id))
+    }
+  }
+
+  expect json.try_decode<Sheet>(json.encode(sheet)) == sheet
+}
+
+fn races_without(sheet: Sheet, rowers: [RowerId]) -> Map<RaceNumber, Race> {
+  sheet.races.filter((_, race) => not rowers.has(race.first) and not rowers.has(race.second))
 }

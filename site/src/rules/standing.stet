@@ -2,7 +2,7 @@
 import ./crew { Verdict }
 import ./race { RowerId }
 import ./ranking { Ranking }
-import ./sheet { Sheet, differ_only_in_boxes }
+import ./sheet { Sheet, differ_only_in_boxes, differ_only_in_removed }
 
 pub data Standing {
   // Such as "3". If the candidates are in several groups it's "B3", so that nobody reads across
@@ -35,9 +35,9 @@ pub fn of_everyone(sheet: Sheet, ranking: Ranking) -> Map<RowerId, Standing> {
 }
 
 // These three results are worked out from a whole sheet. The crew, the advice, the chains and the
-// stamps come from them, the races and the settings, and so never see a box.
-pub proof fn boxes_change_no_result(one: Sheet, other: Sheet, ranking: Ranking) {
-  require differ_only_in_boxes(one, other)
+// stamps come from them, the races and the settings, and so never see a box or a removed rower.
+pub proof fn boxes_and_removed_rowers_change_no_result(one: Sheet, other: Sheet, ranking: Ranking) {
+  require differ_only_in_boxes(one, other) or differ_only_in_removed(one, other)
   claim if Ranking(one) returns ranked and Ranking(other) returns again { identical(ranked, again) }
   claim crew.candidates_on(one) == crew.candidates_on(other)
   claim identical(of_everyone(one, ranking), of_everyone(other, ranking))
