@@ -35,3 +35,9 @@ pub fn pick(tab: BrowserTab, item: Str) {
 pub fn rowers_and_races(tab: BrowserTab) -> (Int, Int) {
   (tab.count(css(".box")), tab.count(css(".arrow")))
 }
+
+pub fn add_rower(tab: BrowserTab, name: Str) {
+  tab.click("Add rower")
+  tab.type("Name", name)
+  tab.click("Save")
+}

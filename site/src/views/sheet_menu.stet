@@ -9,8 +9,10 @@ import ../rules/sample
 import ../rules/sheet { Sheet }
 import ../state/choice
 import ../state/desk
+import ./removed_rowers { RemovedRowers }
 
 var is_opening = false
+var is_listing_removed = false
 
 pub view SheetMenu() {
   <Menu class="ghost small">
@@ -21,9 +23,11 @@ pub view SheetMenu() {
     </MenuItem>
     <MenuItem on.click={@is_opening = true}>"Open a file…"</MenuItem>
     <MenuItem on.click={download()}>"Save to a file"</MenuItem>
+    <MenuItem on.click={@is_listing_removed = true}>"Removed rowers…"</MenuItem>
     <MenuItem on.click={Window.print()}>"Print"</MenuItem>
   </Menu>
   if @is_opening { <OpenFile/> }
+  if @is_listing_removed { <RemovedRowers on.close={@is_listing_removed = false}/> }
 }
 
 view OpenFile() {
