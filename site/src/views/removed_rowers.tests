@@ -134,6 +134,14 @@ test "a rower who has taken a removed one's name has to be renamed first" {
   expect listed(tab) == ["Tess Okafor 3 races"]
 }
 
+test "a rower who comes back isn't hidden under one who was added meanwhile" {
+  tab = open_tab("/")
+  remove(tab, "Tess Okafor")
+  add_rower(tab, "Jo Reed")
+  bring_back(tab, "Tess Okafor")
+  expect not tab.bounding_box(css("#rower-4")).overlaps(tab.bounding_box(css("#rower-11")))
+}
+
 test "a rower isn't forgotten if another tab brings her back while the question is open" {
   (tab, other) = (open_tab("/"), open_tab("/"))
   remove(tab, "Tess Okafor")

@@ -20,7 +20,9 @@ pub view RowerForm(id: RowerId?) {
       if id is some(known) {
         it.amend_rower(known, @seen, tidied)
       } else {
-        _ = it.add_rower(tidied, placing.free_spot(it.spots.values()))
+        // A box that took a removed rower's spot would hide hers when she came back.
+        taken = it.spots.values() + it.removed.map((_, entry) => entry.spot)
+        _ = it.add_rower(tidied, placing.free_spot(taken))
       }
     }) catch refusal {
       @problem = refusal.message
