@@ -87,6 +87,7 @@ pub type Sheet {
   claim every method except [remove_race] {
     every number, _ in old @races { @races.has(number) or @waiting.has(number) }
   }
+  // What's been removed stays exactly as it was, until it's brought back or forgotten.
   claim every method except [bring_back, forget] {
     every id, entry in old @removed { @removed.get(id) == entry }
   }
@@ -107,6 +108,18 @@ spec fn are_all_different(keys: [Text]) -> Bool {
 
 spec fn is_same_name(one: Str, other: Str) -> Bool {
   unicode.name_key(one) == unicode.name_key(other)
+}
+
+spec fn have_own_names(rowers: Map<RowerId, Rower>) -> Bool {
+  every one, rower in rowers {
+    every two, other in rowers { one == two or not is_same_name(rower.name, other.name) }
+  }
+}
+
+// The rule for names doesn't depend on the order that the rowers are in.
+proof fn names_differ_in_any_order(rowers: Map<RowerId, Rower>) {
+  claim have_own_names(rowers)
+    == are_all_different(rowers.values().map(rower => unicode.name_key(rower.name)))
 }
 
 pub fn Sheet.new() -> Sheet {
@@ -253,14 +266,20 @@ pub fn Sheet.remove_rower(edit self, id: RowerId) {
   @rowers.retain((other, _) => other != id)
   @spots.retain((other, _) => other != id)
 
-  // Any two who are left were on the sheet before, where their names differed.
-  prove every one, rower in old @rowers {
-    every two, other in old @rowers { one == two or not is_same_name(rower.name, other.name) }
+  // The rowers of every waiting race are still kept, on the sheet or off it.
+  prove every other: RowerId {
+    (@rowers.has(other) or @removed.has(other))
+      == ((old @rowers).has(other) or (old @removed).has(other))
   }
 
-  prove every one, rower in @rowers {
-    every two, other in @rowers { one == two or not is_same_name(rower.name, other.name) }
+  prove every number, race in @waiting {
+    (old @waiting).get(number) == race or (old @races).get(number) == race
   }
+
+  // Any two who are left were on the sheet before, where their names differed.
+  proof names_differ_in_any_order(old @rowers)
+  prove have_own_names(@rowers)
+  proof names_differ_in_any_order(@rowers)
 }
 
 // `seen` is her entry as the coach saw it listed. Another tab may have changed the list since.
@@ -269,11 +288,7 @@ pub fn Sheet.bring_back(edit self, id: RowerId, seen: Removed) {
   claim succeeds == ((old @removed).get(id) == seen and is_free)
   claim if fails { identical(self, old self) } else { have_same_particulars(self, old self) }
   claim if succeeds {
-    @rowers.get(id) == seen.rower and @spots.get(id) == seen.spot
-  }
-
-  claim if succeeds {
-    identical(@removed, (old @removed).filter((other, _) => other != id))
+    @rowers.get(id) == seen.rower and @spots.get(id) == seen.spot and not @removed.has(id)
   }
 
   // Each race returns as it was, once both of its rowers are on the sheet.
@@ -287,6 +302,7 @@ pub fn Sheet.bring_back(edit self, id: RowerId, seen: Removed) {
 
   // No other rower, box or race is altered, and no race is made up.
   claim agree_except(@rowers, old @rowers, id) and agree_except(@spots, old @spots, id)
+  claim agree_except(@removed, old @removed, id)
   claim every number, race in old @races { @races.get(number) == race }
   claim every number, _ in @races { (old @races).has(number) or (old @waiting).has(number) }
   claim every number, _ in @waiting { (old @waiting).has(number) }
@@ -299,6 +315,11 @@ pub fn Sheet.bring_back(edit self, id: RowerId, seen: Removed) {
   returning = @waiting.filter((_, race) => @rowers.has(race.first) and @rowers.has(race.second))
   @races = merged(@races, returning)
   @waiting.retain((number, _) => not returning.has(number))
+
+  // The others' names differed already, and hers has been checked against them.
+  proof names_differ_in_any_order(old @rowers)
+  prove have_own_names(@rowers)
+  proof names_differ_in_any_order(@rowers)
 }
 
 // Erases a removed rower and all her races. `seen` is as it is for `bring_back`.
@@ -306,8 +327,13 @@ pub fn Sheet.forget(edit self, id: RowerId, seen: Removed) {
   claim succeeds == ((old @removed).get(id) == seen)
   claim if fails { identical(self, old self) } else { differ_only_in_removed(self, old self) }
   claim if succeeds {
-    identical(@removed, (old @removed).filter((other, _) => other != id))
-      and identical(@waiting, (old @waiting).filter((_, it) => it.first != id and it.second != id))
+    not @removed.has(id) and every _, race in @waiting { race.first != id and race.second != id }
+  }
+
+  claim agree_except(@removed, old @removed, id)
+  claim every number, _ in @waiting { (old @waiting).has(number) }
+  claim every number, race in old @waiting {
+    race.first == id or race.second == id or @waiting.get(number) == race
   }
 
   if @removed.get(id) != seen { fail Refusal.not_removed }
@@ -318,6 +344,7 @@ pub fn Sheet.forget(edit self, id: RowerId, seen: Removed) {
 // The entries of both maps, by number. That puts whatever comes back where it used to be, which
 // matters because ties between chains, stamps and swaps go by that order.
 fn merged<V: Copy + Equal>(one: Map<Int, V>, other: Map<Int, V>) -> Map<Int, V> {
+  claim every key, _ in result { one.has(key) or other.has(key) }
   claim every key: Int { identical(result.get(key), one.get(key) else other.get(key)) }
 
   var both = Map<Int, V>()
