@@ -134,6 +134,14 @@ test "a saved sheet that breaks a rule is refused, and its text is kept once wor
   expect tab.stored(area, kept_as) == broken
 }
 
+test "the text of a sheet that couldn't be read can be saved to a file, even after a change" {
+  twins = json.encode(sheet_of(2, [])).replace("Rower 1", "Ada").replace("Rower 2", "ADA")
+  tab = open_with_text(:unsent, twins)
+  tab.press_in(css("#rower-5"), "up")
+  tab.click("Save the old text to a file")
+  expect tab.downloads()[0].text() == twins
+}
+
 test "the page fits a phone" {
   tab = open_blank_tab()
   tab.resize(360, 740)
