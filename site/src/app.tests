@@ -142,6 +142,67 @@ test "the text of a sheet that couldn't be read can be saved to a file, even aft
   expect tab.downloads()[0].text() == twins
 }
 
+// This version and earlier ones have left such a text under each of these keys.
+test "an unread text is offered until it's discarded, wherever it's kept" {
+  set_time_limit(2m)
+  (area, key) = (each(TabStorageArea.unsent, :local), each("sheet", "sheet.unread"))
+  text = `{"title":"Spring`
+  tab = open_tab("/")
+  tab.store(area, key, text, is_heard: false)
+  tab.reload()
+  tab.press_in(css("#rower-5"), "up")
+  tab.reload()
+  tab.click("Discard it…")
+  tab.click("Cancel")
+  tab.click("Save the old text to a file")
+  expect tab.downloads()[0].text() == text
+  tab.click("Discard it…")
+  tab.click("Discard")
+  expect tab.count(css(".unread")) == 0
+  tab.reload()
+  expect tab.count(css(".unread")) == 0
+  expect tab.attribute(css("#rower-5"), "transform") == "translate(630 235)"
+}
+
+test "each of two unread texts is offered exactly as it was, and discarded by itself" {
+  set_time_limit(2m)
+  texts = [each("", "\u{feff} Lucía\r\n\u{0}🚣\n"), "damaged"]
+  tab = open_tab("/")
+  for text in texts {
+    tab.store(:unsent, "sheet", text, is_heard: false)
+    tab.press_in(css("#rower-5"), "up")
+  }
+
+  for at, text in texts {
+    expect tab.count(css(".unread")) == 2 - at
+    first = ".unread:not(.unread + *) button"
+    tab.click(css(first, text: "Save the old text to a file"))
+    expect tab.downloads()[at].body == text.bytes
+    tab.click(css(first, text: "Discard it…"))
+    tab.click("Discard")
+  }
+}
+
+test "discarding a text before any change ends every tab's notice, and keeps the sheet in view" {
+  tab = open_with_text(:local, json.encode(sheet_of(3, [])))
+  tab.store(:unsent, "sheet", "damaged")
+  other = open_tab("/")
+  expect tab.is_visible(css(".unread")) and other.is_visible(css(".unread"))
+  tab.click("Discard it…")
+  tab.click("Discard")
+  expect tab.count(css(".unread")) == 0 and other.count(css(".unread")) == 0
+  tab.press_in(css("#rower-1"), "down")
+  tab.reload()
+  expect tab.count(css(".unread")) == 0 and tab.count(css(".box")) == 10
+}
+
+test "the notice of an unread text isn't printed" {
+  tab = open_with_text(:unsent, "damaged")
+  expect tab.is_visible(css(".unread"))
+  tab.set_printing(true)
+  expect not tab.is_visible(css(".unread"))
+}
+
 test "the page fits a phone" {
   tab = open_blank_tab()
   tab.resize(360, 740)
