@@ -5,6 +5,7 @@ import ./state/choice
 import ./state/desk
 import ./state/forms
 import ./state/gesture
+import ./state/unread
 import ./views/boat { Boat }
 import ./views/map { RaceMap }
 import ./views/masthead { Masthead }
@@ -19,6 +20,7 @@ import ./views/reruns { Reruns, StampSlip }
 import ./views/rower_form { RowerForm }
 import ./views/rower_slip { RowerSlip }
 import ./views/toolbar { Toolbar }
+import ./views/unread_notice { UnreadNotice }
 import ./views/unsaved { AskBeforeLeaving }
 
 type Shortcut = undo | redo | remove | cancel
@@ -51,11 +53,7 @@ fn press_key(event: KeyEvent) {
 view Page() {
   <main class="paper light" on.keydown={press_key(event)}>
     <Masthead/>
-    if desk.is_unreadable {
-      <p class="alert danger" role="alert">
-        "The sheet that was saved in this browser couldn't be read, so this is the sample squad."
-      </p>
-    }
+    for text in unread.texts { <UnreadNotice text={text}/> }
     <div class="spread">
       <section>
         <header><h2>"Who beat whom"</h2><Toolbar/></header>

@@ -4,6 +4,7 @@ import widgets/toasts
 import ../rules/sample
 import ../rules/sheet { Sheet }
 import ../rules/undoing { History }
+import ./unread
 
 var history: History = undoing.no_history()
 
@@ -61,5 +62,6 @@ fn forget_history() {
 fn latest() -> Sheet {
   @saved.read_again()
   @earlier.read_again()
+  if @is_unreadable { unread.look_again() }
   @current
 }
