@@ -155,6 +155,16 @@ test "a drag comes to nothing if another tab removes its rower" {
   expect tab.count(css(".box")) == 9 and tab.count(css("#loose-arrow, dialog")) == 0
 }
 
+test "an arrow's end that's in the hand doesn't pass to another race that takes its number" {
+  tab = open_tab("/")
+  tab.click(css("#race-4"))
+  carry(tab, "#tip", 430.0, 490.0)
+  other = json.encode(sample.squad()).replace("Maeve Doyle", "Kim Ash")
+  tab.store(:unsent, "sheet", other, is_heard: false)
+  tab.pointer_up()
+  expect tab.stored(:unsent, "sheet") == other
+}
+
 test "a click on a box's handle starts a race for that rower" {
   tab = open_tab("/")
   tab.click(css("#handle-6"))
