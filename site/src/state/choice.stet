@@ -1,6 +1,7 @@
 // What the coach has picked on the map, to look at more closely.
 import ../rules/chains { Chain }
 import ../rules/race { RaceNumber, RowerId }
+import ../rules/sheet { Sheet }
 import ./desk
 import ./results
 
@@ -17,7 +18,7 @@ var picked = Choice.nothing
 var traced_position = 0
 pub var most_chains = chains_at_a_time
 
-// What was picked may since have gone, through a removal, an undo or another tab.
+// What was picked may since have gone, and Undo or Redo may yet bring it back.
 pub live current = if is_on_sheet(@picked) { @picked } else { Choice.nothing }
 
 // One chain more than is listed shows whether there are others.
@@ -61,6 +62,34 @@ fn is_on_sheet(choice: Choice) -> Bool {
   }
 }
 
+// This comes before each change, which could give an undone rower's or race's number to another.
+pub fn drop_if_gone() { @picked = @current }
+
+// There's no telling another tab's edit from its undoing one rower or race and adding another, so a
+// choice only outlasts its change if the names and the times are as they were.
+pub fn drop_unless_same(before: Sheet, after: Sheet) {
+  is_same = match @picked {
+    :nothing => true
+    :rower(id) => is_same_rower(before, after, id)
+    :pair(one, other) => is_same_rower(before, after, one) and is_same_rower(before, after, other)
+    :race(number) => is_same_race(before, after, number)
+    :stamp(races) => races.all(number => is_same_race(before, after, number))
+  }
+
+  if not is_same { clear() }
+}
+
+fn is_same_rower(before: Sheet, after: Sheet, id: RowerId) -> Bool {
+  before.rowers.has(id) and after.rowers.has(id) and before.name(id) == after.name(id)
+}
+
+fn is_same_race(before: Sheet, after: Sheet, number: RaceNumber) -> Bool {
+  (some(was), some(now)) = (before.races.get(number), after.races.get(number)) else return false
+  (was.first, was.second, was.times()) == (now.first, now.second, now.times())
+    and is_same_rower(before, after, now.first)
+    and is_same_rower(before, after, now.second)
+}
+
 pub fn pick(choice: Choice) {
   @picked = choice
   @traced_position = 0
@@ -87,7 +116,18 @@ pub fn toggle_rower(id: RowerId) {
   })
 }
 
+// Whether a race is still the chosen one, or one of the chosen stamp's, on the newest sheet.
+pub fn still_has(race: RaceNumber) -> Bool {
+  desk.catch_up()
+  @marked_races.has(race)
+}
+
+pub fn set_aside(race: RaceNumber, is_set_aside: Bool) {
+  if still_has(race) { desk.change(it => it.set_aside(race, is_set_aside)) }
+}
+
 pub fn remove_chosen() {
+  desk.catch_up()
   match copy @current {
     :rower(id) => {
       races = desk.current.races_of(id).size.with_noun("race", "races")

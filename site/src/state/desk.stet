@@ -3,18 +3,19 @@ import storage
 import widgets/toasts
 import ../rules/sample
 import ../rules/sheet { Sheet }
-import ../rules/undoing { History }
+import ../rules/undoing { History, Version }
+import ./choice
 import ./unread
 
 var history: History = undoing.no_history()
 
-// Undo would erase another tab's work, so the history ends whenever that arrives.
 live saved =
-  storage.slot("sheet", sample.squad(), area: :unsent, on.outside_change: forget_history())
+  storage.slot("sheet", sample.squad(), area: :unsent, on.outside_change: take_outside_change())
 
 // Earlier versions kept the sheet in `:local`, where a crash could undo a minute of saves. That one
 // stands in until the first change.
-live earlier = storage.slot("sheet", sample.squad())
+live earlier =
+  storage.slot("sheet", sample.squad(), on.outside_change: if not @is_moved { take_outside_change() })
 live is_moved = @saved.found is not none or @saved.is_unreadable
 
 pub live current = if @is_moved { @saved.value } else { @earlier.value }
@@ -23,11 +24,24 @@ pub live has_save_failed = @saved.has_failed
 pub live can_undo = @history.can_undo()
 pub live can_redo = @history.can_redo()
 
+// What another tab's change is compared with.
+var last_seen = Version { sheet: @current, edition: 0 }
+
 // Makes a change as one step. If it fails, or changes nothing, there's no step.
 pub fn change<E>(make_change: fn(edit Sheet) fails E) fails E {
   var changed = latest()
-  @history.change(edit changed, make_change)
-  if changed != @current { save(changed) }
+  choice.drop_if_gone()
+  @history.change(edit changed, it => make_change(edit it.sheet))
+  if changed.sheet != @current { save(changed) }
+}
+
+// Opens another sheet in place of this one, as one step.
+pub fn open(sheet: Sheet) {
+  before = latest()
+  choice.clear()
+  if sheet == before.sheet { return }
+  @history.record(before)
+  save(Version { sheet, edition: @last_seen.edition + 1 })
 }
 
 pub fn step_back() {
@@ -48,20 +62,29 @@ pub action offer_undo(notice: Text) {
   if await toasts.show_with_button(notice, "Undo") { step_back() }
 }
 
-fn save(sheet: Sheet) {
-  @saved.set(sheet)
+fn save(version: Version) {
+  if version.edition != @last_seen.edition { choice.clear() }
+  @last_seen = version
+  @saved.set(version.sheet)
   offer_undo.stop()
 }
 
-fn forget_history() {
+// Undo would erase another tab's work, so the history ends whenever that arrives.
+fn take_outside_change() {
   @history.clear()
   offer_undo.stop()
+  choice.drop_unless_same(@last_seen.sheet, @current)
+  @last_seen.sheet = @current
 }
 
 // A tab that has been asleep may not have heard of another's changes.
-fn latest() -> Sheet {
+pub fn catch_up() {
   @saved.read_again()
   @earlier.read_again()
   if @is_unreadable { unread.look_again() }
-  @current
+}
+
+fn latest() -> Version {
+  catch_up()
+  Version { sheet: @current, edition: @last_seen.edition }
 }

@@ -109,6 +109,7 @@ pub fn cancel() {
 pub fn take_click() -> Bool { not replace(edit @has_dragged, false) }
 
 fn reconnect(number: RaceNumber, from: RowerId, to: RowerId) {
+  if not choice.still_has(number) { return }
   desk.change(it => it.reconnect(number, from, to)) catch refusal {
     toasts.show(refusal.message, kind: :error)
     return

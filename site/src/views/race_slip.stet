@@ -28,10 +28,7 @@ pub view RaceSlip(number: RaceNumber) {
       <button class="small" on.click={forms.show(:race(draft.amending(number, race)))}>
         "Edit race"
       </button>
-      <button
-        class="small"
-        on.click={desk.change(it => it.set_aside(number, not race.is_set_aside))}
-      >
+      <button class="small" on.click={choice.set_aside(number, not race.is_set_aside)}>
         if race.is_set_aside { "Count again" } else { "Set aside" }
       </button>
       <button class="small" on.click={forms.rerun(number)}>"Rerun"</button>

@@ -41,7 +41,7 @@ pub view StampSlip(races: List<RaceNumber>) {
       <p><strong>"Race {number} fits the other results worst."</strong></p>
       <div class="buttons">
         <button class="small" on.click={forms.rerun(number)}>"Rerun race {number}"</button>
-        <button class="small" on.click={desk.change(it => it.set_aside(number, true))}>
+        <button class="small" on.click={choice.set_aside(number, true)}>
           "Set race {number} aside"
         </button>
       </div>

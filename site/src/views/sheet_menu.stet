@@ -7,7 +7,6 @@ import widgets/dialog
 import widgets/menus { Menu, MenuItem }
 import ../rules/sample
 import ../rules/sheet { Sheet }
-import ../state/choice
 import ../state/desk
 import ./removed_rowers { RemovedRowers }
 
@@ -78,8 +77,7 @@ action start_over(next: Sheet, description: Text) {
     }
   }
 
-  choice.clear()
-  desk.change(it => it = next)
+  desk.open(next)
 }
 
 fn download() {
