@@ -1,6 +1,6 @@
 import json
 import test_tabs { BrowserTab, TabStorageArea, css, open_blank_tab, open_tab, wait }
-import ./page_helpers { choose, crew, open_with, open_with_text, slip_lines }
+import ./page_helpers { choose, crew, is_in_frame, open_with, open_with_text, slip_lines }
 import ./rules/helpers { sheet_of }
 import ./rules/sample
 import ./rules/sheet { Sheet }
@@ -224,15 +224,7 @@ test "a printout has the map and the crew, but no buttons" {
     and not tab.is_visible("Add rower")
 }
 
-fn shows_whole_map(tab: BrowserTab) -> Bool {
-  frame = tab.bounding_box(css(".frame"))
-  tab.bounding_boxes(css(".box, .label, .stamp")).all(part => {
-    frame.x <= part.x
-      and part.x + part.width <= frame.x + frame.width
-      and frame.y <= part.y
-      and part.y + part.height <= frame.y + frame.height
-  })
-}
+fn shows_whole_map(tab: BrowserTab) -> Bool { is_in_frame(tab, ".box, .label, .stamp") }
 
 test "a printout from a phone has the whole map" {
   tab = open_blank_tab()

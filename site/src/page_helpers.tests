@@ -41,3 +41,15 @@ pub fn add_rower(tab: BrowserTab, name: Str) {
   tab.type("Name", name)
   tab.click("Save")
 }
+
+// Whether all that matches is wholly inside the map's frame.
+pub fn is_in_frame(tab: BrowserTab, selector: Str) -> Bool {
+  frame = tab.bounding_box(css(".frame"))
+  parts = tab.bounding_boxes(css(selector))
+  not parts.is_empty() and parts.all(part => {
+    frame.x <= part.x
+      and part.x + part.width <= frame.x + frame.width
+      and frame.y <= part.y
+      and part.y + part.height <= frame.y + frame.height
+  })
+}

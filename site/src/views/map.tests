@@ -1,6 +1,6 @@
 import json
-import test_tabs { BrowserTab, css, open_tab, wait }
-import ../page_helpers { choose, result_of, slip_lines, type_times }
+import test_tabs { BrowserTab, css, open_blank_tab, open_tab, wait }
+import ../page_helpers { choose, is_in_frame, result_of, slip_lines, type_times }
 import ../rules/sample
 import ../rules/sheet { Spot }
 
@@ -169,4 +169,23 @@ test "a click on a box's handle starts a race for that rower" {
   tab = open_tab("/")
   tab.click(css("#handle-6"))
   expect tab.texts(css("dialog small"))[..2] == ["with Hana Sato", "with …"]
+}
+
+fn open_in_window(width: Int, height: Int) -> BrowserTab {
+  tab = open_blank_tab()
+  tab.resize(width, height)
+  tab.visit("/")
+  tab
+}
+
+test "on a phone, each box is in the frame while it has the focus" {
+  set_time_limit(2m)
+  tab = open_in_window(390, 800)
+  tab.focus(css("#race-13"))
+  for id in 1..=10 {
+    tab.press("tab")
+    expect is_in_frame(tab, "#rower-{id}:focus")
+  }
+
+  expect tab.is_disabled("Undo")
 }
