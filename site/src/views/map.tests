@@ -189,3 +189,56 @@ test "on a phone, each box is in the frame while it has the focus" {
 
   expect tab.is_disabled("Undo")
 }
+
+// A phone at its greatest zoom, and a window that's too short for the whole frame.
+fn open_zoomed() -> BrowserTab {
+  (width, height, zooms) = each((390, 800, 2), (1280, 500, 1))
+  tab = open_in_window(width, height)
+  for _ in 0..zooms {
+    tab.click("Zoom in")
+    wait(1s)
+  }
+
+  tab
+}
+
+fn map_width_in(tab: BrowserTab) -> F64 { tab.bounding_box(css("#map")).width.round() }
+
+test "whatever the keyboard reaches on the map is shown, at the same zoom" {
+  set_time_limit(3m)
+  tab = open_zoomed()
+  width = map_width_in(tab)
+  tab.focus("Zoom out")
+  while tab.count(css("#map :focus")) == 0 { tab.press("shift+tab") }
+  for _ in 0..tab.count(css("#map [tabindex]")) {
+    expect is_in_frame(tab, "#map :focus") and tab.bounding_box(css(":focus")).y >= 0.0
+    tab.press("shift+tab")
+  }
+
+  expect map_width_in(tab) == width
+}
+
+test "the map follows a box that the arrow keys move, at the same zoom" {
+  set_time_limit(3m)
+  tab = open_zoomed()
+  width = map_width_in(tab)
+  tab.focus(css("#rower-5"))
+  for key in ["down", "right", "up", "left"] {
+    for _ in 0..12 {
+      tab.press(key)
+      expect is_in_frame(tab, "#rower-5")
+    }
+  }
+
+  expect map_width_in(tab) == width and place_of(tab, 5) == "translate(630 255)"
+}
+
+test "the map stays still under a pointer that presses on a box at its edge" {
+  tab = open_in_window(390, 800)
+  before = tab.bounding_box(css("#map"))
+  tab.point_at(css("#map"), 750.0, 560.0)
+  tab.pointer_down()
+  wait(1s)
+  expect tab.is_focused(css("#rower-7")) and not is_in_frame(tab, "#rower-7")
+  expect tab.bounding_box(css("#map")) == before
+}
