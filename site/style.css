@@ -100,6 +100,10 @@ section > h2 { border-bottom: 1px solid var(--ink); }
 .ruled td.typed { font-family: var(--typewriter); font-weight: 700; }
 .ruled td::before { font: 0.8rem var(--font-sans); }
 
+/* The map keeps up with the keyboard, so that the focus is never out of sight. */
+.frame .zoomable-picture:has(:focus-visible) { transition: none; }
+#map [tabindex] { scroll-margin: 0.5rem; }
+
 dialog { color: var(--ink); background: var(--paper); }
 dialog h2 { font: 700 1.5rem var(--font-heading); }
 

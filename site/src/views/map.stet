@@ -1,6 +1,8 @@
 // The diagram of who beat whom.
+import page
 import extra/zoomable { Zoom, Zoomable }
 import ../drawing/layout { Layout }
+import ../drawing/panning
 import ../rules/sheet { map_height, map_width }
 import ../state/choice
 import ../state/desk
@@ -22,10 +24,29 @@ pub view RaceMap() {
   // The whole map is too small to read on a phone.
   var zoom = Zoom.new(scale: if Window.matches_media("(max-width: 40rem)") { 1.8 } else { 1.0 })
 
+  action show_focus() {
+    restart if running
+
+    await next_draw()
+    (some(part), some(map), some(frame)) =
+      (page.rect("#map :focus"), page.rect("#map"), page.rect("#frame")) else return
+    panned = panning.showing(@zoom, part, map, frame)
+    if panned != @zoom {
+      @zoom = panned
+
+      // The browser may have scrolled the page to where the part was before.
+      await next_draw()
+      Window.scroll_into_view("frame")
+    }
+
+    for (id, _) in Window.find("#map :focus", "id") { Window.scroll_into_view(id) }
+  }
+
   // The frame takes over a press on bare paper, to pan with, so only it hears every release.
   <Zoomable
     label="Map of the swaps"
     most={4.0}
+    id="frame"
     class="frame"
     fills={true}
     zoom={edit @zoom}
@@ -40,12 +61,17 @@ pub view RaceMap() {
       on.pointerdown={gesture.press(:paper, event)}
       on.pointermove={gesture.move(event)}
       on.touchmove={if gesture.is_holding { event.prevent_default() }}
+      // A press gives the focus too, but the map mustn't slide away under the pointer.
+      on.focusin={if page.exists("#map :focus-visible") { show_focus() }}
+      on.keydown={if event.key.starts_with("Arrow") { show_focus() }}
     >
       for arrow in @placed.arrows { <ArrowLine arrow={arrow}/> }
       if @placed.proposal is some(line) and results.advice.pair() is some((one, other)) {
         <Proposal line={line} one={one} other={other}/>
       }
-      for at, round in results.stamped key at { <Stamp round={round} at={@placed.stamps[at]}/> }
+      for at, round in results.stamped key at {
+        <Stamp position={at} round={round} at={@placed.stamps[at]}/>
+      }
       for arrow in @placed.arrows { <ArrowLabel arrow={arrow}/> }
       if desk.current.rowers.is_empty() {
         <text class="blank" x="50%" y="50%">"A clean sheet. Begin with “Add rower”."</text>

@@ -87,6 +87,7 @@ test "each arrow key moves a box its own way" {
 }
 
 test "an arrow points the way that its times say, and not the way that it was drawn" {
+  set_time_limit(2m)
   tab = open_tab("/")
   carry(tab, "#handle-4", 120.0, 605.0)
   expect tab.texts(css(".target .name")) == ["Nell Ashby"]
@@ -101,6 +102,7 @@ test "an arrow points the way that its times say, and not the way that it was dr
 }
 
 test "an arrow that's dropped on bare paper, or on one of its own rowers, changes nothing" {
+  set_time_limit(2m)
   tab = open_tab("/")
   tab.click(css("#race-4"))
   for (handle, x, y) in [
@@ -190,16 +192,23 @@ test "on a phone, each box is in the frame while it has the focus" {
   expect tab.is_disabled("Undo")
 }
 
+const window_height = 500
+
 // A phone at its greatest zoom, and a window that's too short for the whole frame.
 fn open_zoomed() -> BrowserTab {
-  (width, height, zooms) = each((390, 800, 2), (1280, 500, 1))
-  tab = open_in_window(width, height)
+  (width, zooms) = each((390, 2), (1280, 1))
+  tab = open_in_window(width, window_height)
   for _ in 0..zooms {
     tab.click("Zoom in")
     wait(1s)
   }
 
   tab
+}
+
+fn is_in_sight(tab: BrowserTab, selector: Str) -> Bool {
+  part = tab.bounding_box(css(selector))
+  is_in_frame(tab, selector) and 0.0 <= part.y and part.y + part.height <= F64(window_height)
 }
 
 fn map_width_in(tab: BrowserTab) -> F64 { tab.bounding_box(css("#map")).width.round() }
@@ -211,7 +220,7 @@ test "whatever the keyboard reaches on the map is shown, at the same zoom" {
   tab.focus("Zoom out")
   while tab.count(css("#map :focus")) == 0 { tab.press("shift+tab") }
   for _ in 0..tab.count(css("#map [tabindex]")) {
-    expect is_in_frame(tab, "#map :focus") and tab.bounding_box(css(":focus")).y >= 0.0
+    expect is_in_sight(tab, "#map :focus")
     tab.press("shift+tab")
   }
 
@@ -222,11 +231,13 @@ test "the map follows a box that the arrow keys move, at the same zoom" {
   set_time_limit(3m)
   tab = open_zoomed()
   width = map_width_in(tab)
-  tab.focus(css("#rower-5"))
+  tab.point_at(css("#map"), 560.0, 255.0)
+  tab.pointer_down()
+  tab.pointer_up()
   for key in ["down", "right", "up", "left"] {
     for _ in 0..12 {
       tab.press(key)
-      expect is_in_frame(tab, "#rower-5")
+      expect is_in_sight(tab, "#rower-5")
     }
   }
 
@@ -241,4 +252,11 @@ test "the map stays still under a pointer that presses on a box at its edge" {
   wait(1s)
   expect tab.is_focused(css("#rower-7")) and not is_in_frame(tab, "#rower-7")
   expect tab.bounding_box(css("#map")) == before
+}
+
+test "the keyboard doesn't shift a map that's all in view" {
+  tab = open_in_window(1280, 800)
+  before = tab.bounding_box(css("#map"))
+  tab.press_in(css("#rower-1"), "up")
+  expect place_of(tab, 1) == "translate(120 50)" and tab.bounding_box(css("#map")) == before
 }

@@ -11,7 +11,7 @@ import ../state/desk
 import ../state/forms
 import ./map_button { MapButton }
 
-pub view Stamp(round: Chain, at: Point) {
+pub view Stamp(position: Int, round: Chain, at: Point) {
   races = loops.races_in(round)
 
   // No two stamps are put down at quite the same angle.
@@ -20,6 +20,7 @@ pub view Stamp(round: Chain, at: Point) {
   <MapButton
     at={at}
     label="Rerun: {wording.loop_names(desk.current, round)}"
+    id="stamp-{position}"
     on.press={choice.toggle(:stamp(races))}
   >
     <g class="stamp" class.faded={choice.current is :pair(_, _)} transform="rotate({tilt})">
@@ -36,6 +37,7 @@ pub view Proposal(line: Line, one: RowerId, other: RowerId) {
   <MapButton
     at={line.label}
     label="Race next: {desk.current.name(one)} and {desk.current.name(other)}"
+    id="race-next"
     on.press={forms.record_race(one, other)}
   >
     <g class="proposal">
