@@ -10,15 +10,6 @@ Chromium.
     stet run        # serves it on this computer
     stet release    # writes the site to site/dist
 
-## Questions for the owner
-
-- **Should undo outlast a reload?** One key removes a rower and her races, and they're gone for good after
-  a reload, or once another tab so much as moves a box. The page could save what was removed, or ask first.
-- **Should every failing loop get a stamp?** One that the other stamps could account for doesn't, since a
-  busy sheet may have thousands. So a second bad race may show only once the first is set aside.
-- **Should a sheet that can't be read be offered as a file?** Today it takes the browser's developer tools
-  to get its text back.
-
 ## Using it
 
 It opens on an invented squad. Click a red stamp and set race 9 aside, and the last place changes hands.
@@ -29,15 +20,24 @@ To begin your own, choose **Sheet → Start a blank sheet**.
   first, each with its margin. Choose a chain to trace it on the map.
 - **Choose an arrow** to see or correct its times, set it aside or rerun it. Drag either end to reconnect it.
 - **With a keyboard,** Enter chooses, the arrow keys move a box, Delete removes, Escape cancels and Ctrl+Z
-  undoes. Record race and Edit race do what dragging an arrow does.
+  undoes. Record race and Edit race do what dragging an arrow does. The map pans, at the same zoom, to show
+  whatever the keyboard reaches or moves.
+- **Sheet → Removed rowers…** lists those who were removed, latest first. The sheet keeps them and their
+  races, in the browser and in a file, and new boxes keep off their spots. **Bring back** restores a rower
+  with each race whose other rower is on the sheet, unless someone else now has her name. **Forget** asks,
+  and then erases her and all her races. Undo reverses either. A race that's removed by itself isn't kept.
 
 The sheet is kept in the browser, where it outlasts a crash, and can be saved to a file or printed whole.
 The browser asks before leaving while anything is unsaved. Undo goes back 1,000 steps, until the page is
 reloaded or another tab changes the sheet. A form won't save over a race or a rower that has changed since
 it was opened.
 
+A choice never passes to another rower or race. It ends when the sheet is replaced, even by Undo or Redo,
+and when another tab changes its names or its times, which can't be told from putting another in its place.
+
 A file that breaks a rule of the sheet, as with two rowers of one name, isn't opened. If the sheet in the
-browser breaks one, the page says so and shows the sample, and the old text stays in local storage.
+browser breaks one, the page says so and shows the sample. It offers the old text as a file, exactly as it
+was, until you discard it.
 
 ## How it decides
 
@@ -66,8 +66,10 @@ browser breaks one, the page says so and shows the sample, and the old text stay
 | Rowers with no chain between them aren't ranked against each other. | The ranking gives a margin between two rowers exactly when races that count link them. Nobody is in two groups. | The size of that margin, its "give or take", and that the page shows each group apart. |
 | A race that's set aside keeps its times, and counts for nothing. | Setting it aside or counting it again changes only that mark. It links nobody, and is in no chain or stamped loop. Two sheets that differ only in the races they've set aside have the same fit. | How the page shows it. |
 | Undo restores a removed rower with every link. | Removing her takes her box and her races, and changes nothing else. Whatever came before, undoing that step brings back the very same sheet. | That the buttons and keys take those steps and save the result. Undoing several steps, redo, and what another tab does to the history. |
+| A removed rower can always come back. | Removing her keeps her, her box and her races, and no change to the sheet alters those until a rower is brought back or forgotten. She comes back as she was, exactly when she's still as she was listed and her name is free. So does each race whose two rowers are then on the sheet, and the rest go on waiting. No other rower, race, box or setting is altered. Forgetting erases her and her races, and nobody else's. | The list's order and its counts, that what comes back takes its old place in order, and that it's all saved and read back. |
+| Removed rowers count for nothing. | A removed rower isn't among the sheet's rowers, nor her races among its races. Two sheets that differ only in what's been removed have the same ranking, candidates and standings. | That the crew, the next swap, the chains and the stamps come from just those, and that she isn't shown elsewhere or printed. |
 | A change keeps what wasn't touched. | Adding or editing a rower, and adding, editing, reconnecting or removing a race, alter no other rower, race, box or setting. A rerun sets aside only the race that it replaces. A form alters a race or a rower only if it's as it was when the form opened, apart from being set aside. A change that's refused changes nothing. Edit race keeps every part that isn't retyped, except for spaces at the ends of a note. | That the forms' fields are tied to the right parts, and that a race form which is filled in properly is accepted. |
-| A sheet makes sense. | Every race is between two different rowers on the sheet. Every rower has a box, and a name of at most 24 letters that isn't blank or anyone else's, in any case. Rowers and races are numbered from 1 to 999,999,999. A change is refused only if it would break one of these, names a rower or a race that isn't there, or would overwrite one that has changed. | What the page says when it refuses. A file or a saved sheet is checked against these rules at run time, whenever it's read. |
+| A sheet makes sense. | Every race is between two different rowers on the sheet. Every rower has a box, and a name of at most 24 letters that isn't blank or anyone else's, in any case. Removed rowers and their races keep the same rules, except that their names are free. Rowers and races are numbered from 1 to 999,999,999. A change is refused only if it would break one of these, names a rower or a race that isn't there, or would overwrite one that has changed. | What the page says when it refuses. A file or a saved sheet is checked against these rules at run time, whenever it's read. |
 | The right rowers are in the boat. | No more are seated than there are places. A candidate is seated exactly when the rule for a place says so, and never over one whom the ranking puts ahead of her or level with her. | The ranks that are shown, and who is marked as in the boat, out or undecided. |
 | The next swap bears on the last place. | One is suggested exactly when candidates outnumber places, and it's between two different candidates. A link is between the two rowers described above, and neither has a place yet. Any other swap reaches across the cut. | That neither rower in a link is out already, that any other swap is the likeliest to be overturned, and how safe a lead is called. |
 | Chains are real. | Each one runs without a break from one rower to the other, by races that count and with their margins. | That the shortest are all found, and pass nobody twice. |
@@ -77,13 +79,15 @@ browser breaks one, the page says so and shows the sample, and the old text stay
 The proofs are about the functions in `rules/`, and stop where the page calls them and draws their answers.
 They're about calls that return, so they don't rule out a panic. They take Stet's own libraries, such as
 undo, at their word. The fit's arithmetic is only tested, and the searches for chains and loops are tested
-against a slow model that tries every route. Saving, printing and asking before leaving are only tested,
-and outlasting a crash was tried by hand.
+against a slow model that tries every route. Saving, printing, asking before leaving, offering an unread
+text, keeping a choice from passing on and panning to the focus are only tested. Outlasting a crash was
+tried by hand.
 
 ## The code
 
 In site/src, `rules/` has plain functions and their claims, and `drawing/` has the map's geometry. `state/`
-has the open sheet, the choice and the drag, and `views/` has the markup with its styles and page tests.
+has the open sheet, any unread texts, the choice and the drag, and `views/` has the markup with its styles
+and page tests.
 
 It uses Stet's look, icons, data_table, zoomable, undo, uploads, dialog, menus, toasts and shortcuts.
 These parts were left out:
