@@ -14,8 +14,12 @@ live saved =
 
 // Earlier versions kept the sheet in `:local`, where a crash could undo a minute of saves. That one
 // stands in until the first change.
-live earlier =
-  storage.slot("sheet", sample.squad(), on.outside_change: if not @is_moved { take_outside_change() })
+live earlier = storage.slot(
+  "sheet",
+  sample.squad(),
+  on.outside_change: if not @is_moved { take_outside_change() },
+)
+
 live is_moved = @saved.found is not none or @saved.is_unreadable
 
 pub live current = if @is_moved { @saved.value } else { @earlier.value }
