@@ -313,6 +313,12 @@ pub fn Sheet.bring_back(edit self, id: RowerId, seen: Removed) {
   @rowers = merged(@rowers, Map.of_pairs([(id, seen.rower)]))
   @spots = merged(@spots, Map.of_pairs([(id, seen.spot)]))
   returning = @waiting.filter((_, race) => @rowers.has(race.first) and @rowers.has(race.second))
+
+  // So a race stays waiting only if one of its rowers is still away.
+  prove every number, race in @waiting {
+    returning.has(number) == (@rowers.has(race.first) and @rowers.has(race.second))
+  }
+
   @races = merged(@races, returning)
   @waiting.retain((number, _) => not returning.has(number))
 
@@ -347,9 +353,13 @@ fn merged<V: Copy + Equal>(one: Map<Int, V>, other: Map<Int, V>) -> Map<Int, V> 
   claim every key, _ in result { one.has(key) or other.has(key) }
   claim every key: Int { identical(result.get(key), one.get(key) else other.get(key)) }
 
-  var both = Map<Int, V>()
-  for key in (one.keys() + other.keys()).sorted() { both[key] = one.get(key) else other[key] }
-  both
+  Map.of(sorted_keys(one, other), key => (key, one.get(key) else other[key]))
+}
+
+fn sorted_keys<V>(one: Map<Int, V>, other: Map<Int, V>) -> List<Int> {
+  claim every key: Int { result.has(key) == (one.has(key) or other.has(key)) }
+
+  (one.keys() + other.keys()).sorted()
 }
 
 pub fn Sheet.add_race(edit self, race: Race) -> RaceNumber {
