@@ -1,2 +1,2 @@
 /* A refusal stays in sight, however long the list is. */
-.danger { position: sticky; bottom: 0; padding-block: 0.5rem; background: var(--paper); }
+.danger { position: sticky; bottom: -1.5rem; padding-block: 0.5rem; background: var(--paper); }
