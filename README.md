@@ -66,7 +66,7 @@ was, until you discard it.
 | Rowers with no chain between them aren't ranked against each other. | The ranking gives a margin between two rowers exactly when races that count link them. Nobody is in two groups. | The size of that margin, its "give or take", and that the page shows each group apart. |
 | A race that's set aside keeps its times, and counts for nothing. | Setting it aside or counting it again changes only that mark. It links nobody, and is in no chain or stamped loop. Two sheets that differ only in the races they've set aside have the same fit. | How the page shows it. |
 | Undo restores a removed rower with every link. | Removing her takes her box and her races, and changes nothing else. Whatever came before, undoing that step brings back the very same sheet. | That the buttons and keys take those steps and save the result. Undoing several steps, redo, and what another tab does to the history. |
-| A removed rower can always come back. | Removing her keeps her, her box and her races, and no change to the sheet alters those until a rower is brought back or forgotten. She comes back as she was, exactly when she's still as she was listed and her name is free. So does each race whose two rowers are then on the sheet, and the rest go on waiting. No other rower, race, box or setting is altered. Forgetting erases her and her races, and nobody else's. | The list's order and its counts, that what comes back takes its old place in order, and that it's all saved and read back. |
+| A removed rower can always come back. | Removing her keeps her, her box and her races, and no change short of replacing the sheet alters those until a rower is brought back or forgotten. She comes back as she was, exactly when she's still as she was listed and her name is free. So does each race whose two rowers are then on the sheet, and the rest go on waiting. No other rower, race, box or setting is altered. Forgetting erases her and her races, and nobody else's. | The list's order and its counts, that what comes back takes its old place in order, and that it's all saved and read back. |
 | Removed rowers count for nothing. | A removed rower isn't among the sheet's rowers, nor her races among its races. Two sheets that differ only in what's been removed have the same ranking, candidates and standings. | That the crew, the next swap, the chains and the stamps come from just those, and that she isn't shown elsewhere or printed. |
 | A change keeps what wasn't touched. | Adding or editing a rower, and adding, editing, reconnecting or removing a race, alter no other rower, race, box or setting. A rerun sets aside only the race that it replaces. A form alters a race or a rower only if it's as it was when the form opened, apart from being set aside. A change that's refused changes nothing. Edit race keeps every part that isn't retyped, except for spaces at the ends of a note. | That the forms' fields are tied to the right parts, and that a race form which is filled in properly is accepted. |
 | A sheet makes sense. | Every race is between two different rowers on the sheet. Every rower has a box, and a name of at most 24 letters that isn't blank or anyone else's, in any case. Removed rowers and their races keep the same rules, except that their names are free. Rowers and races are numbered from 1 to 999,999,999. A change is refused only if it would break one of these, names a rower or a race that isn't there, or would overwrite one that has changed. | What the page says when it refuses. A file or a saved sheet is checked against these rules at run time, whenever it's read. |
