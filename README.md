@@ -15,6 +15,8 @@ Chromium.
 It opens on an invented squad. Click a red stamp and set race 9 aside, and the last place changes hands.
 To begin your own, choose **Sheet → Start a blank sheet**.
 
+- **Boat** is Sculling or Sweep. A sweep boat has 2, 4, 6 or 8 places, half on each side, and Add rower and
+  Edit rower then ask for a **Side**. A rower keeps hers, unseen, while the boat is sculling.
 - **Record a swap** by dragging a box's ⊕ onto another box, and entering the four times.
 - **Compare two rowers** by choosing both. The chains between them are listed six at a time, shortest
   first, each with its margin. Choose a chain to trace it on the map.
@@ -43,7 +45,7 @@ was, until you discard it.
 
 - **A margin** is the whole swing in the gap between the two boats. It isn't halved, or scaled by distance.
 - **The ranking** is a least-squares fit to the races that count, made separately for each linked group.
-  Its "give or take" is one standard error. Any rower may take any seat: there's no bow or stroke side.
+  Its "give or take" is one standard error. In a sculling boat, any rower may take any seat.
 - **A place** goes only to a rower who would keep it after losing every tie, and losing to everyone whom no
   chain reaches. So a rower who hasn't raced holds a place open, unless she isn't up for selection.
 - **A loop fails** if it misses by more than its races may be off by, which is 0.5 s each unless you change
@@ -56,6 +58,19 @@ was, until you discard it.
   boat filled from the first and then the second, the first's last rower in races the second's first rower
   out, or its slowest if they all fit. Otherwise it's the pair, one in the boat and one out, whose order one
   more race is likeliest to overturn.
+
+On a sweep sheet:
+
+- **Every race counts,** whatever its rowers' sides, since rowers change sides. The race form warns of a swap
+  across the boat, but saves it.
+- **Each side's places and its next swap** go by the rules above, among that side's candidates. A side that's
+  short of candidates leaves its spare places open.
+- **A candidate with no side** is undecided. She might join either side, so a rower has a place only if she'd
+  keep it with all such candidates on her side. They put nobody out, and no swap is suggested until each has
+  a side.
+- **Ranks, groups and their letters** count within a side, and "Behind by" from each table's fastest. A chain
+  through the other side still links two rowers. One who's linked to nobody on her own side has no rank, and
+  nor has one with no side.
 
 ## The rules that it keeps
 
