@@ -39,7 +39,7 @@ test "the boat and the next swap follow the number of places" {
 
 test "no part of the page gives a dead heat a winner" {
   var level = sheet_of(3, [(2, 3, 0), (2, 1, 300)])
-  level.places = 1
+  level.set_places(1)
   tab = open_with(level)
   expect crew(tab) == ["Open place"]
   expect tab.is_visible("Rower 2 and Rower 3 are level for the last place.")

@@ -53,3 +53,18 @@ pub fn is_in_frame(tab: BrowserTab, selector: Str) -> Bool {
       and part.y + part.height <= frame.y + frame.height
   })
 }
+
+pub fn set_side(tab: BrowserTab, name: Str, side: Str) {
+  choose(tab, name)
+  tab.click("Edit rower")
+  tab.type("Side", side)
+  tab.click("Save")
+  tab.click("Close")
+}
+
+// This is for a sheet that's replaced without asking.
+pub fn open_file(tab: BrowserTab, text: Str) {
+  tab.add_file("sheet.json", "application/json", text.bytes)
+  pick(tab, "Open a file…")
+  tab.type(css("[type=file]"), "sheet.json")
+}

@@ -16,10 +16,26 @@ pub type Places = Int where 1 <= it <= 8
 // How far one race's margin may be from the truth, in hundredths of a second.
 pub type Allowance = Int where 0 <= it <= 500
 
+pub table Rig | label: Str {
+  sculling    | "Sculling"
+  sweep       | "Sweep"
+}
+
+pub Rig is Json
+
+pub table Side | label: Str {
+  stroke       | "Stroke side"
+  bow          | "Bow side"
+}
+
+pub Side is Json
+
 pub data Rower is Json {
   name: Text,
   // A rower who isn't up for selection takes no place in the boat, but her races still link others.
   is_candidate: Bool = true,
+  // She keeps this while the boat is sculling, though it then counts for nothing.
+  side: Side? = none,
 }
 
 // Where the middle of a name box is on the map.
@@ -39,6 +55,7 @@ pub table Refusal | message: Str {
   rower_changed   | "This rower has changed since you opened the form. Cancel, and edit her again."
   race_changed    | "This race has changed since you opened the form. Cancel, and edit it again."
   earlier_changed | "The earlier race has changed. Untick the box to save this one beside it."
+  odd_places      | "A sweep boat has half its places on each side, so it needs 2, 4, 6 or 8."
   out_of_numbers  | "This sheet is full. Start a new one to add more."
 }
 
@@ -46,7 +63,8 @@ pub table Refusal | message: Str {
 // sheet. One that's read from a file or from the browser is refused unless it meets these claims.
 pub type Sheet {
   pub title: Text,
-  pub places: Places,
+  pub readonly boat: Rig = :sculling,
+  pub readonly places: Places,
   pub allowance: Allowance,
   pub readonly rowers: Map<RowerId, Rower>,
   pub readonly races: Map<RaceNumber, Race>,
@@ -58,6 +76,7 @@ pub type Sheet {
   next_rower: RowerId,
   next_race: RaceNumber,
 }
+  claim @boat == :sculling or @places % 2 == 0
   // Every arrow joins two different rowers who are on the sheet, and every rower has a box.
   claim every _, race in @races {
     race.first != race.second and @rowers.has(race.first) and @rowers.has(race.second)
@@ -169,8 +188,26 @@ pub spec fn differ_only_in_removed(one: Sheet, other: Sheet) -> Bool {
 }
 
 spec fn have_same_particulars(one: Sheet, other: Sheet) -> Bool {
-  (one.title, one.places, one.allowance, one.next_rower, one.next_race)
-    == (other.title, other.places, other.allowance, other.next_rower, other.next_race)
+  (one.title, one.boat, one.places, one.allowance, one.next_rower, one.next_race)
+    == (other.title, other.boat, other.places, other.allowance, other.next_rower, other.next_race)
+}
+
+pub fn Rig.can_have(self, places: Int) -> Bool { self == :sculling or places % 2 == 0 }
+
+pub fn Sheet.set_boat(edit self, boat: Rig) {
+  claim succeeds == (boat == :sculling or [2, 4, 6, 8].has(@places))
+  claim identical(self, if fails { old self } else { Sheet { ..old self, boat } })
+
+  if not boat.can_have(@places) { fail Refusal.odd_places }
+  @boat = boat
+}
+
+pub fn Sheet.set_places(edit self, places: Places) {
+  claim succeeds == (@boat == :sculling or [2, 4, 6, 8].has(places))
+  claim identical(self, if fails { old self } else { Sheet { ..old self, places } })
+
+  if not @boat.can_have(places) { fail Refusal.odd_places }
+  @places = places
 }
 
 pub fn Sheet.add_rower(edit self, rower: Rower, spot: Spot) -> RowerId {

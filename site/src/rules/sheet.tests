@@ -45,7 +45,7 @@ test "a change to what has gone from the sheet is refused" {
 test "removing a rower leaves the particulars and the other boxes as they were" {
   var sheet = sheet_of(3, [(1, 2, 100), (1, 3, 100)])
   sheet.title = "Second double"
-  sheet.places = 2
+  sheet.set_places(2)
   sheet.allowance = 120
   sheet.remove_rower(2)
   expect (sheet.title, sheet.places, sheet.allowance) == ("Second double", 2, 120)
@@ -187,4 +187,18 @@ test "whoever comes and goes, the sheet is the first one without those who are a
 
 fn races_without(sheet: Sheet, rowers: [RowerId]) -> Map<RaceNumber, Race> {
   sheet.races.filter((_, race) => not rowers.has(race.first) and not rowers.has(race.second))
+}
+
+test "a sweep boat can't have an odd number of places, whichever is set first" {
+  var sheet = Sheet()
+  odd = each(1, 3, 5, 7)
+  sheet.set_places(odd)
+  expect sheet.set_boat(:sweep) fails Refusal.odd_places
+  sheet.set_places(odd + 1)
+  sheet.set_boat(:sweep)
+  expect sheet.set_places(odd) fails Refusal.odd_places
+  text = json.encode(sheet)
+  expect json.try_decode<Sheet>(text) == sheet
+  expect json.try_decode<Sheet>(text.replace(`"places":` + "{odd + 1}", `"places":` + "{odd}"))
+    is none
 }

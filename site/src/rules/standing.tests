@@ -14,7 +14,7 @@ test "the rowers who are marked as seated are those in the boat" (
   places: Places,
 ) {
   var sheet = generated_sheet(drawn)
-  sheet.places = places
+  sheet.set_places(places)
   ranking = Ranking(sheet)
   marked = of_everyone(sheet, ranking).filter((_, standing) => standing.verdict == :seated)
   expect marked.keys() == crew.seated(ranking, crew.candidates_on(sheet), places)
@@ -30,7 +30,7 @@ test "every result can be worked out after each event of a season" (
   allowance: Allowance,
 ) {
   var sheet = sheet_of(10, [(1, 2, 100), (2, 3, 100), (3, 4, 100), (4, 5, 100), (6, 7, 100)])
-  sheet.places = places
+  sheet.set_places(places)
   sheet.allowance = allowance
   for event in season {
     match event {

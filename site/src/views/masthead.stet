@@ -1,5 +1,6 @@
 // The top of the form, with the particulars that the coach fills in.
-import ../rules/sheet { Allowance, Places }
+import widgets/toasts
+import ../rules/sheet { Allowance, Places, Refusal, Rig, Sheet }
 import ../rules/stopwatch { seconds }
 import ../state/desk
 import ./unsaved { AskBeforeLeaving }
@@ -32,9 +33,17 @@ pub view Masthead() {
       />
     </label>
     <label>
+      "Boat"
+      <select value={desk.current.boat} on.change={change_boat(it => it.set_boat(value))}>
+        for boat in Rig.all { <option value={boat.name}>{boat.label}</option> }
+      </select>
+    </label>
+    <label>
       "Places in the boat"
-      <select value={desk.current.places} on.change={desk.change(it => it.places = value)}>
-        for places in 1..=8 { <option value="{places}">"{places}"</option> }
+      <select value={desk.current.places} on.change={change_boat(it => it.set_places(value))}>
+        for places in 1..=8 {
+          if desk.current.boat.can_have(places) { <option value="{places}">"{places}"</option> }
+        }
       </select>
     </label>
     <label>
@@ -45,6 +54,10 @@ pub view Masthead() {
     </label>
   </header>
   if @new_title is not none { <AskBeforeLeaving/> }
+}
+
+fn change_boat(make_change: fn(edit Sheet) fails Refusal) {
+  desk.change(make_change) catch refusal { toasts.show(refusal.message, kind: :error) }
 }
 
 // Crossed oars.

@@ -4,7 +4,7 @@ import ../rules/helpers { sheet_of }
 
 test "a swap that isn't the one at the cut is explained" with test_tabs {
   var sheet = sheet_of(3, [(1, 2, 50), (1, 2, 50), (1, 2, 50), (1, 2, 50), (2, 3, 30)])
-  sheet.places = 1
+  sheet.set_places(1)
   tab = open_with(sheet)
   expect tab.texts(css("#next-swap p")) == [
     "Rower 1 ⇄ Rower 3",

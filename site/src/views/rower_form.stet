@@ -3,7 +3,7 @@ import unicode
 import widgets/dialog
 import ../drawing/placing
 import ../rules/race { RowerId }
-import ../rules/sheet { Rower }
+import ../rules/sheet { Rower, Side }
 import ../state/desk
 import ../state/forms
 import ./unsaved { AskBeforeLeaving }
@@ -52,6 +52,15 @@ pub view RowerForm(id: RowerId?) {
           on.input={@problem = ""}
         />
       </label>
+      if desk.current.boat == :sweep {
+        <label>
+          "Side"
+          <select value={edit @rower.side}>
+            for side in Side.all { <option value={side.name}>{side.label}</option> }
+            <option value="">"Not set"</option>
+          </select>
+        </label>
+      }
       <label>
         <input type="checkbox" checked={edit @rower.is_candidate}/>
         "Up for selection"

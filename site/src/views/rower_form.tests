@@ -1,6 +1,6 @@
 import json
-import test_tabs { css, open_tab }
-import ../page_helpers { choose, crew }
+import test_tabs { BrowserTab, css, open_tab }
+import ../page_helpers { choose, crew, set_side }
 import ../rules/sample
 
 with test_tabs
@@ -61,4 +61,46 @@ test "a form that was left open doesn't seat a rower whom another tab has withdr
   tab.click("Save")
   expect crew(other) == ["Freya Lind", "Imogen Hale", "Maeve Doyle", "Priya Nair"]
   expect tab.has_text(css("dialog .danger"), "has changed") and tab.value("Name") == "Tessa Okafor"
+}
+
+fn side_in_form(tab: BrowserTab, name: Str) -> Text {
+  choose(tab, name)
+  tab.click("Edit rower")
+  side = tab.value("Side")
+  tab.click("Cancel")
+  tab.click("Close")
+  side
+}
+
+test "each new rower starts with no side, and changing a side is one step" {
+  set_time_limit(2m)
+  tab = open_tab("/")
+  tab.type("Boat", "Sweep")
+  tab.click("Add rower")
+  expect tab.value("Side") == ""
+  tab.type("Name", "Ada")
+  tab.type("Side", "Bow side")
+  tab.click("Save and add another")
+  expect tab.value("Side") == ""
+  tab.click("Cancel")
+  set_side(tab, "Ada", "Not set")
+  expect side_in_form(tab, "Ada") == ""
+  tab.click("Undo")
+  expect side_in_form(tab, "Ada") == "bow"
+}
+
+test "a rower who's edited while the boat is sculling keeps her side, unseen" {
+  set_time_limit(2m)
+  tab = open_tab("/")
+  tab.type("Boat", "Sweep")
+  set_side(tab, "Tess Okafor", "Stroke side")
+  tab.type("Boat", "Sculling")
+  choose(tab, "Tess Okafor")
+  tab.click("Edit rower")
+  expect tab.count(css("dialog select")) == 0
+  tab.type("Name", "Tessa")
+  tab.click("Save")
+  tab.reload()
+  tab.type("Boat", "Sweep")
+  expect side_in_form(tab, "Tessa") == "stroke"
 }
