@@ -1,5 +1,5 @@
 import ./race { Piece, Race, RowerId }
-import ./sheet { Rower, Sheet, Spot }
+import ./sheet { Rower, Sheet, Side, Spot }
 
 // A race that `first` wins by `margin`, or loses if that's negative.
 pub fn swap(first: RowerId, second: RowerId, margin: Int) -> Race {
@@ -20,6 +20,27 @@ pub fn sheet_of(rowers: Int, races: [(RowerId, RowerId, Int)]) -> Sheet {
   }
 
   for (first, second, margin) in races { _ = sheet.add_race(swap(first, second, margin)) }
+  sheet
+}
+
+pub fn put_on(edit sheet: Sheet, id: RowerId, side: Side?) {
+  seen = copy sheet.rowers[id]
+  sheet.amend_rower(id, seen, Rower { ..seen, side })
+}
+
+// A sweep four, with Ada, Bea and Cat on stroke side, and Dot, Eve and Fay on bow side.
+pub fn the_six() -> Sheet {
+  var sheet = Sheet()
+  sheet.set_boat(:sweep)
+  for at, name in ["Ada", "Bea", "Cat", "Dot", "Eve", "Fay"] {
+    spot = Spot { x: 150 + at % 3 * 350, y: 150 + at / 3 * 300 }
+    _ = sheet.add_rower(Rower { name, side: if at < 3 { :stroke } else { :bow } }, spot)
+  }
+
+  for race in [swap(1, 2, 200), swap(2, 3, 100), swap(4, 5, 300), swap(5, 6, 40)] {
+    _ = sheet.add_race(race)
+  }
+
   sheet
 }
 

@@ -156,6 +156,11 @@ pub fn Sheet.new() -> Sheet {
 
 pub fn Sheet.name(self, id: RowerId) -> Str { @rowers[id].name }
 
+// The side that counts and shows, which is none while the boat is sculling.
+pub fn Sheet.side_of(self, id: RowerId) -> Side? {
+  if @boat == :sweep { (try @rowers.get(id)).side } else { none }
+}
+
 pub fn Sheet.races_of(self, id: RowerId) -> List<RaceNumber> {
   @races.filter((_, race) => race.involves(id)).keys()
 }

@@ -1,12 +1,13 @@
 // How each rower stands, as the map and the tables show it.
 import ./crew { Verdict }
+import ./pools
 import ./race { RowerId }
 import ./ranking { Ranking }
 import ./sheet { Sheet, differ_only_in_boxes, differ_only_in_removed }
 
 pub data Standing {
-  // Such as "3". If the candidates are in several groups it's "B3", so that nobody reads across
-  // them.
+  // Such as "3". If her pool's candidates are in several groups it's "B3", so that nobody reads
+  // across them.
   rank: Text = "–",
   // It's none for a rower who isn't up for selection.
   verdict: Verdict? = none,
@@ -17,16 +18,18 @@ pub fn Standing.label(self) -> Text {
 }
 
 pub fn of_everyone(sheet: Sheet, ranking: Ranking) -> Map<RowerId, Standing> {
-  candidates = crew.candidates_on(sheet)
-  is_split = crew.candidates_by_group(ranking, candidates).size > 1
   var standings = Map.of(sheet.rowers.keys(), rower => (rower, Standing {}))
-  for at, group in ranking.groups {
-    letter = if is_split { group_letter(at) } else { "" }
-    for rower in candidates.filter(rower => group.members.has(rower)) {
-      edit standing = standings[rower]
-      standing.verdict = crew.verdict(ranking, candidates, sheet.places, rower)
-      if group.members.size > 1 {
-        standing.rank = "{letter}{crew.rank(ranking, candidates, rower)}"
+  for rower in pools.without_side(sheet) { standings[rower].verdict = :undecided }
+  for pool in pools.on(sheet) {
+    is_split = crew.candidates_by_group(ranking, pool.candidates).size > 1
+    for at, group in pool.groups(ranking) {
+      letter = if is_split { group_letter(at) } else { "" }
+      for rower in pool.candidates.filter(rower => group.has(rower)) {
+        edit standing = standings[rower]
+        standing.verdict = pool.verdict(ranking, rower)
+        if group.size > 1 {
+          standing.rank = "{letter}{crew.rank(ranking, pool.candidates, rower)}"
+        }
       }
     }
   }
