@@ -57,6 +57,7 @@ section > h2, section > header > h2 {
 }
 
 section > h2 { border-bottom: 1px solid var(--ink); }
+section h3 { margin: 0; font: italic 700 1rem/1.5 var(--font-heading); }
 
 .headline { font: 700 1.3rem/1.2 var(--font-heading); }
 .figure { font-family: var(--typewriter); white-space: nowrap; }

@@ -28,9 +28,9 @@ pub data Arrow { key number: RaceNumber, outcome: Outcome, is_set_aside: Bool, l
 
 pub type Layout {
   pub readonly arrows: List<Arrow> = [],
-  pub readonly proposal: Line? = none,
+  pub readonly proposals: List<Line> = [],
   pub readonly stamps: List<Point> = [],
-  // There's one for each race, and then one for the proposal.
+  // There's one for each race, and then one for each proposal.
   curves: List<Curve>,
   taken: List<Area>,
 }
@@ -38,13 +38,12 @@ pub type Layout {
 pub fn Layout.new(
   spots: Map<RowerId, Spot>,
   races: Map<RaceNumber, Race>,
-  proposed: Pair? = none,
+  proposed: List<Pair> = [],
   stamped: List<Chain> = [],
 ) -> Layout {
   boxes = Map.of_pairs(spots.map((id, spot) => (id, box_at(spot).padded(4.0))))
-  var pairs = races.map((_, race) => (race.outcome().winner, race.outcome().loser))
-  if proposed is some(pair) { pairs.push(pair) }
-  curves = routes.joining(pairs, boxes)
+  raced = races.map((_, race) => (race.outcome().winner, race.outcome().loser))
+  curves = routes.joining(raced + proposed, boxes)
   heads = curves.map(curve => Area { middle: curve.end, width: head_room, height: head_room })
 
   var layout = Layout { curves, taken: boxes.values() + heads }
@@ -58,7 +57,11 @@ pub fn Layout.new(
     })
   }
 
-  if proposed is not none { layout.proposal = layout.add_label(races.size) }
+  for at in 0..proposed.size {
+    line = layout.add_label(races.size + at)
+    layout.proposals.push(line)
+  }
+
   for round in stamped { layout.add_stamp(round.races()) }
   layout
 }

@@ -85,8 +85,8 @@ test "every label is on the map, even if the boxes are on top of each other" (
 test "the proposal joins its two rowers, and a stamp lands inside its loop, clear of the labels" {
   drawn = sample.squad()
   layout =
-    Layout(drawn.spots, drawn.races, proposed: (4, 5), stamped: loops.to_stamp(drawn.races, 50))
-  curve = layout.proposal?.curve else panic("a swap was proposed")
+    Layout(drawn.spots, drawn.races, proposed: [(4, 5)], stamped: loops.to_stamp(drawn.races, 50))
+  curve = layout.proposals[0].curve
   expect box_at(drawn.spots[4]).padded(5.0).has(curve.start)
   expect box_at(drawn.spots[5]).padded(5.0).has(curve.end)
 

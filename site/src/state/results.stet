@@ -1,7 +1,7 @@
 // What follows from the open sheet.
 import ../rules/chains { Chain }
-import ../rules/crew
 import ../rules/loops
+import ../rules/pools
 import ../rules/race { RaceNumber }
 import ../rules/ranking { Ranking }
 import ../rules/standing
@@ -9,9 +9,11 @@ import ./desk
 
 pub live ranked = Ranking(desk.current)
 pub live standings = standing.of_everyone(desk.current, @ranked)
-pub live candidates = crew.candidates_on(desk.current)
-pub live seated = crew.seated(@ranked, @candidates, desk.current.places)
-pub live advice = crew.advise(@ranked, @candidates, desk.current.places)
+pub live each_pool = pools.on(desk.current)
+pub live without_side = pools.without_side(desk.current)
+pub live seated = pools.seated(desk.current, @ranked)
+pub live suggestions = pools.advise(desk.current, @ranked)
+pub live swaps = @suggestions.filter_map(it => it.advice.pair())
 
 // These two keep the search for loops from running again when something else on the sheet changes.
 live races = desk.current.races

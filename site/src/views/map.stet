@@ -16,7 +16,7 @@ import ./stamps { Proposal, Stamp }
 live placed = Layout(
   gesture.spots,
   desk.current.races,
-  proposed: results.advice.pair(),
+  proposed: results.swaps,
   stamped: results.stamped,
 )
 
@@ -66,8 +66,8 @@ pub view RaceMap() {
       on.keydown={if event.key.starts_with("Arrow") { show_focus() }}
     >
       for arrow in @placed.arrows { <ArrowLine arrow={arrow}/> }
-      if @placed.proposal is some(line) and results.advice.pair() is some((one, other)) {
-        <Proposal line={line} one={one} other={other}/>
+      for at, (one, other) in results.swaps key at {
+        <Proposal position={at} line={@placed.proposals[at]} one={one} other={other}/>
       }
       for at, round in results.stamped key at {
         <Stamp position={at} round={round} at={@placed.stamps[at]}/>

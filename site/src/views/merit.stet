@@ -1,9 +1,9 @@
-// The order of merit. Each linked group has a table of its own.
+// The order of merit. Each linked group has a table of its own, or one for each side.
 import fields
 import extra/data_table { Query, column }
 import ../rules/chains
+import ../rules/pools { Pool }
 import ../rules/race { RowerId }
-import ../rules/ranking { Group }
 import ../rules/standing { group_letter }
 import ../rules/stopwatch { seconds }
 import ../state/desk
@@ -21,28 +21,52 @@ const columns = [
 ]
 
 pub view OrderOfMerit() {
-  groups = results.ranked.groups
-  linked = groups.count(group => group.members.size > 1)
-  alone = groups[linked..].map(group => Text(desk.current.name(group.members.key_at(0))))
+  sheet = desk.current
+  unsided = sheet.rowers.keys().filter(id => sheet.boat == :sweep and sheet.side_of(id) is none)
 
   <section id="merit">
     <h2>"Order of merit"</h2>
-    if linked == 0 { <p>"Rowers are ranked here once a race links them."</p> }
-    for at, group in groups[..linked] key at {
-      if groups.size > 1 {
-        <p>
-          <strong>"Group {group_letter(at)}"</strong>
-          if at > 0 { " has no chain to anyone above, so it's ranked by itself." }
-        </p>
-      }
-      <GroupTable label="Group {group_letter(at)}" rows={rows_for(group)}/>
-    }
-    if not alone.is_empty() {
-      <p id="unranked">
-        <strong>"Linked to nobody, so not ranked: "</strong>{alone.sorted().join(", ")}
-      </p>
+    for at, pool in results.each_pool key at { <PoolTables pool={pool}/> }
+    if not unsided.is_empty() {
+      <p id="unsided"><strong>"No side, so not ranked: "</strong>{names_of(unsided)}</p>
     }
   </section>
+}
+
+view PoolTables(pool: Pool) {
+  groups = pool.groups(results.ranked)
+  linked = groups.count(group => group.size > 1)
+  alone = groups[linked..].map(group => group[0])
+  (of_side, on_side) = if pool.side is some(side) {
+    (", {side.name} side", " on this side")
+  } else {
+    ("", "")
+  }
+
+  if pool.side is some(side) { <h3>{side.label}</h3> }
+  if linked == 0 {
+    <p>"Rowers{on_side} are ranked here once a race links them."</p>
+  }
+  for at, group in groups[..linked] key at {
+    if groups.size > 1 {
+      <p>
+        <strong>"Group {group_letter(at)}"</strong>
+        if at > 0 {
+          " has no chain to anyone above{on_side}, so it's ranked by itself."
+        }
+      </p>
+    }
+    <GroupTable label="Group {group_letter(at)}{of_side}" rows={rows_for(group)}/>
+  }
+  if not alone.is_empty() {
+    <p class="unranked">
+      <strong>"Linked to nobody{on_side}, so not ranked: "</strong>{names_of(alone)}
+    </p>
+  }
+}
+
+fn names_of(rowers: [RowerId]) -> Text {
+  rowers.map(id => Text(desk.current.name(id))).sorted().join(", ")
 }
 
 view GroupTable(label: Str, rows: List<Row>) {
@@ -71,16 +95,17 @@ view GroupTable(label: Str, rows: List<Row>) {
   </data_table.Table>
 }
 
-fn rows_for(group: Group) -> List<Row> {
+// `group` has the fastest first.
+fn rows_for(group: [RowerId]) -> List<Row> {
   steps = chains.steps_of(desk.current.races)
-  results.ranked.fastest_first(group).map(id => {
+  group.map(id => {
     won = steps.count(step => step.from == id and step.lead > 0)
     lost = steps.count(step => step.from == id and step.lead < 0)
     Row {
       id,
       rank: results.standings[id].rank,
       name: desk.current.name(id),
-      gap: results.ranked.gap(id),
+      gap: results.ranked.gap(id) - results.ranked.gap(group[0]),
       record: "{won}–{lost}",
       standing: results.standings[id].label(),
     }

@@ -34,6 +34,6 @@ test "candidates in two groups have two sets of ranks, and the last place waits 
   expect tab.texts(css(".pairing")) == ["Tess Okafor ⇄ Nell Ashby"]
   tab.click(css("#race-13"))
   tab.click("Set aside")
-  expect tab.texts(css("#unranked")) == ["Linked to nobody, so not ranked: Nell Ashby, Zofia Wren"]
+  expect tab.texts(css(".unranked")) == ["Linked to nobody, so not ranked: Nell Ashby, Zofia Wren"]
   expect tab.count(css("#merit table")) == 1 and tab.texts(css("#rower-9 .rank")) == ["–"]
 }

@@ -1,6 +1,7 @@
 // The swap to race next, and why.
-import ../rules/crew { Contest }
+import ../rules/crew { Advice, Contest }
 import ../rules/race { RowerId }
+import ../rules/sheet { Side }
 import ../rules/stopwatch { seconds }
 import ../state/desk
 import ../state/forms
@@ -9,30 +10,58 @@ import ../state/results
 pub view NextSwap() {
   <section id="next-swap">
     <h2>"Race next"</h2>
-    match results.advice {
-      :room_for_all => <p>
-        "There's nothing to settle until more rowers are up for selection than the boat has places."
-      </p>
-      :link(one, other) => {
-        <Pairing one={one} other={other}/>
-        <p>
-          "No chain of races links these two, so they can't be ranked, and the last place stays open."
-        </p>
-      }
-      :settle(last_place, swap) => {
-        <Pairing one={swap.holder} other={swap.challenger}/>
-        <p>{describe_last_place(last_place)}</p>
-        <p>{reason_for(swap, last_place)}</p>
-      }
-    }
-    if results.advice.pair() is some((one, other)) {
-      <div class="buttons">
-        <button class="primary small" on.click={forms.record_race(one, other)}>
-          "Enter this swap's times"
-        </button>
-      </div>
+    if not results.without_side.is_empty() { <AskForSides/> }
+    for at, suggestion in results.suggestions key at {
+      <Swap side={suggestion.side} advice={suggestion.advice}/>
     }
   </section>
+}
+
+view AskForSides() {
+  <p>"Which side does each of these row on? No swap is suggested until every candidate has one."</p>
+  <ul class="ledger">
+    for id in results.without_side {
+      name = desk.current.name(id)
+      <li>
+        <span>{name}</span>
+        <button class="link" aria-label="Set side for {name}" on.click={forms.show(:rower(id))}>
+          "Set side"
+        </button>
+      </li>
+    }
+  </ul>
+}
+
+view Swap(side: Side?, advice: Advice) {
+  if side is some(known) { <h3>{known.label}</h3> }
+  match advice {
+    :room_for_all => <p>
+      "There's nothing to settle until more rowers are up for selection than "
+      if side is none { "the boat has places." } else { "this side has places." }
+    </p>
+    :link(one, other) => {
+      <Pairing one={one} other={other}/>
+      <p>
+        "No chain of races links these two, so they can't be ranked, and the last place stays open."
+      </p>
+    }
+    :settle(last_place, swap) => {
+      <Pairing one={swap.holder} other={swap.challenger}/>
+      <p>{describe_last_place(last_place)}</p>
+      <p>{reason_for(swap, last_place)}</p>
+    }
+  }
+  if advice.pair() is some((one, other)) {
+    <div class="buttons">
+      <button
+        class="primary small"
+        aria-label={side.map(known => "Enter this swap's times, {known.name} side")}
+        on.click={forms.record_race(one, other)}
+      >
+        "Enter this swap's times"
+      </button>
+    </div>
+  }
 }
 
 view Pairing(one: RowerId, other: RowerId) {

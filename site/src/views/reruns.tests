@@ -44,8 +44,8 @@ test "the allowance decides which loops are stamped" {
 test "the suggested swap is drawn between its two rowers, and opens their form" {
   tab = open_tab("/")
   tab.type("Places in the boat", "1")
-  expect tab.attribute(css("#proposal"), "d") != tab.attribute(css("#arrow-1 .shaft"), "d")
-  line = tab.bounding_box(css("#proposal"))
+  expect tab.attribute(css(".proposed"), "d") != tab.attribute(css("#arrow-1 .shaft"), "d")
+  line = tab.bounding_box(css(".proposed"))
   (imogen, priya) = (tab.bounding_box(css("#rower-1")), tab.bounding_box(css("#rower-2")))
   expect line.x.is_near(imogen.x + imogen.width, 25.0)
     and (line.x + line.width).is_near(priya.x, 25.0)

@@ -7,7 +7,7 @@ text { fill: currentColor; font-weight: 700; text-anchor: middle; }
 .word { font-size: 21px; letter-spacing: 0.12em; }
 .miss { font: 700 12px var(--typewriter); }
 
-#proposal {
+.proposed {
   fill: none;
   stroke: var(--next);
   stroke-width: 2.5;

@@ -32,12 +32,12 @@ pub view Stamp(position: Int, round: Chain, at: Point) {
   </MapButton>
 }
 
-pub view Proposal(line: Line, one: RowerId, other: RowerId) {
-  <path id="proposal" d={line.curve.path()}/>
+pub view Proposal(position: Int, line: Line, one: RowerId, other: RowerId) {
+  <path class="proposed" d={line.curve.path()}/>
   <MapButton
     at={line.label}
     label="Race next: {desk.current.name(one)} and {desk.current.name(other)}"
-    id="race-next"
+    id="race-next-{position}"
     on.press={forms.record_race(one, other)}
   >
     <g class="proposal">
