@@ -1,6 +1,6 @@
 // Picking a sweep crew, from end to end.
 import test_tabs { BrowserTab, css, open_tab }
-import ./page_helpers { add_rower, choose, crew, open_file, open_with, pick, set_side }
+import ./page_helpers { add_rower, choose, crew, open_file, open_with, pick, set_side, type_times }
 import ./rules/helpers { the_six }
 
 with test_tabs
@@ -129,6 +129,54 @@ test "a side that's short says so, and removed rowers keep their sides in a file
   pick(tab, "Removed rowers…")
   for button in ["Bring back Eve", "Bring back Fay", "Done"] { tab.click(button) }
   expect tab.value("Boat") == "sweep" and crew(tab) == crew_of_six and swaps(tab) == swaps_of_six
+}
+
+fn choose_swap(tab: BrowserTab, first: Str, second: Str) -> List<Text> {
+  tab.type("Starts in boat A", first)
+  tab.type("Starts in boat B", second)
+  tab.texts(css("dialog .across"))
+}
+
+test "a race across the sides gets a warning and counts, and a rower can change sides" {
+  set_time_limit(2m)
+  tab = open_with(the_six())
+  tab.click("Record race")
+  expect choose_swap(tab, "Cat", "Dot")
+    == ["These two row on opposite sides. The race can still be saved, and will count."]
+  type_times(tab, ["3:30", "3:31.5", "3:30", "3:30"])
+  tab.click("Save")
+  expect crew(tab) == crew_of_six and swaps(tab) == swaps_of_six
+  expect compare(tab, "Ada", "Fay") == "Ada by 7.9 s"
+  set_side(tab, "Cat", "Bow side")
+  expect crew(tab) == ["Ada", "Bea", "Cat", "Dot"] and swaps(tab) == ["Dot ⇄ Fay"]
+  expect tab.texts(css("#next-swap h3, #next-swap p"))[..3] == [
+    "Stroke side",
+    "There's nothing to settle until more rowers are up for selection than this side has places.",
+    "Bow side",
+  ]
+
+  tab.click("Undo")
+  expect tab.name_of(css("#rower-3")) == "Cat, Stroke side: Out" and crew(tab) == crew_of_six
+}
+
+test "there's no warning within a side, for a rower with no side, or in a sculling boat" {
+  (boat, other) = each(("Sweep", "Bea"), ("Sweep", "Gia"), ("Sculling", "Dot"))
+  tab = open_with(the_six())
+  add_rower(tab, "Gia")
+  tab.type("Boat", boat)
+  tab.click("Record race")
+  expect choose_swap(tab, "Ada", other).is_empty()
+}
+
+test "each box has its side in words, in print too, but not while the boat is sculling" {
+  tab = open_with(the_six())
+  add_rower(tab, "Gia")
+  tab.set_printing(true)
+  expect tab.texts(css(".box .side")).map(it => it.lower_ascii())
+    == ["stroke side", "stroke side", "stroke side", "bow side", "bow side", "bow side", "no side"]
+  tab.set_printing(false)
+  tab.type("Boat", "Sculling")
+  expect tab.count(css(".side")) == 0 and tab.name_of(css("#rower-1")) == "Ada: Undecided"
 }
 
 test "the sample squad is picked by side, with the same margins and stamps" {

@@ -1,6 +1,6 @@
 // Phrases that several parts of the page use.
 import ./chains { Chain }
-import ./race { Outcome }
+import ./race { Outcome, RowerId }
 import ./sheet { Sheet }
 import ./stopwatch { seconds }
 
@@ -12,4 +12,10 @@ pub fn result(sheet: Sheet, outcome: Outcome) -> Text {
 
 pub fn loop_names(sheet: Sheet, round: Chain) -> Text {
   round.steps.map(step => Text(sheet.name(step.from))).join(", ")
+}
+
+// A sculling sheet shows no sides.
+pub fn side(sheet: Sheet, rower: RowerId) -> Text? {
+  if sheet.boat == :sculling { return none }
+  if sheet.side_of(rower) is some(known) { Text(known.label) } else { Text("No side") }
 }

@@ -11,6 +11,7 @@ text { fill: currentColor; text-anchor: middle; }
 .seated .rank { fill: white; }
 .name { font: 700 15px var(--typewriter); }
 .name.long { font-size: 13px; }
+.side { font-size: 12px; letter-spacing: 0.04em; text-transform: uppercase; }
 
 .box { cursor: pointer; outline: none; }
 .box:hover .outline { stroke-width: 2.5; }

@@ -4,6 +4,7 @@ import ../drawing/geometry { point_at }
 import ../drawing/placing { nearest_spot }
 import ../rules/race { RowerId }
 import ../rules/sheet { Spot }
+import ../rules/wording
 import ../state/choice
 import ../state/desk
 import ../state/gesture
@@ -20,6 +21,7 @@ const key_step = 20.0
 
 pub view NameBox(id: RowerId, name: Str, spot: Spot) {
   standing = results.standings.get(id) else return
+  side = wording.side(desk.current, id)
 
   <g
     id="rower-{id}"
@@ -33,7 +35,7 @@ pub view NameBox(id: RowerId, name: Str, spot: Spot) {
     role="button"
     tabindex="0"
     aria-pressed={choice.rowers.has(id)}
-    aria-label="{name}: {standing.label()}"
+    aria-label="{name}{side.map(it => ", {it}") else ""}: {standing.label()}"
     on.pointerdown={gesture.press(:box(id), event)}
     on.pointermove={}
     on.click={if gesture.take_click() { choice.toggle_rower(id) }}
@@ -46,12 +48,13 @@ pub view NameBox(id: RowerId, name: Str, spot: Spot) {
       class="name"
       class.long={name.char_count() > roomy_letters}
       x={rank_width / 2.0 - 2.0}
-      y="5"
+      y={if side is none { 5 } else { -2 }}
       textLength={if name.char_count() > roomy_letters { name_width } else { none }}
       lengthAdjust="spacingAndGlyphs"
     >
       {name}
     </text>
+    if side is some(words) { <text class="side" x={rank_width / 2.0 - 2.0} y="15">{words}</text> }
   </g>
 }
 

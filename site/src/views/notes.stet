@@ -36,6 +36,23 @@ pub view SmallPrint() {
         " goes only to a rower who'd keep it after losing every tie, and losing to everyone"
         " whom no chain reaches."
       </li>
+      if desk.current.boat == :sweep {
+        <li>
+          <strong>"Each side"</strong>
+          " has half the places, and its own ranks and next swap. A race counts whatever its"
+          " rowers' sides."
+        </li>
+        <li>
+          <strong>"A candidate with no side"</strong>
+          " gets no place, and might join either. So a rower has a place only if she'd keep it with"
+          " all such candidates on her side."
+        </li>
+      } else {
+        <li>
+          <strong>"A sculler"</strong>
+          " may take any seat. If each rower has one oar, change the boat to Sweep."
+        </li>
+      }
       <li>
         <strong>"A loop"</strong>
         " fails if it misses by more than its races may be off by. It may go unstamped if races"

@@ -17,3 +17,5 @@
   border: 1px solid currentColor;
   font: 700 1.05rem/1.3 var(--font-heading);
 }
+
+.across { padding: 0.4rem 0.8rem; background: var(--amber); }

@@ -64,6 +64,11 @@ pub view RaceForm(start: RaceDraft) {
           is_refused={is_refused}
         />
       </div>
+      if are_on_opposite_sides(@entry) {
+        <p class="across" role="status">
+          "These two row on opposite sides. The race can still be saved, and will count."
+        </p>
+      }
       <p id="preview" role="status" class.danger={is_refused}>
         if is_refused { {@problem} } else { {preview(@entry)} }
       </p>
@@ -114,6 +119,12 @@ view TimeField(label: Str, rower: RowerId?, edit typed: Text, is_refused: Bool, 
 }
 
 fn name_of(rower: RowerId?) -> Text? { desk.current.rowers.get(try rower)?.name }
+
+fn are_on_opposite_sides(entry: RaceDraft) -> Bool {
+  (some(first), some(second)) = (entry.first, entry.second) else return false
+  (desk.current.side_of(first), desk.current.side_of(second)) is (some(one), some(other))
+    and one != other
+}
 
 fn rowers_by_name() -> List<RowerId> {
   var rowers = desk.current.rowers.keys()
