@@ -12,7 +12,7 @@ import ./views/masthead { Masthead }
 import ./views/merit { OrderOfMerit }
 import ./views/next_swap { NextSwap }
 import ./views/notebook { Notebook }
-import ./views/notes { MapHint, SmallPrint }
+import ./views/notes { MapHint, MapKey, SmallPrint }
 import ./views/pair_slip { PairSlip }
 import ./views/race_form { RaceForm }
 import ./views/race_slip { RaceSlip }
@@ -58,6 +58,7 @@ view Page() {
       <section>
         <header><h2>"Who beat whom"</h2><Toolbar/></header>
         <RaceMap/>
+        <MapKey/>
         <MapHint/>
       </section>
       <aside>

@@ -6,7 +6,7 @@
   position: relative;
   width: 13rem;
   height: 1.2rem;
-  margin-left: 3.75rem;
+  margin-inline: 3rem 0.5rem;
   border-right: 2px solid var(--stamp);
   background: linear-gradient(var(--rule), var(--rule)) center / 100% 1px no-repeat;
 }

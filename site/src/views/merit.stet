@@ -79,7 +79,6 @@ view GroupTable(label: Str, rows: List<Row>) {
     view cell(row, field) {
       if field == "gap" {
         <span class="gap">
-          <span class="figure">{seconds(row.gap)}</span>
           <span class="lane wide-only">
             <span
               class="scull"
@@ -87,6 +86,7 @@ view GroupTable(label: Str, rows: List<Row>) {
               style.right="{row.gap * 100 / @widest_gap}%"
             ></span>
           </span>
+          <span class="figure">{seconds(row.gap)}</span>
         </span>
       } else {
         {@table.cell_text(row, field)}

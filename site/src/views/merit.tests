@@ -37,3 +37,13 @@ test "candidates in two groups have two sets of ranks, and the last place waits 
   expect tab.texts(css(".unranked")) == ["Linked to nobody, so not ranked: Nell Ashby, Zofia Wren"]
   expect tab.count(css("#merit table")) == 1 and tab.texts(css("#rower-9 .rank")) == ["–"]
 }
+
+test "“Behind by” is over its figures" {
+  tab = open_tab("/")
+  tab.resize(each(1280, 390), 800)
+  heading = tab.bounding_boxes(css("#merit th", text: "Behind by"))[0]
+  figure = tab.bounding_boxes(css("#merit .figure"))[0]
+
+  // Both are aligned to the right, so only the cell's padding is between their ends.
+  expect 0.0 <= heading.x + heading.width - (figure.x + figure.width) <= 16.0
+}

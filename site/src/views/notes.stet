@@ -1,6 +1,16 @@
 // The form's printed instructions.
+import ../rules/crew { Verdict }
+import ../rules/standing { Standing }
 import ../state/choice
 import ../state/desk
+
+// What the colors of the boxes mean.
+pub view MapKey() {
+  <ul id="key" aria-label="Key to the boxes">
+    for verdict in Verdict.all { <li class="{verdict.name}">{verdict.label}</li> }
+    <li class="spare">{Standing {}.label()}</li>
+  </ul>
+}
 
 // The line under the map, which says what can be done with it just now.
 pub view MapHint() {
