@@ -1,5 +1,5 @@
 // Points, rectangles and curves, in the map's own units.
-import ../rules/sheet { Spot, map_height, map_width }
+import ../rules/sheet { Spot }
 
 pub data Point { x: F64, y: F64 }
 
@@ -16,15 +16,9 @@ pub fn Point.toward(self, other: Point, fraction: F64) -> Point {
 // A rectangle, given by its middle.
 pub data Area { middle: Point, width: F64, height: F64 }
 
-pub const whole_map = Area {
-  middle: Point { x: F64(map_width) / 2.0, y: F64(map_height) / 2.0 },
-  width: F64(map_width),
-  height: F64(map_height),
-}
-
-pub fn Area.kept_on_map(self) -> Area {
-  x = @middle.x.clamp(@width / 2.0, whole_map.width - @width / 2.0)
-  y = @middle.y.clamp(@height / 2.0, whole_map.height - @height / 2.0)
+pub fn Area.kept_on(self, map: Area) -> Area {
+  x = @middle.x.clamp(@width / 2.0, map.width - @width / 2.0)
+  y = @middle.y.clamp(@height / 2.0, map.height - @height / 2.0)
   Area { ..self, middle: Point { x, y } }
 }
 

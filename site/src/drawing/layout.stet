@@ -33,9 +33,11 @@ pub type Layout {
   // There's one for each race, and then one for each proposal.
   curves: List<Curve>,
   taken: List<Area>,
+  map: Area,
 }
 
 pub fn Layout.new(
+  map: Area,
   spots: Map<RowerId, Spot>,
   races: Map<RaceNumber, Race>,
   proposed: List<Pair> = [],
@@ -43,10 +45,10 @@ pub fn Layout.new(
 ) -> Layout {
   boxes = Map.of_pairs(spots.map((id, spot) => (id, box_at(spot).padded(4.0))))
   raced = races.map((_, race) => (race.outcome().winner, race.outcome().loser))
-  curves = routes.joining(raced + proposed, boxes)
+  curves = routes.joining(raced + proposed, boxes, map)
   heads = curves.map(curve => Area { middle: curve.end, width: head_room, height: head_room })
 
-  var layout = Layout { curves, taken: boxes.values() + heads }
+  var layout = Layout { curves, taken: boxes.values() + heads, map }
   for number, race in races {
     line = layout.add_label(layout.arrows.size)
     layout.arrows.push(Arrow {
@@ -99,7 +101,7 @@ fn Layout.add_stamp(edit self, races: [RaceNumber]) {
 
 // Takes the first of the choices that covers the least of what's there already.
 fn Layout.take_clearest(edit self, choices: [Point], width: F64, height: F64) -> Point {
-  areas = choices.map(middle => Area { middle, width, height }.kept_on_map())
+  areas = choices.map(middle => Area { middle, width, height }.kept_on(@map))
   best = areas.min_by(area => @clutter_under(area)) else panic("there's always a choice")
   @taken.push(best)
   best.middle

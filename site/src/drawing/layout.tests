@@ -2,12 +2,18 @@ import random
 import ../rules/helpers { sheet_of }
 import ../rules/loops
 import ../rules/sample
-import ./geometry { whole_map }
+import ../rules/sheet { Sheet }
+import ./extent
 
-fn arrows(spots: [Spot], races: [(Int, Int, Int)]) -> List<Arrow> {
+fn sheet_with(spots: [Spot], races: [(Int, Int, Int)]) -> Sheet {
   var drawn = sheet_of(spots.size, races)
   for at, spot in spots { drawn.move_box(at + 1, spot) }
-  Layout(drawn.spots, drawn.races).arrows
+  drawn
+}
+
+fn arrows(spots: [Spot], races: [(Int, Int, Int)]) -> List<Arrow> {
+  drawn = sheet_with(spots, races)
+  Layout(extent.of(drawn).area(), drawn.spots, drawn.races).arrows
 }
 
 const left = Spot { x: 100, y: 300 }
@@ -77,15 +83,22 @@ test "every label is on the map, even if the boxes are on top of each other" (
   one: Spot,
   other: Spot,
 ) {
-  for arrow in arrows([one, each(one, other)], [(1, 2, 100), (2, 1, 50), (1, 2, 0)]) {
-    expect whole_map.has(arrow.line.label) and arrow.line.curve.heading().is_finite()
+  spots = [one, each(one, other)]
+  for arrow in arrows(spots, [(1, 2, 100), (2, 1, 50), (1, 2, 0)]) {
+    expect extent.of(sheet_with(spots, [])).area().has(arrow.line.label)
+      and arrow.line.curve.heading().is_finite()
   }
 }
 
 test "the proposal joins its two rowers, and a stamp lands inside its loop, clear of the labels" {
   drawn = sample.squad()
-  layout =
-    Layout(drawn.spots, drawn.races, proposed: [(4, 5)], stamped: loops.to_stamp(drawn.races, 50))
+  layout = Layout(
+    extent.of(drawn).area(),
+    drawn.spots,
+    drawn.races,
+    proposed: [(4, 5)],
+    stamped: loops.to_stamp(drawn.races, 50),
+  )
   curve = layout.proposals[0].curve
   expect box_at(drawn.spots[4]).padded(5.0).has(curve.start)
   expect box_at(drawn.spots[5]).padded(5.0).has(curve.end)

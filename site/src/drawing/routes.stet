@@ -1,6 +1,6 @@
 // The way that each line takes from one box to another.
 import ../rules/race { RowerId }
-import ./geometry { Area, Curve, whole_map }
+import ./geometry { Area, Curve }
 
 pub type Pair = (RowerId, RowerId)
 
@@ -9,13 +9,13 @@ const lane_width = 80.0
 const detours = [0.0, 30.0, -30.0, 60.0, -60.0, 110.0, -110.0]
 
 // A curve for each pair, from the edge of the first one's box to the edge of the second's.
-pub fn joining(pairs: [Pair], boxes: Map<RowerId, Area>) -> List<Curve> {
+pub fn joining(pairs: [Pair], boxes: Map<RowerId, Area>, map: Area) -> List<Curve> {
   var curves = List<Curve>(), bulges = Map<Pair, List<F64>>()
   for at, (from, to) in pairs {
     // Lanes are counted from the same side whichever way an arrow points.
     (low, high) = (min(from, to), max(from, to))
     edit taken = bulges.get_or_insert((low, high), [])
-    curve = route(boxes, low, high, lane_of(pairs, at), edit taken)
+    curve = route(map, boxes, low, high, lane_of(pairs, at), edit taken)
     curves.push(if from < to { curve } else { curve.reversed() })
   }
 
@@ -35,6 +35,7 @@ fn lane_of(pairs: [Pair], position: Int) -> F64 {
 // It keeps off the bulges that the pair's earlier lines have `taken`. Their lanes are lower, so its
 // own furthest detour is always free.
 fn route(
+  map: Area,
   boxes: Map<RowerId, Area>,
   from: RowerId,
   to: RowerId,
@@ -47,16 +48,16 @@ fn route(
   free = detours
     .map(detour => lane * lane_width + detour)
     .filter(it => taken.all(other => (it - other).abs() > lane_width / 2.0))
-  clear = free.first_where(it => is_clear(Curve(first.middle, last.middle, it), others))
+  clear = free.first_where(it => is_clear(Curve(first.middle, last.middle, it), others, map))
   bulge = clear else free[0]
   taken.push(bulge)
   Curve(first.middle, last.middle, bulge).between(first, last)
 }
 
-fn is_clear(curve: Curve, boxes: [Area]) -> Bool {
+fn is_clear(curve: Curve, boxes: [Area], map: Area) -> Bool {
   for sample in 1..20 {
     point = curve.at(F64(sample) / 20.0)
-    if not whole_map.has(point) or boxes.any(box => box.has(point)) { return false }
+    if not map.has(point) or boxes.any(box => box.has(point)) { return false }
   }
 
   true

@@ -3,9 +3,11 @@ import json { Json }
 import unicode
 import ./race { Race, RaceNumber, RowerId }
 
-pub const map_width = 1000
-pub const map_height = 660
 pub const longest_name = 24
+
+// The map grows to hold every box. No squad needs this much of it, but a file could hold any
+// number.
+pub const furthest_spot = 1_000_000
 
 // Rowers and races are numbered from 1, and stay below this. No coach gets near it, but a file
 // could hold any number, and counting on from that or adding such numbers up would overflow.
@@ -39,7 +41,7 @@ pub data Rower is Json {
 }
 
 // Where the middle of a name box is on the map.
-pub data Spot is Json { x: Int, y: Int } where 0 <= x <= map_width and 0 <= y <= map_height
+pub data Spot is Json { x: Int, y: Int } where 0 <= x <= furthest_spot and 0 <= y <= furthest_spot
 
 // A rower and her box, as they were when she was removed.
 pub data Removed is Json { rower: Rower, spot: Spot }

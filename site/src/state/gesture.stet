@@ -2,7 +2,7 @@
 // no trace.
 import page
 import widgets/toasts
-import ../drawing/geometry { Point, point_at, whole_map }
+import ../drawing/geometry { Point, point_at }
 import ../drawing/layout { box_at }
 import ../drawing/placing { nearest_spot }
 import ../rules/race { RaceNumber, RowerId }
@@ -11,6 +11,7 @@ import ../rules/wording
 import ./choice
 import ./desk
 import ./forms
+import ./results
 
 pub type Grip =
   | paper
@@ -42,7 +43,8 @@ pub live is_holding = @pressed is some(down) and down.grip != :paper
 pub live spots = {
   var shown = desk.current.spots
   if @drag is some(drag) and drag.grip is :box(id) and edit shown.get(id) is some(spot) {
-    spot = nearest_spot(point_at(spot).moved(drag.at.x - drag.start.x, drag.at.y - drag.start.y))
+    carried = point_at(spot).moved(drag.at.x - drag.start.x, drag.at.y - drag.start.y)
+    spot = nearest_spot(carried, results.map_area)
   }
 
   shown
@@ -124,6 +126,6 @@ fn on_screen(event: PointerEvent) -> Point { Point { x: event.client_x, y: event
 // The map is measured each time, since it may have been zoomed or scrolled.
 fn on_map(pixel: Point) -> Point {
   frame = page.rect("#map") else panic("the map is always drawn")
-  scale = whole_map.width / frame.width
+  scale = results.map_area.width / frame.width
   Point { x: (pixel.x - frame.x) * scale, y: (pixel.y - frame.y) * scale }
 }

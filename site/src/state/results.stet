@@ -1,4 +1,5 @@
 // What follows from the open sheet.
+import ../drawing/extent
 import ../rules/chains { Chain }
 import ../rules/loops
 import ../rules/pools
@@ -6,6 +7,9 @@ import ../rules/race { RaceNumber }
 import ../rules/ranking { Ranking }
 import ../rules/standing
 import ./desk
+
+pub live map_size = extent.of(desk.current)
+pub live map_area = @map_size.area()
 
 pub live ranked = Ranking(desk.current)
 pub live standings = standing.of_everyone(desk.current, @ranked)

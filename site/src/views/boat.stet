@@ -25,7 +25,9 @@ view CrewList(pool: Pool) {
       for _place in names.size..pool.places { <li class="open">"Open place"</li> }
     </ul>
     if pool.side is some(side) and pool.shortfall() > 0 {
-      <p class="short">"{side.label} is {["one", "two", "three", "four"][pool.shortfall() - 1]} short."</p>
+      <p class="short">
+        "{side.label} is {["one", "two", "three", "four"][pool.shortfall() - 1]} short."
+      </p>
     }
   </div>
 }

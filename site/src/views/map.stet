@@ -1,9 +1,9 @@
 // The diagram of who beat whom.
 import page
 import extra/zoomable { Zoom, Zoomable }
+import ../drawing/extent
 import ../drawing/layout { Layout }
 import ../drawing/panning
-import ../rules/sheet { map_height, map_width }
 import ../state/choice
 import ../state/desk
 import ../state/gesture
@@ -14,11 +14,15 @@ import ./name_box { NameBox }
 import ./stamps { Proposal, Stamp }
 
 live placed = Layout(
+  results.map_area,
   gesture.spots,
   desk.current.races,
   proposed: results.swaps,
   stamped: results.stamped,
 )
+
+// A map that has grown has to be zoomed this much further for its lettering to be as large.
+live growth = results.map_area.width / F64(extent.smallest.width)
 
 pub view RaceMap() {
   // The whole map is too small to read on a phone.
@@ -45,9 +49,11 @@ pub view RaceMap() {
   // The frame takes over a press on bare paper, to pan with, so only it hears every release.
   <Zoomable
     label="Map of the swaps"
-    most={4.0}
+    most={4.0 * @growth}
     id="frame"
     class="frame"
+    style.--across={results.map_size.width}
+    style.--down={results.map_size.height}
     fills={true}
     zoom={edit @zoom}
     on.pointerup={gesture.release(event)}
@@ -55,7 +61,7 @@ pub view RaceMap() {
   >
     <svg
       id="map"
-      viewBox="0 0 {map_width} {map_height}"
+      viewBox="0 0 {results.map_size.width} {results.map_size.height}"
       role="group"
       aria-label="Who beat whom"
       on.pointerdown={gesture.press(:paper, event)}

@@ -1,6 +1,7 @@
 import json
 import test_tabs { BrowserTab, css, open_blank_tab, open_tab, wait }
-import ../page_helpers { choose, is_in_frame, result_of, slip_lines, type_times }
+import ../page_helpers { choose, is_in_frame, open_with, pick, result_of, slip_lines, type_times }
+import ../rules/helpers { sheet_of }
 import ../rules/sample
 import ../rules/sheet { Spot }
 
@@ -259,4 +260,35 @@ test "the keyboard doesn't shift a map that's all in view" {
   before = tab.bounding_box(css("#map"))
   tab.press_in(css("#rower-1"), "up")
   expect place_of(tab, 1) == "translate(120 50)" and tab.bounding_box(css("#map")) == before
+}
+
+test "a big squad has room to spread, and a box that's brought back is on the map" {
+  set_time_limit(2m)
+  var sheet = sheet_of(16, List.filled_by(30, at => (16, at % 15 + 1, 100)))
+  sheet.move_box(16, Spot { x: 500, y: 600 })
+  tab = open_with(sheet)
+  tab.resize(1280, 1000)
+  carry(tab, "#rower-16", 1150.0, 950.0)
+  tab.pointer_up()
+  tab.press_in(css("#rower-16"), "right")
+  expect place_of(tab, 16) == "translate(1170 950)"
+  tab.press("enter")
+  tab.press("delete")
+  expect tab.attribute(css("#map"), "viewBox") == "0 0 1000 660"
+  tab.reload()
+  pick(tab, "Removed rowers…")
+  tab.click("Bring back Rower 16")
+  tab.click("Done")
+  expect place_of(tab, 16) == "translate(1170 950)" and is_in_frame(tab, ".box")
+}
+
+test "a map that has grown is printed whole, and is no taller than the page" {
+  var sheet = sheet_of(3, [(1, 2, 100)])
+  sheet.move_box(2, Spot { x: 1500, y: 2500 })
+  tab = open_with(sheet)
+  (width, height) = each((720, 1040), (1040, 720))
+  tab.resize(width, height)
+  tab.set_printing(true)
+  frame = tab.bounding_box(css(".frame"))
+  expect is_in_frame(tab, ".box, .label") and frame.y + frame.height <= F64(height)
 }

@@ -36,7 +36,7 @@ label {
   border: 1px solid var(--ink);
 }
 
-.crew { flex: 0 1 21rem; }
+.crew { flex: 1 1 10rem; max-width: 21rem; }
 
 input, select {
   padding-left: 0;
@@ -49,7 +49,7 @@ input, select {
 
 @media (max-width: 66rem) {
   hgroup { width: 100%; justify-content: start; }
-  .crew { flex: 1 1 12rem; }
+  .crew { flex: 1 1 12rem; max-width: none; }
 }
 
 @media (max-width: 40rem) {

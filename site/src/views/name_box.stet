@@ -54,7 +54,9 @@ pub view NameBox(id: RowerId, name: Str, spot: Spot) {
     >
       {name}
     </text>
-    if side is some(words) { <text class="side" x={rank_width / 2.0 - 2.0} y="15">{words}</text> }
+    if side is some(words) {
+      <text class="side" x={rank_width / 2.0 - 2.0} y="15">{words}</text>
+    }
   </g>
 }
 
@@ -72,6 +74,6 @@ fn press_key(id: RowerId, event: KeyEvent) {
 }
 
 fn nudge(id: RowerId, right: F64, down: F64) {
-  spot = nearest_spot(point_at(desk.current.spots[id]).moved(right, down))
+  spot = nearest_spot(point_at(desk.current.spots[id]).moved(right, down), results.map_area)
   desk.change(it => it.move_box(id, spot))
 }

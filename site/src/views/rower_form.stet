@@ -20,9 +20,8 @@ pub view RowerForm(id: RowerId?) {
       if id is some(known) {
         it.amend_rower(known, @seen, tidied)
       } else {
-        // A box that took a removed rower's spot would hide hers when she came back.
-        taken = it.spots.values() + it.removed.map((_, entry) => entry.spot)
-        _ = it.add_rower(tidied, placing.free_spot(taken))
+        spot = placing.free_spot(it)
+        _ = it.add_rower(tidied, spot)
       }
     }) catch refusal {
       @problem = refusal.message
