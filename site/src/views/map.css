@@ -18,7 +18,7 @@
 
 .blank { fill: var(--pencil); font: italic 30px var(--font-heading); text-anchor: middle; }
 
-@media screen and (max-width: 40rem) {
+@media screen and (max-width: 640px) {
   .frame { aspect-ratio: 5 / 6; }
 }
 

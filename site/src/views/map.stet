@@ -1,5 +1,6 @@
 // The diagram of who beat whom.
 import page
+import viewport
 import extra/zoomable { Zoom, Zoomable }
 import ../drawing/extent
 import ../drawing/layout { Layout }
@@ -24,9 +25,19 @@ live placed = Layout(
 // A map that has grown has to be zoomed this much further for its lettering to be as large.
 live growth = results.map_area.width / F64(extent.smallest.width)
 
+// The whole map is too small to read on a phone. This fills the taller frame that map.css gives it
+// there, and draws even a long name 9 pixels high in a window of 390.
+live reading_scale = if viewport.width <= 640 { 1.92 * @growth } else { 1.0 }
+
 pub view RaceMap() {
-  // The whole map is too small to read on a phone.
-  var zoom = Zoom.new(scale: if Window.matches_media("(max-width: 40rem)") { 1.8 } else { 1.0 })
+  var zoom = Zoom.new(scale: @reading_scale)
+
+  // A phone may be turned, or a window narrowed, after the page has loaded.
+  task fit_to_window {
+    restart on @reading_scale
+
+    @zoom = Zoom.new(scale: @reading_scale)
+  }
 
   action show_focus() {
     restart if running

@@ -193,6 +193,32 @@ test "on a phone, each box is in the frame while it has the focus" {
   expect tab.is_disabled("Undo")
 }
 
+// A long name has the smallest type, which is 13 of the map's units high.
+fn is_readable_and_full(tab: BrowserTab) -> Bool {
+  (map, frame) = (tab.bounding_box(css("#map")), tab.bounding_box(css(".frame")))
+  pixels_per_unit = tab.bounding_box(css("#rower-1 .outline")).width / (168.0 + 1.5)
+  13.0 * pixels_per_unit >= 9.0
+    and map.x <= frame.x
+    and map.y <= frame.y
+    and map.x + map.width >= frame.x + frame.width
+    and map.y + map.height >= frame.y + frame.height
+}
+
+test "on a phone the map fills its frame with readable names, and Show all shows every box" {
+  set_time_limit(2m)
+  tab = open_in_window(each(390, 1280), 800)
+  if each(false, true) {
+    tab.store(:unsent, "sheet", json.encode(sheet_of(16, [(1, 2, 100); 30])))
+  }
+
+  tab.resize(390, 800)
+  wait(1s)
+  expect is_readable_and_full(tab) and not is_in_frame(tab, ".box")
+  tab.click("Show all")
+  wait(1s)
+  expect is_in_frame(tab, ".box")
+}
+
 const window_height = 500
 
 // A phone at its greatest zoom, and a window that's too short for the whole frame.
