@@ -10,9 +10,18 @@ pub const box_width = 168.0
 pub const box_height = 46.0
 pub const label_width = 66.0
 pub const label_height = 38.0
-const stamp_width = 116.0
-const stamp_height = 62.0
+pub const proposal_width = 96.0
+pub const proposal_height = 26.0
 const head_room = 28.0
+
+// These allow for a stamp's greatest tilt.
+const stamp_width = 126.0
+const stamp_height = 82.0
+
+const sidesteps: List<(F64, F64)> = [
+  (0.0, 0.0), (0.0, -22.0), (0.0, 22.0), (36.0, 0.0), (-36.0, 0.0), (0.0, -44.0), (0.0, 44.0),
+  (72.0, 0.0), (-72.0, 0.0),
+]
 
 // A label where two lines cross could be either's, which is as bad as covering this much of a box.
 const crossing_cost = 200.0
@@ -50,7 +59,7 @@ pub fn Layout.new(
 
   var layout = Layout { curves, taken: boxes.values() + heads, map }
   for number, race in races {
-    line = layout.add_label(layout.arrows.size)
+    line = layout.add_label(layout.arrows.size, label_width, label_height)
     layout.arrows.push(Arrow {
       number,
       outcome: race.outcome(),
@@ -60,7 +69,7 @@ pub fn Layout.new(
   }
 
   for at in 0..proposed.size {
-    line = layout.add_label(races.size + at)
+    line = layout.add_label(races.size + at, proposal_width, proposal_height)
     layout.proposals.push(line)
   }
 
@@ -69,17 +78,22 @@ pub fn Layout.new(
 }
 
 // A label goes on its line, as near the middle as it can, or beside a line that's too short for it.
-fn Layout.add_label(edit self, position: Int) -> Line {
+fn Layout.add_label(edit self, position: Int, width: F64, height: F64) -> Line {
   curve = @curves[position]
   along = [0.5, 0.4, 0.6, 0.3, 0.7, 0.2, 0.8].map(fraction => curve.at(fraction))
   beside = [(0.0, -28.0), (0.0, 28.0), (40.0, 0.0), (-40.0, 0.0)].map(
     ((right, down)) => along[0].moved(right, down)
   )
-  is_short = curve.start.distance(curve.end) < label_width + head_room
-  Line {
-    curve,
-    label: @take_clearest(if is_short { along + beside } else { along }, label_width, label_height),
-  }
+  is_short = curve.start.distance(curve.end) < width + head_room
+  choices = if is_short { along + beside } else { along }
+  Line { curve, label: @take_clearest(choices, width, height, () => all_round(curve)) }
+}
+
+// Places all along a line, and then further and further to either side of it.
+fn all_round(curve: Curve) -> List<Point> {
+  along = List.filled_by(17, at => curve.at(0.1 + 0.05 * F64(at)))
+  nearest_first = along.sorted_by(point => point.distance(curve.at(0.5)))
+  sidesteps.flat_map(((right, down)) => nearest_first.map(point => point.moved(right, down)))
 }
 
 // A stamp goes in the middle of its loop, or else at the first clear place on a spiral from there.
@@ -90,22 +104,38 @@ fn Layout.add_stamp(edit self, races: [RaceNumber]) {
     y: labels.sum(it => it.y) / F64(labels.size),
   }
 
-  spiral = List.filled_by(40, turn => {
-    (radius, angle) = (20.0 * F64(turn).sqrt(), 2.4 * F64(turn))
-    middle.moved(radius * angle.cos(), radius * angle.sin())
-  })
-
-  place = @take_clearest(spiral, stamp_width, stamp_height)
+  place = @take_clearest(spiral(middle, 40), stamp_width, stamp_height, () => spiral(middle, 1000))
   @stamps.push(place)
 }
 
-// Takes the first of the choices that covers the least of what's there already.
-fn Layout.take_clearest(edit self, choices: [Point], width: F64, height: F64) -> Point {
+fn spiral(middle: Point, points: Int) -> List<Point> {
+  List.filled_by(points, turn => {
+    (radius, angle) = (20.0 * F64(turn).sqrt(), 2.4 * F64(turn))
+    middle.moved(radius * angle.cos(), radius * angle.sin())
+  })
+}
+
+// Takes the first of the choices that covers the least of what's there already. If even that covers
+// something, it takes the first of the `further` ones that doesn't, if there is one.
+fn Layout.take_clearest(
+  edit self,
+  choices: [Point],
+  width: F64,
+  height: F64,
+  further: fn() -> List<Point>,
+) -> Point {
   areas = choices.map(middle => Area { middle, width, height }.kept_on(@map))
-  best = areas.min_by(area => @clutter_under(area)) else panic("there's always a choice")
+  var best = areas.min_by(area => @clutter_under(area)) else panic("there's always a choice")
+  if not @is_free(best) {
+    others = further().map(middle => Area { middle, width, height }.kept_on(@map))
+    if others.first_where(area => @is_free(area)) is some(free) { best = free }
+  }
+
   @taken.push(best)
   best.middle
 }
+
+fn Layout.is_free(self, area: Area) -> Bool { @taken.all(other => area.overlap(other) == 0.0) }
 
 fn Layout.clutter_under(self, area: Area) -> F64 {
   lines = @curves.count(curve => curve.passes_within(0.8 * area.height, area.middle))

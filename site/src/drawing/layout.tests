@@ -108,3 +108,33 @@ test "the proposal joins its two rowers, and a stamp lands inside its loop, clea
   expect stamp.has(Point { x: 623.0, y: 438.0 })
   expect layout.arrows.all(arrow => not stamp.has(arrow.line.label))
 }
+
+// How many pairs of boxes, margins, Race next labels and stamps cover one another.
+pub fn count_covered(spots: Map<RowerId, Spot>, layout: Layout) -> Int {
+  // These are the sizes that are drawn, and a stamp's is its bounding box at the greatest tilt.
+  parts = spots.map((_, spot) => Area { middle: point_at(spot), width: 170.0, height: 48.0 })
+    + layout.arrows.map(it => Area { middle: it.line.label, width: 66.0, height: 38.0 })
+    + layout.proposals.map(it => Area { middle: it.label, width: 96.0, height: 26.0 })
+    + layout.stamps.map(middle => Area { middle, width: 125.0, height: 81.0 })
+  var covered = 0
+  for at, part in parts {
+    covered += parts[..at].count(other => other.overlap(part) > 0.0)
+  }
+
+  covered
+}
+
+test "a stamp that has no room in its loop goes further out, and covers nothing" {
+  spots = List.filled_by(9, at => Spot { x: 250 + at % 3 * 250, y: 210 + at / 3 * 120 })
+  drawn = sheet_with(spots, [(2, 5, 100), (5, 4, 100), (4, 2, 100), (5, 6, 100), (6, 2, 100)])
+  stamped = loops.to_stamp(drawn.races, 50)
+  layout =
+    Layout(extent.smallest.area(), drawn.spots, drawn.races, proposed: [(5, 8)], stamped: stamped)
+  expect stamped.size == 2 and count_covered(drawn.spots, layout) == 0
+}
+
+test "the margins between two boxes that nearly touch step aside, and cover nothing" {
+  drawn = sheet_with([left, Spot { x: 290, y: 300 }], [(1, 2, 100)])
+  layout = Layout(extent.smallest.area(), drawn.spots, drawn.races, proposed: [(1, 2)])
+  expect count_covered(drawn.spots, layout) == 0
+}

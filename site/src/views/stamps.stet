@@ -1,6 +1,6 @@
 // What the page itself adds to the map: stamps on loops that fail, and the swap to race next.
 import ../drawing/geometry { Point }
-import ../drawing/layout { Line }
+import ../drawing/layout { Line, proposal_height, proposal_width }
 import ../rules/chains { Chain }
 import ../rules/loops
 import ../rules/race { RowerId }
@@ -41,7 +41,7 @@ pub view Proposal(position: Int, line: Line, one: RowerId, other: RowerId) {
     on.press={forms.record_race(one, other)}
   >
     <g class="proposal">
-      <rect x="-48" y="-13" width="96" height="26" rx="13"/>
+      <rect x={-proposal_width / 2.0} y={-proposal_height / 2.0} width={proposal_width} height={proposal_height} rx="13"/>
       <text y="4.5">"RACE NEXT"</text>
     </g>
   </MapButton>
