@@ -14,10 +14,11 @@ const step_down = 140
 const reach_across = 98
 const reach_down = 37
 
-// A rower's box needs about twice the room of a race's margin, with its share of the stamps.
-const races_per_box = 2
-const load_of_smallest = 36
-const area_per_race = 28_000
+// The area that each rower and each race needs, with its share of the stamps. A map may fall a
+// little short of their sum, which keeps the sample on the smallest.
+const area_per_rower = 45_000
+const area_per_race = 30_000
+const tolerated = 240_000
 
 fn after(steps: Int) -> Extent {
   Extent {
@@ -32,7 +33,7 @@ fn Extent.size(self) -> Int { @width * @height }
 pub fn for_squad(rowers: Int, races: Int) -> Extent { after(steps_for_squad(rowers, races)) }
 
 fn steps_for_squad(rowers: Int, races: Int) -> Int {
-  needed = smallest.size() + (races_per_box * rowers + races - load_of_smallest) * area_per_race
+  needed = rowers * area_per_rower + races * area_per_race - tolerated
   var steps = 0
   while after(steps).size() < needed { steps += 1 }
   steps

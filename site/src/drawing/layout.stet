@@ -89,11 +89,12 @@ fn Layout.add_label(edit self, position: Int, width: F64, height: F64) -> Line {
   Line { curve, label: @take_clearest(choices, width, height, () => all_round(curve)) }
 }
 
-// Places all along a line, and then further and further to either side of it.
+// Places all along a line, then to either side of it, and then anywhere near.
 fn all_round(curve: Curve) -> List<Point> {
   along = List.filled_by(17, at => curve.at(0.1 + 0.05 * F64(at)))
   nearest_first = along.sorted_by(point => point.distance(curve.at(0.5)))
   sidesteps.flat_map(((right, down)) => nearest_first.map(point => point.moved(right, down)))
+    + spiral(curve.at(0.5), 100)
 }
 
 // A stamp goes in the middle of its loop, or else at the first clear place on a spiral from there.

@@ -6,7 +6,7 @@ pub type Pair = (RowerId, RowerId)
 
 // How far apart two lines between the same pair are.
 const lane_width = 80.0
-const detours = [0.0, 30.0, -30.0, 60.0, -60.0, 110.0, -110.0]
+const detours = [0.0, 30.0, -30.0, 60.0, -60.0, 110.0, -110.0, 170.0, -170.0]
 
 // A curve for each pair, from the edge of the first one's box to the edge of the second's.
 pub fn joining(pairs: [Pair], boxes: Map<RowerId, Area>, map: Area) -> List<Curve> {

@@ -44,6 +44,26 @@ pub fn the_six() -> Sheet {
   sheet
 }
 
+// A sweep eight from eight a side, with every box on one spot. Each rower beat the next by 1.0 s
+// and the next but one by 2.0 s, except that the third beat the fourth by 4.0 s.
+pub fn the_sixteen() -> Sheet {
+  var sheet = sheet_of(16, [])
+  sheet.set_places(8)
+  sheet.set_boat(:sweep)
+  for id in 1..=16 {
+    rank = (id - 1) % 8 + 1
+    put_on(edit sheet, id, if id <= 8 { :stroke } else { :bow })
+    sheet.move_box(id, Spot { x: 500, y: 300 })
+    if rank < 8 {
+      _ = sheet.add_race(swap(id, id + 1, if rank == 3 { 400 } else { 100 }))
+    }
+
+    if rank < 7 { _ = sheet.add_race(swap(id, id + 2, 200)) }
+  }
+
+  sheet
+}
+
 // With so few rowers, generated races often repeat a pair or close a loop.
 pub const small_squad = 6
 type SmallId = Int where 1 <= it <= small_squad

@@ -1,10 +1,11 @@
-// Starting a sheet, keeping it in a file, and printing it.
+// Starting a sheet, keeping it in a file, tidying it and printing it.
 import browser
 import icons { Icon }
 import json
 import uploads
 import widgets/dialog
 import widgets/menus { Menu, MenuItem }
+import ../drawing/arranging
 import ../rules/sample
 import ../rules/sheet { Sheet }
 import ../state/desk
@@ -23,6 +24,7 @@ pub view SheetMenu() {
     <MenuItem on.click={@is_opening = true}>"Open a file…"</MenuItem>
     <MenuItem on.click={download()}>"Save to a file"</MenuItem>
     <MenuItem on.click={@is_listing_removed = true}>"Removed rowers…"</MenuItem>
+    <MenuItem on.click={desk.change(it => arranging.arrange(edit it))}>"Arrange boxes"</MenuItem>
     <MenuItem on.click={Window.print()}>"Print"</MenuItem>
   </Menu>
   if @is_opening { <OpenFile/> }

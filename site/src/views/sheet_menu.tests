@@ -1,6 +1,7 @@
-import test_tabs { css, open_tab }
-import ../page_helpers { crew, open_with, pick, type_times }
-import ../rules/helpers { sheet_of }
+import json
+import test_tabs { BrowserTab, css, open_tab }
+import ../page_helpers { crew, is_in_frame, open_with, pick, type_times }
+import ../rules/helpers { sheet_of, the_sixteen }
 
 with test_tabs
 
@@ -77,4 +78,35 @@ test "a saved file opens in another browser, and a damaged one is refused" {
 
   other.type(css("[type=file]"), "good.json")
   expect other.stored(:unsent, "sheet") == saved and crew(other) == ["Imogen Hale", "Priya Nair"]
+}
+
+const map_parts = ".box, .label, .stamp, .proposal"
+
+fn is_clear_and_whole(tab: BrowserTab) -> Bool {
+  parts = tab.bounding_boxes(css(map_parts))
+  is_in_frame(tab, map_parts)
+    and every at, part in parts { parts[..at].all(other => not other.overlaps(part)) }
+}
+
+test "Arrange boxes spreads a heap of sixteen by side, changes no result, and is one step" {
+  set_time_limit(2m)
+  tab = open_with(the_sixteen())
+  results = tab.texts(css("#map text, aside, #merit"))
+  expect crew(tab).sorted() == [1, 2, 3, 4, 9, 10, 11, 12].map(id => "Rower {id}").sorted()
+  expect tab.count(css(map_parts)) == 16 + 26 + 4 + 2 and not is_clear_and_whole(tab)
+  pick(tab, "Arrange boxes")
+  expect is_clear_and_whole(tab) and tab.texts(css("#map text, aside, #merit")) == results
+  boxes = tab.bounding_boxes(css(".box"))
+  expect boxes[..8].all(stroke => boxes[8..].all(bow => stroke.x + stroke.width < bow.x))
+  tab.set_printing(true)
+  expect is_clear_and_whole(tab)
+  tab.set_printing(false)
+  tab.click("Undo")
+  expect tab.stored(:unsent, "sheet") == json.encode(the_sixteen()) and tab.is_disabled("Undo")
+}
+
+test "arranging a blank sheet does nothing" {
+  tab = open_with(sheet_of(0, []))
+  pick(tab, "Arrange boxes")
+  expect tab.is_disabled("Undo")
 }

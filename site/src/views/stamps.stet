@@ -41,7 +41,13 @@ pub view Proposal(position: Int, line: Line, one: RowerId, other: RowerId) {
     on.press={forms.record_race(one, other)}
   >
     <g class="proposal">
-      <rect x={-proposal_width / 2.0} y={-proposal_height / 2.0} width={proposal_width} height={proposal_height} rx="13"/>
+      <rect
+        x={-proposal_width / 2.0}
+        y={-proposal_height / 2.0}
+        width={proposal_width}
+        height={proposal_height}
+        rx="13"
+      />
       <text y="4.5">"RACE NEXT"</text>
     </g>
   </MapButton>
