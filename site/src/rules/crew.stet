@@ -14,7 +14,7 @@ pub fn candidates_on(sheet: Sheet) -> List<RowerId> {
     result.has(id) == (sheet.rowers.get(id) is some(rower) and rower.is_candidate)
   }
 
-  sheet.rowers.filter((_, rower) => rower.is_candidate).keys()
+  sheet.rowers.keys().filter(id => sheet.rowers[id].is_candidate)
 }
 
 // Counts from 1 within the rower's own group. Rowers who are level share a rank.
@@ -70,11 +70,26 @@ pub proof fn nobody_is_passed_over(
     crew.has(faster) or not crew.has(slower)
   }
 
-  prove every other in candidates {
+  slower_has_more_to_fear(ranking, candidates, faster, slower)
+}
+
+// Whoever might beat the faster of two rowers might beat the slower too.
+pub proof fn slower_has_more_to_fear(
+  ranking: Ranking,
+  rivals: [RowerId],
+  faster: RowerId,
+  slower: RowerId,
+) {
+  require rivals.size <= Size.max_items()
+  require ranking.lead(faster, slower) is some(lead) and lead >= 0
+  claim rivals.count(other => not ranking.is_ahead(faster, other))
+    <= rivals.count(other => not ranking.is_ahead(slower, other))
+
+  prove every other in rivals {
     if ranking.is_ahead(slower, other) { ranking.is_ahead(faster, other) }
   }
 
-  prove worst_rank(ranking, candidates, faster) <= worst_rank(ranking, candidates, slower)
+  prove worst_rank(ranking, rivals, faster) <= worst_rank(ranking, rivals, slower)
 }
 
 // `holder` is ahead by `lead`, give or take `doubt`.

@@ -9,7 +9,7 @@ pub type Group { pub readonly members: Set<RowerId>, fit: Fit }
 
 pub type Ranking {
   pub readonly groups: List<Group>,  // The largest is first.
-  gaps: Map<RowerId, Int>,
+  gaps: Map<RowerId, Size>,
   allowance: Allowance,
 }
   claim share_nobody(@groups)
@@ -61,8 +61,8 @@ spec fn is_whole_group(races: Map<RaceNumber, Race>, members: Set<RowerId>) -> B
   }
 }
 
-fn gaps_in(groups: [Group]) -> Map<RowerId, Int> {
-  var gaps = Map<RowerId, Int>()
+fn gaps_in(groups: [Group]) -> Map<RowerId, Size> {
+  var gaps = Map<RowerId, Size>()
   for group in groups {
     fastest = group.members.map(rower => group.fit.speed(rower)).max() else continue
     for rower in group.members { gaps[rower] = rounded(fastest - group.fit.speed(rower)) }

@@ -194,6 +194,14 @@ pub spec fn differ_only_in_removed(one: Sheet, other: Sheet) -> Bool {
   identical(one, Sheet { ..other, removed: one.removed, waiting: one.waiting })
 }
 
+pub spec fn differ_only_in_boat_and_sides(one: Sheet, other: Sheet) -> Bool {
+  identical(one, Sheet { ..other, boat: one.boat, rowers: one.rowers })
+    and one.rowers.keys() == other.rowers.keys()
+    and every id, rower in one.rowers {
+      other.rowers.get(id).map(it => Rower { ..it, side: rower.side }) == rower
+    }
+}
+
 spec fn have_same_particulars(one: Sheet, other: Sheet) -> Bool {
   (one.title, one.boat, one.places, one.allowance, one.next_rower, one.next_race)
     == (other.title, other.boat, other.places, other.allowance, other.next_rower, other.next_race)
@@ -254,6 +262,10 @@ pub fn Sheet.amend_rower(edit self, id: RowerId, seen: Rower, rower: Rower) {
   claim if fails { identical(self, old self) } else { @rowers.get(id) == rower }
   claim identical(self, Sheet { ..old self, rowers: @rowers })
   claim agree_except(@rowers, old @rowers, id)
+
+  claim if rower == Rower { ..seen, side: rower.side } {
+    differ_only_in_boat_and_sides(self, old self)
+  }
 
   // Nothing is overwritten unseen.
   claim @rowers.get(id) == (old @rowers).get(id) or (old @rowers).get(id) == seen

@@ -1,9 +1,11 @@
 // How each rower stands, as the map and the tables show it.
 import ./crew { Verdict }
-import ./pools
+import ./pools { Pool }
 import ./race { RowerId }
 import ./ranking { Ranking }
-import ./sheet { Sheet, differ_only_in_boxes, differ_only_in_removed }
+import ./sheet {
+  Sheet, differ_only_in_boat_and_sides, differ_only_in_boxes, differ_only_in_removed,
+}
 
 pub data Standing {
   // Such as "3". If her pool's candidates are in several groups it's "B3", so that nobody reads
@@ -18,9 +20,18 @@ pub fn Standing.label(self) -> Text {
 }
 
 pub fn of_everyone(sheet: Sheet, ranking: Ranking) -> Map<RowerId, Standing> {
-  var standings = Map.of(sheet.rowers.keys(), rower => (rower, Standing {}))
-  for rower in pools.without_side(sheet) { standings[rower].verdict = :undecided }
-  for pool in pools.on(sheet) {
+  of_pools(sheet.rowers.keys(), pools.without_side(sheet), pools.on(sheet), ranking)
+}
+
+fn of_pools(
+  rowers: [RowerId],
+  without_side: [RowerId],
+  each_pool: [Pool],
+  ranking: Ranking,
+) -> Map<RowerId, Standing> {
+  var standings = Map.of(rowers, rower => (rower, Standing {}))
+  for rower in without_side { standings[rower].verdict = :undecided }
+  for pool in each_pool {
     is_split = crew.candidates_by_group(ranking, pool.candidates).size > 1
     for at, group in pool.groups(ranking) {
       letter = if is_split { group_letter(at) } else { "" }
@@ -37,13 +48,38 @@ pub fn of_everyone(sheet: Sheet, ranking: Ranking) -> Map<RowerId, Standing> {
   standings
 }
 
-// These three results are worked out from a whole sheet. The crew, the advice, the chains and the
-// stamps come from them, the races and the settings, and so never see a box or a removed rower.
+// These results are worked out from a whole sheet. The crew, the advice, the chains and the stamps
+// come from them, the races and the settings, and so never see a box or a removed rower.
 pub proof fn boxes_and_removed_rowers_change_no_result(one: Sheet, other: Sheet, ranking: Ranking) {
   require differ_only_in_boxes(one, other) or differ_only_in_removed(one, other)
   claim if Ranking(one) returns ranked and Ranking(other) returns again { identical(ranked, again) }
   claim crew.candidates_on(one) == crew.candidates_on(other)
+  claim identical(pools.on(one), pools.on(other))
   claim identical(of_everyone(one, ranking), of_everyone(other, ranking))
+}
+
+// Arrows, chains and stamps come from the races and the allowance, and margins from the ranking.
+pub proof fn sides_change_no_margin(one: Sheet, other: Sheet) {
+  require differ_only_in_boat_and_sides(one, other)
+  claim identical(one.races, other.races) and one.allowance == other.allowance
+  claim if Ranking(one) returns ranked and Ranking(other) returns again { identical(ranked, again) }
+}
+
+pub proof fn sides_change_nothing_in_a_sculling_boat(one: Sheet, other: Sheet, ranking: Ranking) {
+  require differ_only_in_boat_and_sides(one, other), one.boat == :sculling, other.boat == :sculling
+  claim crew.candidates_on(one) == crew.candidates_on(other)
+  claim if of_everyone(one, ranking) returns shown and of_everyone(other, ranking) returns again {
+    identical(shown, again)
+  }
+
+  filter_same(
+    one.rowers.keys(),
+    id => one.rowers[id].is_candidate,
+    id => other.rowers[id].is_candidate,
+  )
+  prove crew.candidates_on(one) == crew.candidates_on(other)
+  prove identical(pools.on(one), pools.on(other))
+  prove pools.without_side(one) == pools.without_side(other)
 }
 
 // A to Z, and then AA, BB and so on.
