@@ -80,16 +80,9 @@ pub proof fn slower_has_more_to_fear(
   faster: RowerId,
   slower: RowerId,
 ) {
-  require rivals.size <= Size.max_items()
   require ranking.lead(faster, slower) is some(lead) and lead >= 0
   claim rivals.count(other => not ranking.is_ahead(faster, other))
     <= rivals.count(other => not ranking.is_ahead(slower, other))
-
-  prove every other in rivals {
-    if ranking.is_ahead(slower, other) { ranking.is_ahead(faster, other) }
-  }
-
-  prove worst_rank(ranking, rivals, faster) <= worst_rank(ranking, rivals, slower)
 }
 
 // `holder` is ahead by `lead`, give or take `doubt`.

@@ -158,7 +158,6 @@ pub proof fn nobody_is_passed_over_on_her_side(
     faster,
     slower,
   )
-  prove has_place(sheet, ranking, faster, side) or not has_place(sheet, ranking, slower, side)
 }
 
 pub data Suggestion { side: Side?, advice: Advice }

@@ -72,14 +72,12 @@ pub proof fn sides_change_nothing_in_a_sculling_boat(one: Sheet, other: Sheet, r
     identical(shown, again)
   }
 
+  // The candidates are the same, and a sculling boat reads nothing else of a rower.
   filter_same(
     one.rowers.keys(),
     id => one.rowers[id].is_candidate,
     id => other.rowers[id].is_candidate,
   )
-  prove crew.candidates_on(one) == crew.candidates_on(other)
-  prove identical(pools.on(one), pools.on(other))
-  prove pools.without_side(one) == pools.without_side(other)
 }
 
 // A to Z, and then AA, BB and so on.
