@@ -65,7 +65,7 @@ pub fn Pool.verdict(self, ranking: Ranking, rower: RowerId) -> Verdict {
   if crew.rank(ranking, @candidates, rower) > @places { :out } else { :undecided }
 }
 
-pub fn Pool.seated(self, ranking: Ranking) -> List<RowerId> {
+fn Pool.seated(self, ranking: Ranking) -> List<RowerId> {
   claim result.size <= @places
   claim every rower: RowerId {
     result.has(rower)

@@ -1,5 +1,6 @@
 // The crew as the results stand.
 import ../rules/pools { Pool }
+import ../rules/race { RowerId }
 import ../rules/sheet { Side }
 import ../state/desk
 import ../state/results
@@ -16,7 +17,7 @@ pub view Boat() {
 
 view CrewList(pool: Pool) {
   // The order is by name, since two rowers can both be sure of a place without being linked.
-  names = pool.seated(results.ranked).map(rower => Text(desk.current.name(rower))).sorted()
+  names = seated_in(pool).map(rower => Text(desk.current.name(rower))).sorted()
 
   <div>
     if pool.side is some(side) { <h3>{side.label}</h3> }
@@ -31,6 +32,8 @@ view CrewList(pool: Pool) {
     }
   </div>
 }
+
+fn seated_in(pool: Pool) -> List<RowerId> { results.seated.filter(rower => pool.rowers.has(rower)) }
 
 // The boat from above, with its bow to the right. So stroke side is at the top.
 view Shell(places: Int) {
@@ -61,7 +64,7 @@ view Shell(places: Int) {
 fn pool_at(seat: Int) -> Pool { results.each_pool[seat % results.each_pool.size] }
 
 fn is_open(seat: Int) -> Bool {
-  seat / results.each_pool.size >= pool_at(seat).seated(results.ranked).size
+  seat / results.each_pool.size >= seated_in(pool_at(seat)).size
 }
 
 fn seat_x(seat: Int, places: Int) -> Int {
