@@ -22,7 +22,7 @@ h1 { font-size: 2rem; line-height: 1; }
 hgroup p, label {
   margin: 0;
   color: var(--ink);
-  font-size: 0.66rem;
+  font-size: 0.72rem;
   font-weight: 700;
   letter-spacing: 0.09em;
   text-transform: uppercase;
@@ -47,7 +47,7 @@ input, select {
   font: 700 1rem var(--typewriter);
 }
 
-@media (max-width: 66rem) {
+@media (max-width: 72rem) {
   hgroup { width: 100%; justify-content: start; }
   .crew { flex: 1 1 12rem; max-width: none; }
 }
@@ -57,4 +57,5 @@ input, select {
   hgroup { margin-bottom: 0.75rem; }
   label { flex: 1; margin-top: -1px; letter-spacing: 0.03em; }
   .crew { flex-basis: 100%; }
+  .rig { flex: none; }
 }

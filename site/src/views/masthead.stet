@@ -32,7 +32,7 @@ pub view Masthead() {
         }
       />
     </label>
-    <label>
+    <label class="rig">
       "Boat"
       <select value={desk.current.boat} on.change={change_boat(it => it.set_boat(value))}>
         for boat in Rig.all { <option value={boat.name}>{boat.label}</option> }

@@ -19,3 +19,7 @@ text { fill: currentColor; text-anchor: middle; }
 .box[aria-pressed="true"] .outline { fill: var(--marker); }
 .box.held { cursor: grabbing; filter: drop-shadow(0 4px 5px #0005); }
 .box.target .outline { fill: var(--marker); stroke-width: 3.5; }
+
+@media print {
+  .side { font-weight: 700; }
+}
