@@ -2,7 +2,7 @@
 
 A crew selection form for a rowing coach. Each rower is a name box, and each seat race is an arrow from
 its winner to its loser. The page ranks the rowers, stamps the loops whose margins don't add up, and
-suggests the swap that would best settle the last place in the boat.
+suggests the swap that would best settle the last place in the boat, or on each side of a sweep boat.
 
 It has no server, and is written in Stet, whose pages are experimental. It has been tried only in
 Chromium.
@@ -24,10 +24,22 @@ To begin your own, choose **Sheet → Start a blank sheet**.
 - **With a keyboard,** Enter chooses, the arrow keys move a box, Delete removes, Escape cancels and Ctrl+Z
   undoes. Record race and Edit race do what dragging an arrow does. The map pans, at the same zoom, to show
   whatever the keyboard reaches or moves.
+- **Sheet → Arrange boxes** spreads the boxes so that none overlap, and their arrows seldom cross. On a sweep
+  sheet, stroke side goes on the left, bow side on the right, and rowers with no side between them.
 - **Sheet → Removed rowers…** lists those who were removed, latest first. The sheet keeps them and their
   races, in the browser and in a file, and new boxes keep off their spots. **Bring back** restores a rower
   with each race whose other rower is on the sheet, unless someone else now has her name. **Forget** asks,
   and then erases her and all her races. Undo reverses either. A race that's removed by itself isn't kept.
+
+The map grows with the number of rowers and races, and is always large enough for every box. It's printed on
+one page, with a key to the boxes' colors. On a phone it opens zoomed in, and **Show all** shows the rest.
+
+**Arranging keeps a sheet readable up to 24 rowers and 48 races,** with no more than about three races for each
+rower. In 4,000 random sheets of up to that size, no box, margin, stamp or Race next label covered another.
+Printed on upright A4, names are about 6 points high with 16 rowers and 30 races, and 5 with 24 and 48. Past
+that the boxes still don't overlap, but the arrows tangle and the lettering needs zooming. Where there's no
+room, a margin goes beside its arrow, and a stamp outside its loop. A box that's brought back returns to its
+old spot, which arranging leaves free only if it has one to spare.
 
 The sheet is kept in the browser, where it outlasts a crash, and can be saved to a file or printed whole.
 The browser asks before leaving while anything is unsaved. Undo goes back 1,000 steps, until the page is
@@ -37,7 +49,8 @@ it was opened.
 A choice never passes to another rower or race. It ends when the sheet is replaced, even by Undo or Redo,
 and when another tab changes its names or its times, which can't be told from putting another in its place.
 
-A file that breaks a rule of the sheet, as with two rowers of one name, isn't opened. If the sheet in the
+A file from before there were sides opens as Sculling. One that breaks a rule of the sheet, as with two
+rowers of one name or a sweep boat of 3 places, isn't opened. If the sheet in the
 browser breaks one, the page says so and shows the sample. It offers the old text as a file, exactly as it
 was, until you discard it.
 
@@ -77,34 +90,38 @@ On a sweep sheet:
 | Rule | Proved | Only tested |
 |-|-|-|
 | An arrow follows from its times. | The winner is the rower whose two boats took less time, and the margin is how much less. Adding the same time to both runs of a hull, or to both boats in a piece, changes neither. A time that the page writes reads back the same. | Reading times that are typed in other ways, and drawing the arrow that way round. |
-| Moving boxes changes no result. | A move changes no rower, race or setting, and moves no other box. Two sheets that differ only in their boxes have the same ranking, candidates and standings. | That the page works out the crew, the next swap, the chains and the stamps from just those, the races and the settings. |
+| Moving boxes changes no result. | A move changes no rower, race or setting, and moves no other box. Arranging changes only the boxes. Two sheets that differ only in their boxes have the same ranking, candidates and standings. | That the page works out the crew, the next swap, the chains and the stamps from just those, the races and the settings. |
+| The map has room for every box. | No box is over its right or bottom edge, including one that's brought back. | That dragging and arranging keep boxes off the other two edges, that arranged boxes don't overlap and a sweep sheet's sides are apart, and where margins and stamps go. |
 | Rowers with no chain between them aren't ranked against each other. | The ranking gives a margin between two rowers exactly when races that count link them. Nobody is in two groups. | The size of that margin, its "give or take", and that the page shows each group apart. |
 | A race that's set aside keeps its times, and counts for nothing. | Setting it aside or counting it again changes only that mark. It links nobody, and is in no chain or stamped loop. Two sheets that differ only in the races they've set aside have the same fit. | How the page shows it. |
 | Undo restores a removed rower with every link. | Removing her takes her box and her races, and changes nothing else. Whatever came before, undoing that step brings back the very same sheet. | That the buttons and keys take those steps and save the result. Undoing several steps, redo, and what another tab does to the history. |
 | A removed rower can always come back. | Removing her keeps her, her box and her races, and no change short of replacing the sheet alters those until a rower is brought back or forgotten. She comes back as she was, exactly when she's still as she was listed and her name is free. So does each race whose two rowers are then on the sheet, and the rest go on waiting. No other rower, race, box or setting is altered. Forgetting erases her and her races, and nobody else's. | The list's order and its counts, that what comes back takes its old place in order, and that it's all saved and read back. |
 | Removed rowers count for nothing. | A removed rower isn't among the sheet's rowers, nor her races among its races. Two sheets that differ only in what's been removed have the same ranking, candidates and standings. | That the crew, the next swap, the chains and the stamps come from just those, and that she isn't shown elsewhere or printed. |
 | A change keeps what wasn't touched. | Adding or editing a rower, and adding, editing, reconnecting or removing a race, alter no other rower, race, box or setting. A rerun sets aside only the race that it replaces. A form alters a race or a rower only if it's as it was when the form opened, apart from being set aside. A change that's refused changes nothing. Edit race keeps every part that isn't retyped, except for spaces at the ends of a note. | That the forms' fields are tied to the right parts, and that a race form which is filled in properly is accepted. |
-| A sheet makes sense. | Every race is between two different rowers on the sheet. Every rower has a box, and a name of at most 24 letters that isn't blank or anyone else's, in any case. Removed rowers and their races keep the same rules, except that their names are free. Rowers and races are numbered from 1 to 999,999,999. A change is refused only if it would break one of these, names a rower or a race that isn't there, or would overwrite one that has changed. | What the page says when it refuses. A file or a saved sheet is checked against these rules at run time, whenever it's read. |
-| The right rowers are in the boat. | No more are seated than there are places. A candidate is seated exactly when the rule for a place says so, and never over one whom the ranking puts ahead of her or level with her. | The ranks that are shown, and who is marked as in the boat, out or undecided. |
-| The next swap bears on the last place. | One is suggested exactly when candidates outnumber places, and it's between two different candidates. A link is between the two rowers described above, and neither has a place yet. Any other swap reaches across the cut. | That neither rower in a link is out already, that any other swap is the likeliest to be overturned, and how safe a lead is called. |
+| A sheet makes sense. | Every race is between two different rowers on the sheet. Every rower has a box, and a name of at most 24 letters that isn't blank or anyone else's, in any case. Removed rowers and their races keep the same rules, except that their names are free. Rowers and races are numbered from 1 to 999,999,999. A sweep boat has 2, 4, 6 or 8 places. A change is refused only if it would break one of these, names a rower or a race that isn't there, or would overwrite one that has changed. | What the page says when it refuses. A file or a saved sheet is checked against these rules at run time, whenever it's read. |
+| The right rowers are in a sculling boat. | No more are seated than there are places. A candidate is seated exactly when the rule for a place says so, and never over one whom the ranking puts ahead of her or level with her. | The ranks that are shown, and who is marked as in the boat, out or undecided. |
+| The right rowers are in a sweep boat. | No more than half the places go to one side, and none to a rower who has no side or isn't up for selection. A candidate is seated exactly when she'd keep her place against her own side and every candidate with none, and never over one of her own side whom the ranking puts ahead of her or level with her. | Each side's ranks, letters and tables, who is marked as in the boat, out or undecided, how short a side is, and the drawing of the boat. |
+| A sweep sheet's swaps stay within a side. | Each is between two different candidates of that side. None is suggested while a candidate has no side. Otherwise a side has one exactly when its candidates outnumber its places, and stroke side comes first. | That it's the swap that a sculling boat of half the size would get among those candidates, each swap's button and line, and the warning of a race across the sides. |
+| The boat and the sides change no margin. | Changing the boat or a rower's side changes nothing else. Two sheets that differ only in those have the same races and the same ranking, and if both are sculling, the same candidates and standings. A sculling boat's crew and next swap come from just the ranking, the candidates and the places. | That the arrows, the chains and the stamps come from just the races and the allowance, and that no side shows while the boat is sculling. |
+| The next swap bears on the last place. | In a sculling boat, one is suggested exactly when candidates outnumber places, and it's between two different candidates. A link is between the two rowers described above, and neither has a place yet. Any other swap reaches across the cut. | That neither rower in a link is out already, that any other swap is the likeliest to be overturned, and how safe a lead is called. |
 | Chains are real. | Each one runs without a break from one rower to the other, by races that count and with their margins. | That the shortest are all found, and pass nobody twice. |
 | Loops that fail are stamped. | Whatever is stamped runs without a break back to its start, by races that count, and its margins add up to more than its allowance. | That it passes nobody twice, that the stamps account for every failing loop, and which race is singled out. |
 | A likely slip gets a warning. | Times look mistyped exactly when the slowest is over a fifth longer than the fastest, or one is under 30 s, as 3.24 typed for 3:24 is. | That the form shows the warning. |
 
-The proofs are about the functions in `rules/`, and stop where the page calls them and draws their answers.
-They're about calls that return, so they don't rule out a panic. They take Stet's own libraries, such as
-undo, at their word. The fit's arithmetic is only tested, and the searches for chains and loops are tested
-against a slow model that tries every route. Saving, printing, asking before leaving, offering an unread
-text, keeping a choice from passing on and panning to the focus are only tested. Outlasting a crash was
-tried by hand.
+The proofs are about the functions in `rules/`, and two in `drawing/`, and stop where the page calls them
+and draws their answers. They're about calls that return, so they don't rule out a panic. They take Stet's
+own libraries, such as undo, at their word. The fit's arithmetic is only tested, and the searches for chains
+and loops are tested against a slow model that tries every route. Saving, printing, asking before leaving,
+offering an unread text, keeping a choice from passing on and panning to the focus are only tested.
+Outlasting a crash was tried by hand.
 
 ## The code
 
-In site/src, `rules/` has plain functions and their claims, and `drawing/` has the map's geometry. `state/`
-has the open sheet, any unread texts, the choice and the drag, and `views/` has the markup with its styles
-and page tests.
+In site/src, `rules/` has plain functions and their claims, and `drawing/` has the map's size and geometry.
+`state/` has the open sheet, any unread texts, the choice and the drag, and `views/` has the markup with its
+styles and page tests.
 
-It uses Stet's look, icons, data_table, zoomable, undo, uploads, dialog, menus, toasts and shortcuts.
+It uses Stet's look, icons, data_table, zoomable, viewport, undo, uploads, dialog, menus, toasts and shortcuts.
 These parts were left out:
 
 - combobox, since a squad is short enough for a plain select.
