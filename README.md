@@ -3,6 +3,7 @@
 A crew selection form for a rowing coach. Each rower is a name box, and each seat race is an arrow from
 its winner to its loser. The page ranks the rowers, stamps the loops whose margins don't add up, and
 suggests the swap that would best settle the last place in the boat, or on each side of a sweep boat.
+It names the reserves too, and says how close each came.
 
 It has no server, and is written in Stet, whose pages are experimental. It has been tried only in
 Chromium.
@@ -21,6 +22,8 @@ To begin your own, choose **Sheet → Start a blank sheet**.
 - **Compare two rowers** by choosing both. The chains between them are listed six at a time, shortest
   first, each with its margin. Choose a chain to trace it on the map.
 - **Choose an arrow** to see or correct its times, set it aside or rerun it. Drag either end to reconnect it.
+- **Reserves,** after Race next, lists the candidates who are Out, each with how far she is behind the last
+  place. Those who are Undecided are named in a line under the crew. Both are printed, and neither is saved.
 - **With a keyboard,** Enter chooses, the arrow keys move a box, Delete removes, Escape cancels and Ctrl+Z
   undoes. Record race and Edit race do what dragging an arrow does. The map pans, at the same zoom, to show
   whatever the keyboard reaches or moves.
@@ -33,6 +36,7 @@ To begin your own, choose **Sheet → Start a blank sheet**.
 
 The map grows with the number of rowers and races, and is always large enough for every box. It's printed on
 one page, with a key to the boxes' colors. On a phone it opens zoomed in, and **Show all** shows the rest.
+The order of merit and the notebook fit any window from 768 pixels wide, with no scrolling sideways.
 
 **Arranging keeps a sheet readable up to 24 rowers and 48 races,** with no more than about three races for each
 rower. In 4,000 random sheets of up to that size, no box, margin, stamp or Race next label covered another.
@@ -61,6 +65,12 @@ was, until you discard it.
   Its "give or take" is one standard error. In a sculling boat, any rower may take any seat.
 - **A place** goes only to a rower who would keep it after losing every tie, and losing to everyone whom no
   chain reaches. So a rower who hasn't raced holds a place open, unless she isn't up for selection.
+- **The reserves** go fastest first, numbered from 1. Those who are level share a number and go by name, and
+  the next number skips, as in 1, 1, 3. In a boat of four, each is measured from the fourth fastest candidate,
+  even while that place is open. Their names, and those of the undecided, are ordered whatever their case or accents.
+- **A reserve is compared only with those whom a chain links her to.** So if the candidates are in several
+  groups, she's measured from the fourth fastest of her own, and linking them may put her further behind. If
+  several groups have reserves, each is listed apart and numbered with its letter, as in A1, A2 and B1.
 - **A loop fails** if it misses by more than its races may be off by, which is 0.5 s each unless you change
   it. One bad race spoils many loops, so a failing loop may go unstamped if the races that it shares with
   stamped ones could account for its miss. Each race in a stamped loop may be off, in that loop's direction,
@@ -78,6 +88,7 @@ On a sweep sheet:
   across the boat, but saves it.
 - **Each side's places and its next swap** go by the rules above, among that side's candidates. A side that's
   short of candidates leaves its spare places open.
+- **Each side has its own reserves,** stroke side first, numbered from 1 and measured from its own last place.
 - **A candidate with no side** is undecided. She might join either side, so a rower has a place only if she'd
   keep it with all such candidates on her side. They put nobody out, and no swap is suggested until each has
   a side.
