@@ -23,6 +23,13 @@ pub fn sheet_of(rowers: Int, races: [(RowerId, RowerId, Int)]) -> Sheet {
   sheet
 }
 
+// The same, with a rower for each name.
+pub fn sheet_named(names: [Str], races: [(RowerId, RowerId, Int)]) -> Sheet {
+  var sheet = sheet_of(names.size, races)
+  for at, name in names { sheet.amend_rower(at + 1, copy sheet.rowers[at + 1], Rower { name }) }
+  sheet
+}
+
 pub fn put_on(edit sheet: Sheet, id: RowerId, side: Side?) {
   seen = copy sheet.rowers[id]
   sheet.amend_rower(id, seen, Rower { ..seen, side })

@@ -65,6 +65,10 @@ pub fn Pool.verdict(self, ranking: Ranking, rower: RowerId) -> Verdict {
   if crew.rank(ranking, @candidates, rower) > @places { :out } else { :undecided }
 }
 
+pub fn Pool.with_verdict(self, ranking: Ranking, wanted: Verdict) -> List<RowerId> {
+  @candidates.filter(rower => @verdict(ranking, rower) == wanted)
+}
+
 fn Pool.seated(self, ranking: Ranking) -> List<RowerId> {
   claim result.size <= @places
   claim every rower: RowerId {

@@ -5,6 +5,7 @@ import ../rules/loops
 import ../rules/pools
 import ../rules/race { RaceNumber }
 import ../rules/ranking { Ranking }
+import ../rules/reserves
 import ../rules/standing
 import ./desk
 
@@ -16,6 +17,7 @@ pub live standings = standing.of_everyone(desk.current, @ranked)
 pub live each_pool = pools.on(desk.current)
 pub live without_side = pools.without_side(desk.current)
 pub live seated = pools.seated(desk.current, @ranked)
+pub live undecided = reserves.undecided(desk.current, @ranked)
 pub live suggestions = pools.advise(desk.current, @ranked)
 pub live swaps = @suggestions.filter_map(it => it.advice.pair())
 

@@ -23,6 +23,8 @@ li {
 
 li.open { color: var(--pencil); font-weight: 400; font-style: italic; }
 
+#undecided { font-size: 0.85rem; overflow-wrap: anywhere; }
+
 .sides { display: grid; grid-template-columns: 1fr 1fr; gap: 1rem; }
 .sides ul { grid-template-columns: 1fr; }
 .short { color: var(--stamp); font-size: 0.85rem; }

@@ -12,6 +12,12 @@ pub view Boat() {
     <div class.sides={desk.current.boat == :sweep}>
       for at, pool in results.each_pool key at { <CrewList pool={pool}/> }
     </div>
+    if not results.undecided.is_empty() {
+      <p id="undecided">
+        <strong>"Undecided: "</strong>
+        {results.undecided.map(rower => Text(desk.current.name(rower))).join(", ")}
+      </p>
+    }
   </section>
 }
 
