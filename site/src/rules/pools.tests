@@ -1,5 +1,6 @@
 import ./helpers { Drawn, generated_sheet, put_on, sheet_of, small_squad, swap, the_six }
-import ./sheet { Rower, Spot }
+import ./reserves { Reserve }
+import ./sheet { Rig, Rower, Spot }
 import ./standing
 
 fn ranks(sheet: Sheet) -> Text {
@@ -129,4 +130,56 @@ test "a sculling sheet has the same answers, whatever sides it holds" (
   expect seated(sided, Ranking(sided)) == crew.seated(ranking, candidates_on(plain), places)
   expect advise(sided, Ranking(sided)).map(it => it.advice)
     == [crew.advise(ranking, candidates_on(plain), places)]
+}
+
+// Each group's reserves, read down its table as a coach would.
+fn reserves_by_hand(sheet: Sheet, ranking: Ranking, pool: Pool) -> List<Reserve> {
+  standings = standing.of_everyone(sheet, ranking)
+  var reserves = List<Reserve>()
+  for group, rowers in pool.groups(ranking) {
+    order = rowers.filter(id => sheet.rowers[id].is_candidate)
+    var number = 0, previous = 0
+    for at, rower in order.filter(id => standings[id].verdict == :out) {
+      behind = ranking.gap(rower) - ranking.gap(order[pool.places - 1])
+      if behind != previous { number = at + 1 }
+      previous = behind
+      reserves.push(Reserve { rower, group, number, behind })
+    }
+  }
+
+  reserves
+}
+
+test "each candidate is named once, as her standing says, and each reserve as by hand" (
+  drawn: List<Drawn>,
+  entries: List<Entry>,
+  is_split: Bool,
+) {
+  // Whole seconds make ties common.
+  races = drawn
+    .filter(race => not is_split or (race.first <= 3) == (race.second <= 3))
+    .map(race => Drawn { ..race, margin: race.margin / 100 * 100 })
+
+  for (boat, places) in [
+    (Rig.sculling, 1),
+    (:sculling, 2),
+    (:sculling, 4),
+    (:sweep, 2),
+    (:sweep, 4),
+  ] {
+    var sheet = entered(races, entries, places)
+    sheet.set_boat(boat)
+    ranking = Ranking(sheet)
+    var named = seated(sheet, ranking).map(id => (id, some(Verdict.seated)))
+    for id in reserves.undecided(sheet, ranking) { named.push((id, :undecided)) }
+    for pool in on(sheet) {
+      listed = reserves.of_pool(sheet, ranking, pool)
+      expect listed == reserves_by_hand(sheet, ranking, pool)
+      for reserve in listed { named.push((reserve.rower, :out)) }
+    }
+
+    standings = standing.of_everyone(sheet, ranking)
+    expect named.sorted_by(it => it.0)
+      == candidates_on(sheet).map(id => (id, standings[id].verdict))
+  }
 }
