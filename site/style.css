@@ -128,7 +128,9 @@ dialog h2 { font: 700 1.5rem var(--font-heading); }
   html, body { background: none; }
   .paper { --paper: white; width: auto; margin: 0; padding: 0; box-shadow: none; }
   .spread { grid-template: none / minmax(0, 1fr); }
-  .paper aside { grid-template-columns: repeat(3, 1fr); align-items: start; break-inside: avoid; }
+  .paper aside { grid-template: auto 1fr / repeat(3, 1fr); align-items: start; break-inside: avoid; }
+  #reserves { grid-row: span 2; }
+  #reruns { grid-column: span 2; }
   .frame .zoomable-picture { scale: none !important; translate: none !important; transition: none; }
   .buttons, #slip, .frame button, #notebook header > :not(h2) { display: none; }
 }

@@ -17,6 +17,7 @@ import ./views/pair_slip { PairSlip }
 import ./views/race_form { RaceForm }
 import ./views/race_slip { RaceSlip }
 import ./views/reruns { Reruns, StampSlip }
+import ./views/reserves { Reserves }
 import ./views/rower_form { RowerForm }
 import ./views/rower_slip { RowerSlip }
 import ./views/toolbar { Toolbar }
@@ -65,6 +66,7 @@ view Page() {
         <ChosenSlip/>
         <Boat/>
         <NextSwap/>
+        <Reserves/>
         <Reruns/>
         <SmallPrint/>
       </aside>
