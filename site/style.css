@@ -108,6 +108,25 @@ section h3 { margin: 0; font: italic 700 1rem/1.5 var(--font-heading); }
 dialog { color: var(--ink); background: var(--paper); }
 dialog h2 { font: 700 1.5rem var(--font-heading); }
 
+/* From a tablet up, names and remarks wrap, so that no table has to scroll sideways. */
+@media screen and (min-width: 48rem) {
+  .ruled td:is(.typed, .rowers) { min-width: 7rem; white-space: normal; overflow-wrap: anywhere; }
+  #notebook td.notes { width: 28%; min-width: 6rem; }
+  #notebook .remarks { overflow-wrap: anywhere; }
+}
+
+@media screen and (48rem < width <= 80rem) {
+  .ruled :is(th, td) { padding-inline: 0.4rem; }
+  #notebook td.notes { width: 22%; }
+  #merit :is(th, td):nth-child(4), #notebook :is(th, td):last-child { padding-inline-start: 1rem; }
+}
+
+/* On an upright tablet the notebook's lettering is smaller, and boat B's time goes under boat A's. */
+@media screen and (48rem < width <= 60rem) {
+  #notebook td { font-size: 0.8rem; }
+  #notebook :is(th, td):is(:nth-child(4), :nth-child(5)) { min-width: 5.25rem; white-space: normal; }
+}
+
 @media screen and (max-width: 60rem) {
   .spread { grid-template: none / minmax(0, 1fr); }
   .paper:has(#slip) { padding-bottom: 40dvh; }

@@ -11,6 +11,16 @@
   background: linear-gradient(var(--rule), var(--rule)) center / 100% 1px no-repeat;
 }
 
+/* The lanes get the room that the words and figures leave, and go when that's too little. */
+@media screen {
+  #merit { container-type: inline-size; }
+  .lane { width: min(13rem, 100cqw - 33rem); }
+
+  @container (width < 36rem) {
+    .lane { display: none; }
+  }
+}
+
 .scull {
   position: absolute;
   top: calc(50% - 4px);
