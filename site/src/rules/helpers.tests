@@ -26,7 +26,10 @@ pub fn sheet_of(rowers: Int, races: [(RowerId, RowerId, Int)]) -> Sheet {
 // The same, with a rower for each name.
 pub fn sheet_named(names: [Str], races: [(RowerId, RowerId, Int)]) -> Sheet {
   var sheet = sheet_of(names.size, races)
-  for at, name in names { sheet.amend_rower(at + 1, copy sheet.rowers[at + 1], Rower { name }) }
+  for at, name in names {
+    sheet.amend_rower(at + 1, copy sheet.rowers[at + 1], Rower { name })
+  }
+
   sheet
 }
 

@@ -59,6 +59,16 @@ pub fn without_side(sheet: Sheet) -> List<RowerId> {
   candidates_on(sheet).filter(id => sheet.boat == :sweep and sheet.side_of(id) is none)
 }
 
+// A candidate is in just one pool, unless she's waiting for a side.
+pub proof fn each_candidate_is_in_one_pool(sheet: Sheet, id: RowerId) {
+  claim without_side(sheet).count_of(id) + on(sheet).sum(pool => pool.candidates.count_of(id))
+    == if sheet.rowers.get(id) is some(rower) and rower.is_candidate { 1 } else { 0 }
+
+  prove sheet.rowers.keys().count_of(id) == if sheet.rowers.has(id) { 1 } else { 0 }
+  prove candidates_on(sheet).count_of(id)
+    == if sheet.rowers.get(id) is some(rower) and rower.is_candidate { 1 } else { 0 }
+}
+
 // Rivals who have no side can keep a rower's place open, but can't put her out.
 pub fn Pool.verdict(self, ranking: Ranking, rower: RowerId) -> Verdict {
   if crew.verdict(ranking, @rivals, @places, rower) == :seated { return :seated }
@@ -66,7 +76,14 @@ pub fn Pool.verdict(self, ranking: Ranking, rower: RowerId) -> Verdict {
 }
 
 pub fn Pool.with_verdict(self, ranking: Ranking, wanted: Verdict) -> List<RowerId> {
+  claim every id: RowerId { result.count_of(id) == @times_marked(ranking, id, wanted) }
+
   @candidates.filter(rower => @verdict(ranking, rower) == wanted)
+}
+
+// How many times a rower is among the candidates who have this verdict.
+pub spec fn Pool.times_marked(self, ranking: Ranking, id: RowerId, wanted: Verdict) -> Int {
+  if @verdict(ranking, id) == wanted { @candidates.count_of(id) } else { 0 }
 }
 
 fn Pool.seated(self, ranking: Ranking) -> List<RowerId> {
@@ -78,6 +95,10 @@ fn Pool.seated(self, ranking: Ranking) -> List<RowerId> {
         and @rivals.count(other => not ranking.is_ahead(rower, other)) <= @places)
   }
 
+  claim every id in @candidates {
+    result.count_of(id) == if @verdict(ranking, id) == :seated { @rivals.count_of(id) } else { 0 }
+  }
+
   crew.seated(ranking, @rivals, @places).filter(rower => @candidates.has(rower))
 }
 
@@ -86,6 +107,14 @@ pub fn Pool.shortfall(self) -> Int { max(@places - @candidates.size, 0) }
 
 // The rowers of each linked group, fastest first. The group that has the most of them comes first.
 pub fn Pool.groups(self, ranking: Ranking) -> List<List<RowerId>> {
+  claim every at, group in result {
+    every other_at, other_group in result {
+      every one in group {
+        every other in other_group { (at == other_at) == (ranking.lead(one, other) is not none) }
+      }
+    }
+  }
+
   crew.candidates_by_group(ranking, @rowers)
 }
 
@@ -116,6 +145,10 @@ pub fn seated(sheet: Sheet, ranking: Ranking) -> List<RowerId> {
     }
   }
 
+  claim every id: RowerId {
+    result.count_of(id) == on(sheet).sum(pool => pool.times_marked(ranking, id, :seated))
+  }
+
   if sheet.boat == :sculling { return of_squad(sheet).seated(ranking) }
   seated_on(sheet, ranking, :stroke) + seated_on(sheet, ranking, :bow)
 }
@@ -124,6 +157,9 @@ fn seated_on(sheet: Sheet, ranking: Ranking, side: Side) -> List<RowerId> {
   require sheet.boat == :sweep
   claim 2 * result.size <= sheet.places
   claim every id: RowerId { result.has(id) == has_place(sheet, ranking, id, side) }
+  claim every id: RowerId {
+    result.count_of(id) == of_side(sheet, side).times_marked(ranking, id, :seated)
+  }
 
   of_side(sheet, side).seated(ranking)
 }

@@ -27,7 +27,9 @@ view PoolReserves(pool: Pool) {
     <div>
       <p class="heading">
         if groups.size > 1 { <strong>"Group {letter}"</strong> }
-        <span>"Behind the last place" if is_split { " in her group" }</span>
+        <span>
+          "Behind the last place" if is_split { " in her group" }
+        </span>
       </p>
       <ol class="ledger">
         for reserve in listed.filter(it => it.group == group) key reserve.rower {
