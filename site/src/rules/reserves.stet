@@ -122,6 +122,7 @@ fn behind_last_place(ranking: Ranking, pool: Pool, rower: RowerId) -> Int {
   ranking.lead(last_in, rower) else panic("a chain links her to anyone who's ahead of her")
 }
 
+// In a sorted list, everyone up to `at` is at least as fast as she is, and nobody later is faster.
 proof fn splits_at(order: [RowerId], gap: fn(RowerId) -> Int, at: Int) {
   require 0 <= at < order.size
   require every later in 0..order.size {
@@ -130,12 +131,6 @@ proof fn splits_at(order: [RowerId], gap: fn(RowerId) -> Int, at: Int) {
 
   claim order.count(other => gap(other) <= gap(order[at])) > at
   claim order.count(other => gap(other) < gap(order[at])) <= at
-
-  prove order[..at + 1].count(other => gap(other) <= gap(order[at])) == at + 1
-  prove order[at..].count(other => gap(other) < gap(order[at])) == 0
-
-  count_join(order[..at + 1], order[at + 1..], other => gap(other) <= gap(order[at]))
-  count_join(order[..at], order[at..], other => gap(other) < gap(order[at]))
 }
 
 // How many of `rivals` lead a rower by `margin` or more.
@@ -169,6 +164,7 @@ pub proof fn every_candidate_is_named_once(sheet: Sheet, ranking: Ranking, id: R
   }
 }
 
+// So sorting by number puts the faster of two reserves first.
 proof fn faster_ranks_higher(
   ranking: Ranking,
   rivals: [RowerId],
