@@ -36,7 +36,8 @@ To begin your own, choose **Sheet → Start a blank sheet**.
 
 The map grows with the number of rowers and races, and is always large enough for every box. It's printed on
 one page, with a key to the boxes' colors. On a phone it opens zoomed in, and **Show all** shows the rest.
-The order of merit and the notebook fit any window from 768 pixels wide, with no scrolling sideways.
+The order of merit and the notebook fit any window from 768 pixels wide, with no scrolling sideways. Names
+and remarks wrap, and the lanes narrow or go.
 
 **Arranging keeps a sheet readable up to 24 rowers and 48 races,** with no more than about three races for each
 rower. In 4,000 random sheets of up to that size, no box, margin, stamp or Race next label covered another.
@@ -67,7 +68,7 @@ was, until you discard it.
   chain reaches. So a rower who hasn't raced holds a place open, unless she isn't up for selection.
 - **The reserves** go fastest first, numbered from 1. Those who are level share a number and go by name, and
   the next number skips, as in 1, 1, 3. In a boat of four, each is measured from the fourth fastest candidate,
-  even while that place is open. Their names, and those of the undecided, are ordered whatever their case or accents.
+  even while that place is open. Here and among the undecided, the order of names ignores case and accents.
 - **A reserve is compared only with those whom a chain links her to.** So if the candidates are in several
   groups, she's measured from the fourth fastest of her own, and linking them may put her further behind. If
   several groups have reserves, each is listed apart and numbered with its letter, as in A1, A2 and B1.
@@ -101,17 +102,19 @@ On a sweep sheet:
 | Rule | Proved | Only tested |
 |-|-|-|
 | An arrow follows from its times. | The winner is the rower whose two boats took less time, and the margin is how much less. Adding the same time to both runs of a hull, or to both boats in a piece, changes neither. A time that the page writes reads back the same. | Reading times that are typed in other ways, and drawing the arrow that way round. |
-| Moving boxes changes no result. | A move changes no rower, race or setting, and moves no other box. Arranging changes only the boxes. Two sheets that differ only in their boxes have the same ranking, candidates and standings. | That the page works out the crew, the next swap, the chains and the stamps from just those, the races and the settings. |
+| Moving boxes changes no result. | A move changes no rower, race or setting, and moves no other box. Arranging changes only the boxes. Two sheets that differ only in their boxes have the same ranking, candidates and standings. | That the page works out the crew, the undecided, the reserves, the next swap, the chains and the stamps from just those, the races and the settings. |
 | The map has room for every box. | No box is over its right or bottom edge, including one that's brought back. | That dragging and arranging keep boxes off the other two edges, that arranged boxes don't overlap and a sweep sheet's sides are apart, and where margins and stamps go. |
 | Rowers with no chain between them aren't ranked against each other. | The ranking gives a margin between two rowers exactly when races that count link them. Nobody is in two groups. | The size of that margin, its "give or take", and that the page shows each group apart. |
 | A race that's set aside keeps its times, and counts for nothing. | Setting it aside or counting it again changes only that mark. It links nobody, and is in no chain or stamped loop. Two sheets that differ only in the races they've set aside have the same fit. | How the page shows it. |
 | Undo restores a removed rower with every link. | Removing her takes her box and her races, and changes nothing else. Whatever came before, undoing that step brings back the very same sheet. | That the buttons and keys take those steps and save the result. Undoing several steps, redo, and what another tab does to the history. |
 | A removed rower can always come back. | Removing her keeps her, her box and her races, and no change short of replacing the sheet alters those until a rower is brought back or forgotten. She comes back as she was, exactly when she's still as she was listed and her name is free. So does each race whose two rowers are then on the sheet, and the rest go on waiting. No other rower, race, box or setting is altered. Forgetting erases her and her races, and nobody else's. | The list's order and its counts, that what comes back takes its old place in order, and that it's all saved and read back. |
-| Removed rowers count for nothing. | A removed rower isn't among the sheet's rowers, nor her races among its races. Two sheets that differ only in what's been removed have the same ranking, candidates and standings. | That the crew, the next swap, the chains and the stamps come from just those, and that she isn't shown elsewhere or printed. |
+| Removed rowers count for nothing. | A removed rower isn't among the sheet's rowers, nor her races among its races. Two sheets that differ only in what's been removed have the same ranking, candidates and standings. | That the crew, the undecided, the reserves, the next swap, the chains and the stamps come from just those, and that she isn't shown elsewhere or printed. |
 | A change keeps what wasn't touched. | Adding or editing a rower, and adding, editing, reconnecting or removing a race, alter no other rower, race, box or setting. A rerun sets aside only the race that it replaces. A form alters a race or a rower only if it's as it was when the form opened, apart from being set aside. A change that's refused changes nothing. Edit race keeps every part that isn't retyped, except for spaces at the ends of a note. | That the forms' fields are tied to the right parts, and that a race form which is filled in properly is accepted. |
 | A sheet makes sense. | Every race is between two different rowers on the sheet. Every rower has a box, and a name of at most 24 letters that isn't blank or anyone else's, in any case. Removed rowers and their races keep the same rules, except that their names are free. Rowers and races are numbered from 1 to 999,999,999. A sweep boat has 2, 4, 6 or 8 places. A change is refused only if it would break one of these, names a rower or a race that isn't there, or would overwrite one that has changed. | What the page says when it refuses. A file or a saved sheet is checked against these rules at run time, whenever it's read. |
 | The right rowers are in a sculling boat. | No more are seated than there are places. A candidate is seated exactly when the rule for a place says so, and never over one whom the ranking puts ahead of her or level with her. | The ranks that are shown, and who is marked as in the boat, out or undecided. |
 | The right rowers are in a sweep boat. | No more than half the places go to one side, and none to a rower who has no side or isn't up for selection. A candidate is seated exactly when she'd keep her place against her own side and every candidate with none, and never over one of her own side whom the ranking puts ahead of her or level with her. | Each side's ranks, letters and tables, who is marked as in the boat, out or undecided, how short a side is, and the drawing of the boat. |
+| Every candidate is named once. | Each is in exactly one of the crew, the undecided and the reserves, just once, and nobody else is in any. | That a candidate with no place is in the right one of the other two, as her standing says. That the undecided go alphabetically, and that the page shows and prints all three. |
+| A reserve is told how close she came. | Her margin is above zero. Enough candidates to fill the boat, or her side, lead her by at least that much, and too few lead her by more. Her number is one more than the reserves ahead of her. Two reserves of a boat or a side are in one list exactly when the ranking links them, and the faster comes first. | That level reserves go by name, that stroke side comes first, the groups' letters, and how each line is written. |
 | A sweep sheet's swaps stay within a side. | Each is between two different candidates of that side. None is suggested while a candidate has no side. Otherwise a side has one exactly when its candidates outnumber its places, and stroke side comes first. | That it's the swap that a sculling boat of half the size would get among those candidates, each swap's button and line, and the warning of a race across the sides. |
 | The boat and the sides change no margin. | Changing the boat or a rower's side changes nothing else. Two sheets that differ only in those have the same races and the same ranking, and if both are sculling, the same candidates and standings. A sculling boat's crew and next swap come from just the ranking, the candidates and the places. | That the arrows, the chains and the stamps come from just the races and the allowance, and that no side shows while the boat is sculling. |
 | The next swap bears on the last place. | In a sculling boat, one is suggested exactly when candidates outnumber places, and it's between two different candidates. A link is between the two rowers described above, and neither has a place yet. Any other swap reaches across the cut. | That neither rower in a link is out already, that any other swap is the likeliest to be overturned, and how safe a lead is called. |
@@ -123,8 +126,8 @@ The proofs are about the functions in `rules/`, and two in `drawing/`, and stop 
 and draws their answers. They're about calls that return, so they don't rule out a panic. They take Stet's
 own libraries, such as undo, at their word. The fit's arithmetic is only tested, and the searches for chains
 and loops are tested against a slow model that tries every route. Saving, printing, asking before leaving,
-offering an unread text, keeping a choice from passing on and panning to the focus are only tested.
-Outlasting a crash was tried by hand.
+offering an unread text, keeping a choice from passing on, panning to the focus and that the tables fit are
+only tested. Outlasting a crash was tried by hand.
 
 ## The code
 
@@ -132,9 +135,10 @@ In site/src, `rules/` has plain functions and their claims, and `drawing/` has t
 `state/` has the open sheet, any unread texts, the choice and the drag, and `views/` has the markup with its
 styles and page tests.
 
-It uses Stet's look, icons, data_table, zoomable, viewport, undo, uploads, dialog, menus, toasts and shortcuts.
-These parts were left out:
+It uses Stet's look, icons, data_table, zoomable, viewport, undo, uploads, dialog, menus, toasts, shortcuts
+and text_order. These parts were left out:
 
+- data_table for the reserves, which are a short numbered list like the loops, with nothing to sort or search.
 - combobox, since a squad is short enough for a plain select.
 - tabs and panes, since the form is one sheet that's read and printed whole.
 - tooltips, since the instructions are printed under the map, where a touch screen shows them too.
