@@ -99,35 +99,40 @@ On a sweep sheet:
 
 ## The rules that it keeps
 
+Each rule is partly proved, and the rest of it is only tested. These gaps are shared by several rules:
+
+- **The ranking's arithmetic is only tested.** The proofs about places, reserves and swaps show that those
+  follow from the ranking. They don't show that it puts the faster rower first, or by the right margin.
+- **The page itself is only tested.** The proofs are about the functions in `rules/`, and two in `drawing/`.
+  They don't show that a button, key or field calls the right one, or that its answer is shown, printed or
+  saved properly. Nor do they cover what happens between two tabs.
+- **The proofs don't rule out a panic,** and they trust Stet's own libraries, such as undo.
+
 | Rule | Proved | Only tested |
 |-|-|-|
-| An arrow follows from its times. | The winner is the rower whose two boats took less time, and the margin is how much less. Adding the same time to both runs of a hull, or to both boats in a piece, changes neither. A time that the page writes reads back the same. | Reading times that are typed in other ways, and drawing the arrow that way round. |
-| Moving boxes changes no result. | A move changes no rower, race or setting, and moves no other box. Arranging changes only the boxes. Two sheets that differ only in their boxes have the same ranking, candidates and standings. | That the page works out the crew, the undecided, the reserves, the next swap, the chains and the stamps from just those, the races and the settings. |
-| The map has room for every box. | No box is over its right or bottom edge, including one that's brought back. | That dragging and arranging keep boxes off the other two edges, that arranged boxes don't overlap and a sweep sheet's sides are apart, and where margins and stamps go. |
-| Rowers with no chain between them aren't ranked against each other. | The ranking gives a margin between two rowers exactly when races that count link them. Nobody is in two groups. | The size of that margin, its "give or take", and that the page shows each group apart. |
-| A race that's set aside keeps its times, and counts for nothing. | Setting it aside or counting it again changes only that mark. It links nobody, and is in no chain or stamped loop. Two sheets that differ only in the races they've set aside have the same fit. | How the page shows it. |
-| Undo restores a removed rower with every link. | Removing her takes her box and her races, and changes nothing else. Whatever came before, undoing that step brings back the very same sheet. | That the buttons and keys take those steps and save the result. Undoing several steps, redo, and what another tab does to the history. |
-| A removed rower can always come back. | Removing her keeps her, her box and her races, and no change short of replacing the sheet alters those until a rower is brought back or forgotten. She comes back as she was, exactly when she's still as she was listed and her name is free. So does each race whose two rowers are then on the sheet, and the rest go on waiting. No other rower, race, box or setting is altered. Forgetting erases her and her races, and nobody else's. | The list's order and its counts, that what comes back takes its old place in order, and that it's all saved and read back. |
-| Removed rowers count for nothing. | A removed rower isn't among the sheet's rowers, nor her races among its races. Two sheets that differ only in what's been removed have the same ranking, candidates and standings. | That the crew, the undecided, the reserves, the next swap, the chains and the stamps come from just those, and that she isn't shown elsewhere or printed. |
-| A change keeps what wasn't touched. | Adding or editing a rower, and adding, editing, reconnecting or removing a race, alter no other rower, race, box or setting. A rerun sets aside only the race that it replaces. A form alters a race or a rower only if it's as it was when the form opened, apart from being set aside. A change that's refused changes nothing. Edit race keeps every part that isn't retyped, except for spaces at the ends of a note. | That the forms' fields are tied to the right parts, and that a race form which is filled in properly is accepted. |
-| A sheet makes sense. | Every race is between two different rowers on the sheet. Every rower has a box, and a name of at most 24 letters that isn't blank or anyone else's, in any case. Removed rowers and their races keep the same rules, except that their names are free. Rowers and races are numbered from 1 to 999,999,999. A sweep boat has 2, 4, 6 or 8 places. A change is refused only if it would break one of these, names a rower or a race that isn't there, or would overwrite one that has changed. | What the page says when it refuses. A file or a saved sheet is checked against these rules at run time, whenever it's read. |
-| The right rowers are in a sculling boat. | No more are seated than there are places. A candidate is seated exactly when the rule for a place says so, and never over one whom the ranking puts ahead of her or level with her. | The ranks that are shown, and who is marked as in the boat, out or undecided. |
-| The right rowers are in a sweep boat. | No more than half the places go to one side, and none to a rower who has no side or isn't up for selection. A candidate is seated exactly when she'd keep her place against her own side and every candidate with none, and never over one of her own side whom the ranking puts ahead of her or level with her. | Each side's ranks, letters and tables, who is marked as in the boat, out or undecided, how short a side is, and the drawing of the boat. |
-| Every candidate is named once. | Each is in exactly one of the crew, the undecided and the reserves, just once, and nobody else is in any. | That a candidate with no place is in the right one of the other two, as her standing says. That the undecided go alphabetically, and that the page shows and prints all three. |
-| A reserve is told how close she came. | Her margin is above zero. Enough candidates to fill the boat, or her side, lead her by at least that much, and too few lead her by more. Her number is one more than the reserves ahead of her. Two reserves of a boat or a side are in one list exactly when the ranking links them, and the faster comes first. | That level reserves go by name, that stroke side comes first, the groups' letters, and how each line is written. |
-| A sweep sheet's swaps stay within a side. | Each is between two different candidates of that side. None is suggested while a candidate has no side. Otherwise a side has one exactly when its candidates outnumber its places, and stroke side comes first. | That it's the swap that a sculling boat of half the size would get among those candidates, each swap's button and line, and the warning of a race across the sides. |
-| The boat and the sides change no margin. | Changing the boat or a rower's side changes nothing else. Two sheets that differ only in those have the same races and the same ranking, and if both are sculling, the same candidates and standings. A sculling boat's crew and next swap come from just the ranking, the candidates and the places. | That the arrows, the chains and the stamps come from just the races and the allowance, and that no side shows while the boat is sculling. |
-| The next swap bears on the last place. | In a sculling boat, one is suggested exactly when candidates outnumber places, and it's between two different candidates. A link is between the two rowers described above, and neither has a place yet. Any other swap reaches across the cut. | That neither rower in a link is out already, that any other swap is the likeliest to be overturned, and how safe a lead is called. |
-| Chains are real. | Each one runs without a break from one rower to the other, by races that count and with their margins. | That the shortest are all found, and pass nobody twice. |
-| Loops that fail are stamped. | Whatever is stamped runs without a break back to its start, by races that count, and its margins add up to more than its allowance. | That it passes nobody twice, that the stamps account for every failing loop, and which race is singled out. |
-| A likely slip gets a warning. | Times look mistyped exactly when the slowest is over a fifth longer than the fastest, or one is under 30 s, as 3.24 typed for 3:24 is. | That the form shows the warning. |
+| An arrow follows from its times. | The winner is the rower whose two boats took less time, and the margin is how much less. A slow hull, or a wind that slows both boats alike, changes neither. A time that the page writes reads back the same. | Reading times that are typed in other ways. |
+| Moving boxes changes no result. | A move changes only that box, and arranging changes only the boxes. Where the boxes are makes no difference to the ranking, the candidates or anyone's standing. | That it makes none to the lists of the crew, the undecided and the reserves, or to the next swap, the chains and the stamps. |
+| The map has room for every box. | No box is over its right or bottom edge, including one that's brought back. | The other two edges, that arranged boxes don't overlap and a sweep sheet's sides are apart, and where margins and stamps go. |
+| Rowers with no chain between them aren't ranked against each other. | The ranking gives a margin between two rowers exactly when races that count link them. Nobody is in two groups. | That margin's "give or take". |
+| A race that's set aside keeps its times, and counts for nothing. | Setting it aside or counting it again changes nothing else on the sheet. It links nobody, has no effect on the ranking, and is in no chain or stamped loop. | |
+| Undo restores a removed rower with every link. | Removing her takes her box and her races, and changes nothing else. Undoing that step straight afterward brings back the very same sheet. | Undoing several steps, and redo. |
+| A removed rower can always come back, if her name is free. | She, her box and her races are kept until she's brought back or forgotten, or the sheet is replaced. She comes back as she was, with each race whose other rower is on the sheet, and the rest go on waiting. Nothing else is altered. Forgetting erases her and her races, and nobody else's. | The list's order and its counts, and that she and her races return to their old places in the sheet's order. |
+| Removed rowers count for nothing. | They and their races make no difference to the ranking, the candidates or anyone's standing. | That they make none to the other results, as with moving boxes. |
+| A change keeps what wasn't touched. | Adding or editing a rower, and adding, editing, reconnecting or removing a race, alter nothing else. A rerun sets aside only the race that it replaces. A form won't overwrite a rower or a race that has changed since it opened, though the race may have been set aside. A change that's refused changes nothing. Edit race keeps every part that isn't retyped, except for spaces at the ends of a note. | That a new race or a rerun is accepted when its form is filled in properly. Nothing checks that its two rowers are still the ones who were chosen, if another tab has put others in their place. |
+| A sheet makes sense. | Every race is between two different rowers on the sheet. Every rower has a box, and a name of at most 24 characters that isn't blank or anyone else's. Capitals don't make a name different, but an extra space inside it or an invisible character does. Removed rowers and their races keep the same rules, except that their names are free. Rowers and races are numbered from 1 to 999,999,999. A sweep boat has 2, 4, 6 or 8 places. The sheet refuses a change only if it would break one of these, names a rower or a race that isn't there, or would overwrite one that has changed. | A file or a saved sheet is checked against these rules whenever it's read. |
+| The right rowers are in a sculling boat. | No more are seated than there are places. A candidate is seated exactly when she'd keep her place after losing every tie, and losing to everyone whom no chain reaches. She's never seated over a candidate who's ahead of her or level with her. | Each rower's rank, and whether her box and her row say In the boat, Out or Undecided. |
+| The right rowers are in a sweep boat. | No more than half the places go to one side, and none to a rower who has no side or isn't up for selection. A candidate is seated exactly when she'd keep her place against her own side and every candidate with none. She's never seated over one of her own side who's ahead of her or level with her. | Ranks and standings, as in a sculling boat, and how short a side is. |
+| Every candidate is named once. | Each is in exactly one of the crew, the undecided and the reserves, and nobody else is in any. | That everyone who's out is among the reserves and not the undecided, and that the undecided go alphabetically. |
+| A reserve is told how close she came. | She's behind the last place in the boat, or on her side, by just the margin that's given. Only candidates whom a chain links her to count for that. Two reserves of a boat or a side share a list exactly when a chain links them. The faster comes first, and each one's number is one more than the reserves ahead of her. | That level reserves go by name, that stroke side comes first, and the groups' letters. |
+| The next swap bears on the last place. | In a sculling boat, one is suggested exactly when candidates outnumber places, and it's between two different candidates. If it links two groups, it's between the two rowers that "How it decides" names, and neither has a place yet. Otherwise one of them is no slower than the last rower in, and the other no faster than the first rower out. | That a swap which links two groups has nobody who's out already, that any other is the likeliest to be overturned, and how safe a lead is called. |
+| A sweep sheet's swaps stay within a side. | Each is between two different candidates of that side. None is suggested while a candidate has no side. Otherwise a side has one exactly when its candidates outnumber its places, and stroke side comes first. | That it bears on that side's last place, and the warning of a race across the sides. |
+| The boat and the sides change no margin. | Changing the boat or a rower's side changes nothing else on the sheet, and no margin between two rowers. In a sculling boat, sides make no difference to anyone's standing, the crew or the next swap. | That the chains and the stamps stay the same. |
+| Chains are real. | Each one runs without a break from one rower to the other, by races that count and with their margins. | That the shortest are all found and pass nobody twice, and each chain's total. |
+| Loops that fail are stamped, unless other stamps account for them. | No stamp is false. Each is on a real loop of races that count, whose margins miss by more than is allowed. | That a loop which should be stamped is, that it passes nobody twice, and which race is singled out. |
+| A likely slip gets a warning. | Times look mistyped exactly when the slowest is over a fifth longer than the fastest, or one is under 30 s, as 3.24 typed for 3:24 is. So a time that's a minute out in a piece of over five minutes may get no warning. | |
 
-The proofs are about the functions in `rules/`, and two in `drawing/`, and stop where the page calls them
-and draws their answers. They're about calls that return, so they don't rule out a panic. They take Stet's
-own libraries, such as undo, at their word. The fit's arithmetic is only tested, and the searches for chains
-and loops are tested against a slow model that tries every route. Saving, printing, asking before leaving,
-offering an unread text, keeping a choice from passing on, panning to the focus and that the tables fit are
-only tested. Outlasting a crash was tried by hand.
+The searches for chains and loops are tested against a slow model that tries every route. Outlasting a crash
+was tried by hand. REVIEWS.md lists the bugs that have been found.
 
 ## The code
 
