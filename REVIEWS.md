@@ -74,3 +74,67 @@ README.md names each of these gaps, and each could hurt a coach.
 
 A failing loop can also go unstamped until another is mended. One that was out by 6.0 s did, but the owner
 has already ruled that this stands.
+
+## 2027-01-08, a second review, at 81e8f9c
+
+### What was tried
+
+All of it was on the built site, in Chromium. The code hasn't changed, so bugs 1 to 5 weren't tried again.
+
+- 500 random sculling sheets, each of one linked group, against a separate model that tries every route. The
+  next swap, its "give or take", 767 stamps, the races singled out and 2,669 chains all matched. A margin
+  between two rowers can be 0.01 s from the model's, since it's the difference of two rounded "Behind by"s.
+- 1,700 random clicks, drags and keys. Nothing panicked, undoing every step gave the first sheet back, and
+  redoing them gave the last.
+- Touch on a phone and a tablet, dragging while zoomed, and the keyboard in narrow windows.
+- Printing on Letter, sideways, from a phone, while zoomed, and with long names and notes.
+- Blocked storage, a saved sheet that's cut short, the Back button, four time zones, Hebrew and Arabic
+  names, sorting and paging the notebook, and 178 stamps on one sheet.
+
+### Bugs, worst first
+
+**6. An arrow that's let go off the map is reconnected to a rower who can't be seen.**
+
+- Input: open the sample on a phone, 390 by 800, and tap race 2. Drag the ring at Priya's end down onto the
+  yellow slip, and let go at (146, 671).
+- Right: nothing changes, as when a ring is let go on bare paper. The page says to drag it "onto another
+  rower", and no rower shows there.
+- Seen: race 2 becomes "Hana Sato beat Maeve Doyle by 1.3 s", since Hana's box is behind the slip. Maeve
+  loses her place to Freya. The page does tell of the new result, and offers Undo.
+- With a mouse, at 1,400 by 1,000: choose race 5, zoom in once, and let its arrowhead go at (1092, 914), over
+  Reserves and outside the map. Freya's times pass to Carys, whose box is out of the frame.
+
+**7. A long link in one note makes the printout cut off remarks, including other races'.**
+
+- Input: on the sample, give races 1 and 2 these notes, and print on upright A4. The field takes 200 characters.
+
+      https://video.example.com/alder_lock_rowing_club/senior_women/seat_races/2026/november/02/imogen_hale_and_priya_nair/second_piece_from_the_launch.mp4 wash in lane 2
+      Strong cross headwind in the second piece, and boat B steered wide of the buoy line for the last 200 metres, so do not count this one unless the rerun agrees with it.
+
+- Right: both notes whole, since README.md says that the sheet is printed whole.
+- Seen: both run off the right of the paper. Race 2's ends at "so do not count t", and the rest is nowhere.
+  The crew and both tables shrink to tiny lettering too.
+
+**8. In a narrow window, the keyboard reaches boxes that stay hidden behind the slip.**
+
+- Input: open the sample at 900 by 800. Tab to Imogen and press Enter, and then Tab on to choose a second rower.
+- Right: each box comes into view. README.md says that the map shows "whatever the keyboard reaches or moves".
+- Seen: Hana, Carys, Nell and Zofia each take the focus while wholly behind the slip, and nothing scrolls, so
+  there's no seeing whom Enter would choose. It happens at 960 by 900 and 390 by 800 too.
+
+**9. The notebook shows two right-to-left names in each other's boats.**
+
+- Input: record a race with `שרה` starting in boat A and `רחל` in boat B. Arabic names do the same.
+- Right: under "Started in A / B", boat A's rower is on the left, as her time is in the next column.
+- Seen: boat B's rower is on the left, so the row pairs each rower with the other's times. The winner and the
+  margin are right.
+
+### For the owner to decide
+
+- **Should a replaced sheet outlast a change in another tab?** README.md says that such a change ends Undo,
+  but the question before replacing says "Undo can bring this one back until you reload or close the page".
+  Record a race, load the sample squad, and move a box in a second tab. Neither tab can get the old sheet back.
+- **Should the printout leave out what's chosen?** With two rowers chosen, their boxes print in a yellow
+  that's close to the key's for Undecided, and the stamps print faint. The slip that would explain it is left out.
+- **Should the crew go by name as the undecided do?** It's listed as Zoe, de Vries, Émilie. And with names
+  written surname first, three undecided rowers read as five: "Al, Hale, Imogen, Nair, Priya".
