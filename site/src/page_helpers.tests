@@ -68,3 +68,6 @@ pub fn open_file(tab: BrowserTab, text: Str) {
   pick(tab, "Open a file…")
   tab.type(css("[type=file]"), "sheet.json")
 }
+
+// Whoever starts in boat A wins by 5.0 s.
+pub const five_second_win: List<Str> = ["3:30.0", "3:31.0", "3:34.0", "3:30.0"]

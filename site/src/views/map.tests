@@ -168,6 +168,16 @@ test "an arrow's end that's in the hand doesn't pass to another race that takes 
   expect tab.stored(:unsent, "sheet") == other
 }
 
+test "an arrow's end doesn't land on a rower who has taken the lit box's number unheard" {
+  tab = open_tab("/")
+  tab.click(css("#race-4"))
+  carry(tab, "#tip", 430.0, 490.0)
+  other = json.encode(sample.squad()).replace("Hana Sato", "Kim Ash")
+  tab.store(:unsent, "sheet", other, is_heard: false)
+  tab.pointer_up()
+  expect result_of(tab, 4) == "Race 4: Maeve Doyle beat Tess Okafor by 1.4 s"
+}
+
 test "a click on a box's handle starts a race for that rower" {
   tab = open_tab("/")
   tab.click(css("#handle-6"))

@@ -1,5 +1,9 @@
+import json
 import test_tabs { css, open_blank_tab, open_tab }
-import ../page_helpers { choose, crew, result_of, type_times }
+import ../page_helpers {
+  add_rower, choose, crew, five_second_win, open_file, result_of, type_times,
+}
+import ../rules/helpers { sheet_named }
 
 with test_tabs
 
@@ -96,4 +100,42 @@ test "a race is refused if another tab has removed one of its rowers, and keeps 
   tab.type("Starts in boat B", "Nell Ashby")
   tab.click("Save")
   expect result_of(tab, 14) == "Race 14: Tess Okafor beat Nell Ashby by 1.0 s"
+}
+
+const renamed = "A rower no longer has the name that she was chosen by. Choose her again."
+
+test "times that were typed for Ann aren't saved for Bea, who has taken her number" {
+  (tab, other) = (open_tab("/"), open_tab("/"))
+  add_rower(other, "Ann")
+  tab.click("Record race")
+  tab.type("Starts in boat A", "Ann")
+  tab.type("Starts in boat B", "Priya Nair")
+  type_times(tab, five_second_win)
+  other.click("Undo")
+  add_rower(other, "Bea")
+  tab.click("Save")
+  expect tab.count(css(".arrow")) == 13 and tab.is_visible(renamed)
+  expect tab.value("Boat A, first piece") == "3:30.0"
+    and tab.value("Boat B, second piece") == "3:30.0"
+  tab.type("Starts in boat A", "Tess Okafor")
+  tab.click("Save")
+  expect result_of(tab, 14) == "Race 14: Tess Okafor beat Priya Nair by 5.0 s"
+}
+
+test "a race is refused if another tab has opened another squad's file" {
+  (tab, other) = (open_tab("/"), open_tab("/"))
+  tab.click("Enter this swap's times")
+  type_times(tab, five_second_win)
+  open_file(other, json.encode(sheet_named(["Al", "Ben", "Col", "Dan", "Ed"], [])))
+  tab.click("Save")
+  expect other.count(css(".arrow")) == 0 and tab.is_visible(renamed)
+}
+
+test "a race is saved if another tab has only moved a box" {
+  (tab, other) = (open_tab("/"), open_tab("/"))
+  tab.click("Enter this swap's times")
+  type_times(tab, five_second_win)
+  other.press_in(css("#rower-4"), "down")
+  tab.click("Save")
+  expect result_of(other, 14) == "Race 14: Tess Okafor beat Freya Lind by 5.0 s"
 }
