@@ -1,7 +1,7 @@
 // A race as it's being typed in.
 import time { Date }
-import ./race { Piece, Race, RaceNumber, RowerId }
-import ./sheet { Refusal, Sheet, agree_apart_from_races, differ_only_in_race }
+import ./race { Piece, Race, RaceNumber }
+import ./sheet { Chosen, Refusal, Sheet, agree_apart_from_races, differ_only_in_race }
 import ./stopwatch { Time, clock }
 
 // `seen` is the race as it was when the form opened. Another tab may have changed it since.
@@ -23,8 +23,8 @@ pub data PieceDraft { boat_a: Text = "", boat_b: Text = "" }
 
 pub data RaceDraft {
   purpose: Purpose = :new,
-  first: RowerId? = none,
-  second: RowerId? = none,
+  first: Chosen? = none,
+  second: Chosen? = none,
   before: PieceDraft = PieceDraft {},
   after: PieceDraft = PieceDraft {},
   day: Date? = none,
@@ -44,7 +44,7 @@ pub fn Problem.message(self) -> Text {
   }
 }
 
-pub fn amending(number: RaceNumber, race: Race) -> RaceDraft {
+pub fn amending(sheet: Sheet, number: RaceNumber, race: Race) -> RaceDraft {
   claim result.purpose == :amend(number, race)
   claim result.before.reads_as(race.before) and result.after.reads_as(race.after)
 
@@ -55,8 +55,8 @@ pub fn amending(number: RaceNumber, race: Race) -> RaceDraft {
 
   RaceDraft {
     purpose: :amend(number, race),
-    first: race.first,
-    second: race.second,
+    first: sheet.chosen(race.first),
+    second: sheet.chosen(race.second),
     before: written_out(race.before),
     after: written_out(race.after),
     day: race.day,
@@ -84,8 +84,8 @@ spec fn PieceDraft.reads_as(self, piece: Piece) -> Bool {
 pub fn RaceDraft.race(self) -> Race {
   // Each part of the race comes from its own field, so changing one field changes no other part.
   claim if succeeds {
-    @first == result.first
-      and @second == result.second
+    @first?.id == result.first
+      and @second?.id == result.second
       and @before.reads_as(result.before)
       and @after.reads_as(result.after)
       and result.day == @day
@@ -94,10 +94,10 @@ pub fn RaceDraft.race(self) -> Race {
   }
 
   (some(first), some(second)) = (@first, @second) else fail Problem.missing_rower
-  if first == second { fail Problem.same_rower }
+  if first.id == second.id { fail Problem.same_rower }
   Race {
-    first,
-    second,
+    first: first.id,
+    second: second.id,
     before: @before.piece(),
     after: @after.piece(),
     day: @day,
@@ -107,15 +107,38 @@ pub fn RaceDraft.race(self) -> Race {
 
 // Enters the race that was read from this draft, and returns its number.
 pub fn RaceDraft.enter(self, race: Race, edit sheet: Sheet) -> RaceNumber {
+  require @first?.id == race.first and @second?.id == race.second
   claim if fails { identical(sheet, old sheet) } else { agree_apart_from_races(sheet, old sheet) }
+
+  // The times are saved under the very names that the coach chose.
+  claim if succeeds {
+    sheet.rowers.get(sheet.races[result].first)?.name == @first?.name
+      and sheet.rowers.get(sheet.races[result].second)?.name == @second?.name
+  }
 
   // A form alters no race but the very one that it was opened on.
   claim every number, was in (old sheet).races {
     sheet.races.get(number) == was or @purpose.has_seen(number, was)
   }
 
+  // So long as both rowers keep their names, only a change to that race gets in a form's way.
+  spec has_pair = @first is some(first)
+    and @second is some(second)
+    and first.id != second.id
+    and (old sheet).still_has(first)
+    and (old sheet).still_has(second)
+
   claim if @purpose is :amend(number, _) and (old sheet).races.get(number) is some(was) {
-    succeeds == (@purpose.has_seen(number, was) and (old sheet).can_swap(race.first, race.second))
+    succeeds == (has_pair and @purpose.has_seen(number, was))
+  }
+
+  spec would_replace_another = @purpose is :rerun(earlier, _)
+    and @replaces_earlier
+    and (old sheet).races.get(earlier) is some(was)
+    and not @purpose.has_seen(earlier, was)
+
+  claim if @purpose is not :amend(_, _) {
+    succeeds == (has_pair and not would_replace_another and (old sheet).has_room_for_race())
   }
 
   claim if succeeds and @purpose is :amend(number, _) {

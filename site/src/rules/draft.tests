@@ -11,7 +11,7 @@ test "an edit changes only the part of a race that was touched" (
   number = sheet.add_race(race)
   was = sheet
 
-  var form = amending(number, race)
+  var form = amending(sheet, number, race)
   expect form.enter(form.race(), edit sheet) == number and sheet == was
   form.after.boat_a = "3:24.6"
   _ = form.enter(form.race(), edit sheet)
@@ -49,7 +49,8 @@ test "however a close race is typed, it gets a warning just when it's misread" (
   (mark, ending) = each((":", ""), (":", ".0"), (".", ""), (".", ".0"), (",", ""), (",", ",0"))
   typed = [length, length + behind].map(it => "{it / 60}{mark}{(it % 60).zero_pad(2)}{ending}")
   piece = PieceDraft { boat_a: typed[0], boat_b: typed[1] }
-  race = RaceDraft { first: 1, second: 2, before: piece, after: piece }.race()
+  (first, second) = (Chosen { id: 1, name: "Ann" }, Chosen { id: 2, name: "Bea" })
+  race = RaceDraft { first, second, before: piece, after: piece }.race()
   meant = Piece { boat_a: length * 100, boat_b: (length + behind) * 100 }
   expect looks_mistyped(race) == (race.before != meant)
 }

@@ -46,6 +46,10 @@ pub data Spot is Json { x: Int, y: Int } where 0 <= x <= furthest_spot and 0 <= 
 // A rower and her box, as they were when she was removed.
 pub data Removed is Json { rower: Rower, spot: Spot }
 
+// A rower, and the name that the coach chose her by. Her number alone won't do, since another tab
+// can give that to someone else.
+pub data Chosen { id: RowerId, name: Text }
+
 pub table Refusal | message: Str {
   blank_name      | "Give the rower a name."
   long_name       | "That name is too long for its box. Use 24 letters or fewer."
@@ -157,6 +161,10 @@ pub fn Sheet.new() -> Sheet {
 }
 
 pub fn Sheet.name(self, id: RowerId) -> Str { @rowers[id].name }
+
+pub fn Sheet.chosen(self, id: RowerId) -> Chosen { Chosen { id, name: @name(id) } }
+
+pub fn Sheet.still_has(self, rower: Chosen) -> Bool { @rowers.get(rower.id)?.name == rower.name }
 
 // The side that counts and shows, which is none while the boat is sculling.
 pub fn Sheet.side_of(self, id: RowerId) -> Side? {
@@ -419,7 +427,8 @@ fn sorted_keys<V>(one: Map<Int, V>, other: Map<Int, V>) -> List<Int> {
 }
 
 pub fn Sheet.add_race(edit self, race: Race) -> RaceNumber {
-  claim succeeds == ((old self).can_swap(race.first, race.second) and old @next_race < number_limit)
+  claim succeeds
+    == ((old self).can_swap(race.first, race.second) and (old self).has_room_for_race())
   claim if fails { identical(self, old self) } else { @races.get(result) == race }
   claim agree_apart_from_races(self, old self)
   claim if succeeds {
@@ -448,27 +457,34 @@ pub spec fn Sheet.can_swap(self, one: RowerId, other: RowerId) -> Bool {
   one != other and @rowers.has(one) and @rowers.has(other)
 }
 
+pub spec fn Sheet.has_room_for_race(self) -> Bool { @next_race < number_limit }
+
 fn Sheet.check_pair(self, race: Race) {
   if race.first == race.second { fail Refusal.same_rower }
   if not @rowers.has(race.first) or not @rowers.has(race.second) { fail Refusal.unknown_rower }
 }
 
 // Moves one end of an arrow. The rower `to` takes over the seats, and so the times, of `from`.
-pub fn Sheet.reconnect(edit self, number: RaceNumber, from: RowerId, to: RowerId) {
+pub fn Sheet.reconnect(edit self, number: RaceNumber, from: RowerId, to: Chosen) {
   claim succeeds
     == ((old @races).get(number) is some(was)
       and was.involves(from)
-      and (old self).can_swap(to, if was.first == from { was.second } else { was.first }))
+      and (old self).still_has(to)
+      and (old self).can_swap(to.id, if was.first == from { was.second } else { was.first }))
   claim if fails { identical(self, old self) }
   claim differ_only_in_race(self, old self, number)
   claim if succeeds and (old @races).get(number) is some(was) {
     @races.get(number)
-      == if was.first == from { Race { ..was, first: to } } else { Race { ..was, second: to } }
+      == if was.first == from {
+        Race { ..was, first: to.id }
+      } else {
+        Race { ..was, second: to.id }
+      }
   }
 
   var race = copy (@races.get(number) else fail Refusal.unknown_race)
   if not race.involves(from) { fail Refusal.unknown_rower }
-  if race.first == from { race.first = to } else { race.second = to }
+  if race.first == from { race.first = to.id } else { race.second = to.id }
   @amend_race(number, race)
 }
 

@@ -20,14 +20,14 @@ test "a race needs two different rowers who are on the sheet" {
   var sheet = sheet_of(2, [(1, 2, 100)])
   expect sheet.add_race(swap(1, 1, 100)) fails Refusal.same_rower
   expect sheet.add_race(swap(1, 3, 100)) fails Refusal.unknown_rower
-  expect sheet.reconnect(1, 1, 2) fails Refusal.same_rower
+  expect sheet.reconnect(1, 1, sheet.chosen(2)) fails Refusal.same_rower
   expect sheet.amend_race(2, swap(1, 2, 100)) fails Refusal.unknown_race
 }
 
 test "either end of an arrow can be reconnected" {
   var sheet = sheet_of(4, [(1, 2, 100)])
-  sheet.reconnect(1, 2, 3)
-  sheet.reconnect(1, 1, 4)
+  sheet.reconnect(1, 2, sheet.chosen(3))
+  sheet.reconnect(1, 1, sheet.chosen(4))
   expect sheet.races[1] == swap(4, 3, 100)
 }
 
@@ -38,8 +38,8 @@ test "a change to what has gone from the sheet is refused" {
     Rower { name: "Rower 4" },
     Rower { name: "Ada" },
   ) fails Refusal.unknown_rower
-  expect sheet.reconnect(2, 1, 3) fails Refusal.unknown_race
-  expect sheet.reconnect(1, 3, 1) fails Refusal.unknown_rower
+  expect sheet.reconnect(2, 1, sheet.chosen(3)) fails Refusal.unknown_race
+  expect sheet.reconnect(1, 3, sheet.chosen(1)) fails Refusal.unknown_rower
 }
 
 test "removing a rower leaves the particulars and the other boxes as they were" {

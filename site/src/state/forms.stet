@@ -13,7 +13,12 @@ pub fn show(form: Form) { @open = form }
 pub fn close() { @open = none }
 
 pub fn record_race(first: RowerId?, second: RowerId?, purpose: draft.Purpose = :new) {
-  show(:race(RaceDraft { purpose, first, second, day: locale.local_date(Clock.now()) }))
+  show(:race(RaceDraft {
+    purpose,
+    first: first.map(id => desk.current.chosen(id)),
+    second: second.map(id => desk.current.chosen(id)),
+    day: locale.local_date(Clock.now()),
+  }))
 }
 
 pub fn rerun(number: RaceNumber) {

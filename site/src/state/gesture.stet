@@ -6,7 +6,7 @@ import ../drawing/geometry { Point, point_at }
 import ../drawing/layout { box_at }
 import ../drawing/placing { nearest_spot }
 import ../rules/race { RaceNumber, RowerId }
-import ../rules/sheet { Spot }
+import ../rules/sheet { Chosen, Spot }
 import ../rules/wording
 import ./choice
 import ./desk
@@ -97,7 +97,8 @@ pub fn release(event: PointerEvent) {
   match (held, dropped_on) {
     (some(:box(id)), _) => desk.change(it => it.move_box(id, landed.get(id) else return))
     (some(:new_arrow(from)), some(to)) => forms.record_race(from, to)
-    (some(:arrow_end(number, from, _)), some(to)) if from != to => reconnect(number, from, to)
+    (some(:arrow_end(number, from, _)), some(to)) if from != to =>
+      reconnect(number, from, desk.current.chosen(to))
     else => {}
   }
 }
@@ -110,7 +111,7 @@ pub fn cancel() {
 // Whether the click that has just come is a real one, and not the end of a drag.
 pub fn take_click() -> Bool { not replace(edit @has_dragged, false) }
 
-fn reconnect(number: RaceNumber, from: RowerId, to: RowerId) {
+fn reconnect(number: RaceNumber, from: RowerId, to: Chosen) {
   if not choice.still_has(number) { return }
   desk.change(it => it.reconnect(number, from, to)) catch refusal {
     toasts.show(refusal.message, kind: :error)

@@ -3,6 +3,7 @@ import locale
 import widgets/dialog
 import ../rules/draft { Purpose, RaceDraft, looks_mistyped, looks_too_quick }
 import ../rules/race { Race, RowerId }
+import ../rules/sheet { Chosen }
 import ../rules/stopwatch
 import ../rules/wording
 import ../state/desk
@@ -91,17 +92,17 @@ pub view RaceForm(start: RaceDraft) {
   if @entry != start { <AskBeforeLeaving/> }
 }
 
-view RowerField(label: Str, edit rower: RowerId?) {
+view RowerField(label: Str, edit rower: Chosen?) {
   <label>
     {label}
-    <select value={edit @rower}>
+    <select value={@rower?.id} on.change={@rower = value.map(id => desk.current.chosen(id))}>
       <option value="">"Choose a rower"</option>
       for id in rowers_by_name() { <option value="{id}">{desk.current.name(id)}</option> }
     </select>
   </label>
 }
 
-view TimeField(label: Str, rower: RowerId?, edit typed: Text, is_refused: Bool, ...input) {
+view TimeField(label: Str, rower: Chosen?, edit typed: Text, is_refused: Bool, ...input) {
   <label>
     {label}
     <input
@@ -114,7 +115,7 @@ view TimeField(label: Str, rower: RowerId?, edit typed: Text, is_refused: Bool, 
       value={edit @typed}
       ...
     />
-    <small>"with {name_of(rower) else "…"}"</small>
+    <small>"with {name_of(rower?.id) else "…"}"</small>
   </label>
 }
 
@@ -122,7 +123,7 @@ fn name_of(rower: RowerId?) -> Text? { desk.current.rowers.get(try rower)?.name 
 
 fn are_on_opposite_sides(entry: RaceDraft) -> Bool {
   (some(first), some(second)) = (entry.first, entry.second) else return false
-  (desk.current.side_of(first), desk.current.side_of(second)) is (some(one), some(other))
+  (desk.current.side_of(first.id), desk.current.side_of(second.id)) is (some(one), some(other))
     and one != other
 }
 

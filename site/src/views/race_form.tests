@@ -1,9 +1,11 @@
 import json
-import test_tabs { css, open_blank_tab, open_tab }
+import test_tabs { BrowserTab, css, open_blank_tab, open_tab }
 import ../page_helpers {
   add_rower, choose, crew, five_second_win, open_file, result_of, type_times,
 }
 import ../rules/helpers { sheet_named }
+import ../rules/sample
+import ../rules/sheet { Rower }
 
 with test_tabs
 
@@ -138,4 +140,70 @@ test "a race is saved if another tab has only moved a box" {
   other.press_in(css("#rower-4"), "down")
   tab.click("Save")
   expect result_of(other, 14) == "Race 14: Tess Okafor beat Freya Lind by 5.0 s"
+}
+
+type Opening = picked | suggested | compared | rerun | edited
+
+// Each of these opens a form for Carys and Freya, apart from the suggested swap.
+fn open_form(tab: BrowserTab, opening: Opening) {
+  match opening {
+    :picked => {
+      tab.click("Record race")
+      tab.type("Starts in boat A", "Carys Bevan")
+      tab.type("Starts in boat B", "Freya Lind")
+    }
+    :suggested => tab.click("Enter this swap's times")
+    :compared => {
+      choose(tab, "Carys Bevan")
+      choose(tab, "Freya Lind")
+      tab.click("Record a race between them")
+    }
+    :rerun | :edited => {
+      tab.click(css("#race-9"))
+      tab.click(if opening == :rerun { "Rerun" } else { "Edit race" })
+    }
+  }
+}
+
+test "any form waits for a rower with another name to be chosen afresh, heard of or not" {
+  set_time_limit(3m)
+  opening = Opening.all[each(0..Opening.all.size)]
+  var names = [if opening == :suggested { "Tess Okafor" } else { "Carys Bevan" }, "Freya Lind"]
+  (seat, is_heard) = each((0, true), (1, false))
+  field = ["Starts in boat A", "Starts in boat B"][seat]
+  tab = open_tab("/")
+  open_form(tab, opening)
+  type_times(tab, five_second_win)
+  other = json.encode(sample.squad()).replace(names[seat], "Kim Ash")
+  tab.store(:unsent, "sheet", other, is_heard: is_heard)
+  if is_heard { expect tab.has_text(css("#preview"), names[seat]) }
+  for _ in 0..2 { tab.click("Save") }
+  expect tab.stored(:unsent, "sheet") == other and tab.is_visible(renamed)
+  expect tab.value(field) == "" and tab.texts(css("dialog small"))[seat] == "with {names[seat]}"
+
+  names[seat] = "Kim Ash"
+  tab.type(field, "Kim Ash")
+  tab.click("Save")
+  number = if opening == :edited { 9 } else { 14 }
+  expect result_of(tab, number) == "Race {number}: {names[0]} beat {names[1]} by 5.0 s"
+}
+
+test "no form is held up by another rower's new name, or by any other change to its own" {
+  set_time_limit(3m)
+  opening = Opening.all[each(0..Opening.all.size)]
+  tab = open_tab("/")
+  open_form(tab, opening)
+  type_times(tab, five_second_win)
+  var other = sample.squad()
+  other.amend_rower(1, Rower { name: "Imogen Hale" }, Rower { name: "Kim Ash" })
+  other.amend_rower(
+    5,
+    Rower { name: "Freya Lind" },
+    Rower { name: "Freya Lind", is_candidate: false },
+  )
+  other.remove_rower(6)
+  tab.store(:unsent, "sheet", json.encode(other))
+  tab.click("Save")
+  expect result_of(tab, if opening == :edited { 9 } else { 14 })
+    .ends_with("beat Freya Lind by 5.0 s")
 }

@@ -25,7 +25,10 @@ pub view RaceSlip(number: RaceNumber) {
     <p class="muted">"The margin is how far the gap between the boats swung at the swap."</p>
     if not race.note.is_empty() { <p><em>{race.note}</em></p> }
     <div class="buttons">
-      <button class="small" on.click={forms.show(:race(draft.amending(number, race)))}>
+      <button
+        class="small"
+        on.click={forms.show(:race(draft.amending(desk.current, number, race)))}
+      >
         "Edit race"
       </button>
       <button class="small" on.click={choice.set_aside(number, not race.is_set_aside)}>
