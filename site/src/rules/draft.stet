@@ -156,6 +156,9 @@ pub fn RaceDraft.enter(self, race: Race, edit sheet: Sheet) -> RaceNumber {
     }
   }
 
+  (some(first), some(second)) = (@first, @second) else panic("a race has been read from this draft")
+  sheet.check_chosen(first)
+  sheet.check_chosen(second)
   if @purpose is :amend(number, seen) {
     if has_changed(sheet, number, seen) { fail Refusal.race_changed }
     is_set_aside = sheet.races.get(number)?.is_set_aside else false

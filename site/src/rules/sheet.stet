@@ -56,6 +56,7 @@ pub table Refusal | message: Str {
   name_taken      | "There's already a rower with that name."
   same_rower      | "A swap needs two different rowers."
   unknown_rower   | "That rower is no longer on the sheet."
+  rower_renamed   | "A rower no longer has the name that she was chosen by. Choose her again."
   not_removed     | "That rower is no longer on this list."
   unknown_race    | "That race is no longer on the sheet."
   rower_changed   | "This rower has changed since you opened the form. Cancel, and edit her again."
@@ -165,6 +166,11 @@ pub fn Sheet.name(self, id: RowerId) -> Str { @rowers[id].name }
 pub fn Sheet.chosen(self, id: RowerId) -> Chosen { Chosen { id, name: @name(id) } }
 
 pub fn Sheet.still_has(self, rower: Chosen) -> Bool { @rowers.get(rower.id)?.name == rower.name }
+
+pub fn Sheet.check_chosen(self, rower: Chosen) {
+  if not @rowers.has(rower.id) { fail Refusal.unknown_rower }
+  if not @still_has(rower) { fail Refusal.rower_renamed }
+}
 
 // The side that counts and shows, which is none while the boat is sculling.
 pub fn Sheet.side_of(self, id: RowerId) -> Side? {
@@ -484,6 +490,7 @@ pub fn Sheet.reconnect(edit self, number: RaceNumber, from: RowerId, to: Chosen)
 
   var race = copy (@races.get(number) else fail Refusal.unknown_race)
   if not race.involves(from) { fail Refusal.unknown_rower }
+  @check_chosen(to)
   if race.first == from { race.first = to.id } else { race.second = to.id }
   @amend_race(number, race)
 }

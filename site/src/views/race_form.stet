@@ -93,9 +93,16 @@ pub view RaceForm(start: RaceDraft) {
 }
 
 view RowerField(label: Str, edit rower: Chosen?) {
+  // The field goes blank if she's lost, so that even the one who now has her number can be chosen.
+  shown = if lost_name(@rower) is none { @rower?.id } else { none }
+
   <label>
     {label}
-    <select value={@rower?.id} on.change={@rower = value.map(id => desk.current.chosen(id))}>
+    <select
+      value={shown}
+      aria-invalid={lost_name(@rower) is not none}
+      on.change={@rower = value.map(id => desk.current.chosen(id))}
+    >
       <option value="">"Choose a rower"</option>
       for id in rowers_by_name() { <option value="{id}">{desk.current.name(id)}</option> }
     </select>
@@ -115,14 +122,18 @@ view TimeField(label: Str, rower: Chosen?, edit typed: Text, is_refused: Bool, .
       value={edit @typed}
       ...
     />
-    <small>"with {name_of(rower?.id) else "…"}"</small>
+    <small>"with {rower?.name else "…"}"</small>
   </label>
 }
 
-fn name_of(rower: RowerId?) -> Text? { desk.current.rowers.get(try rower)?.name }
+// The name that a rower was chosen by, if another tab has since renamed, removed or replaced her.
+fn lost_name(rower: Chosen?) -> Text? {
+  if rower is some(chosen) and not desk.current.still_has(chosen) { chosen.name } else { none }
+}
 
 fn are_on_opposite_sides(entry: RaceDraft) -> Bool {
   (some(first), some(second)) = (entry.first, entry.second) else return false
+  if not desk.current.still_has(first) or not desk.current.still_has(second) { return false }
   (desk.current.side_of(first.id), desk.current.side_of(second.id)) is (some(one), some(other))
     and one != other
 }
@@ -142,12 +153,15 @@ fn title_for(purpose: Purpose) -> Text {
 }
 
 fn preview(entry: RaceDraft) -> Text {
+  lost = [entry.first, entry.second].filter_map(lost_name)
+  if not lost.is_empty() {
+    return "Another tab has renamed or removed {lost.join(" and ")}. Choose again who raced."
+  }
+
   race = entry.race() catch _ {
     return "Write each time as 3:24.6, or 3.24.6 on a number pad."
   }
 
-  // Another tab may have removed one of the two while this form was open.
-  if name_of(race.first) is none or name_of(race.second) is none { return "" }
   warning = if looks_mistyped(race) { " {advice_on_slip(race)}" } else { "" }
   "{wording.result(desk.current, race.outcome())}.{warning}"
 }

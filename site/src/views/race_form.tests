@@ -176,7 +176,8 @@ test "any form waits for a rower with another name to be chosen afresh, heard of
   type_times(tab, five_second_win)
   other = json.encode(sample.squad()).replace(names[seat], "Kim Ash")
   tab.store(:unsent, "sheet", other, is_heard: is_heard)
-  if is_heard { expect tab.has_text(css("#preview"), names[seat]) }
+  warning = "Another tab has renamed or removed {names[seat]}. Choose again who raced."
+  expect tab.is_visible(warning) == is_heard
   for _ in 0..2 { tab.click("Save") }
   expect tab.stored(:unsent, "sheet") == other and tab.is_visible(renamed)
   expect tab.value(field) == "" and tab.texts(css("dialog small"))[seat] == "with {names[seat]}"
