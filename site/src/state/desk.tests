@@ -1,6 +1,9 @@
 import json
+import random
 import test_tabs { BrowserTab, css, open_tab }
-import ../page_helpers { add_rower, five_second_win, rowers_and_races, type_times }
+import ../page_helpers { add_rower, five_second_win, open_with, pick, rowers_and_races, type_times }
+import ../rules/helpers { swap }
+import ../rules/sample
 import ../rules/sheet { Sheet }
 
 with test_tabs
@@ -39,4 +42,75 @@ test "after a failed save, the next change saves everything if no other tab has 
   add_unsaved(tab, "Ann")
   tab.press_in(css("#rower-1"), "down")
   expect rowers_and_races(other) == (11, 13) and tab.count(css(".unsaved")) == 0
+}
+
+fn names_in(text: Str) -> List<Text> { json.decode<Sheet>(text).rowers.values().map(it => it.name) }
+
+// What a tab should have: the rowers whom it couldn't save, and the versions that it had to give
+// up.
+data Model { unsaved: List<Text> = [], given_up: List<List<Text>> = [] }
+
+test "whichever saves fail in two tabs, no saved rower is erased and no other goes unoffered" {
+  set_time_limit(3m)
+  var rng = random.new(each(1, 2, 3))
+  tabs = [open_with(Sheet()), open_tab("/")]
+  var kept = List<Text>(), models = [Model {}, Model {}]
+  for step in 0..14 {
+    (at, is_full) = (rng.below(2), rng.below(2) == 0)
+    tabs[at].set_storage_full(is_full)
+    add_rower(tabs[at], "Rower {step}")
+    tabs[at].set_storage_full(false)
+    models[at].unsaved.push("Rower {step}")
+    if not is_full {
+      edit loser = models[1 - at]
+      if not loser.unsaved.is_empty() {
+        loser.given_up.push(kept + replace(edit loser.unsaved, []))
+      }
+
+      kept += replace(edit models[at].unsaved, [])
+    }
+
+    expect names_in(tabs[at].stored(:unsent, "sheet") else "") == kept
+    for which, tab in tabs {
+      expect tab.texts(css(".box .name")) == kept + models[which].unsaved
+      expect tab.count(css(".unsaved")) == models[which].given_up.size
+    }
+  }
+
+  for which, tab in tabs {
+    for version in models[which].given_up {
+      first = ".unsaved:not(.unsaved + *) button"
+      tab.click(css(first, text: "Save that version to a file"))
+      expect names_in(tab.downloads().last()?.text() else "") == version
+      tab.click(css(first, text: "Discard it…"))
+      tab.click("Discard")
+    }
+
+    expect tab.count(css(".unsaved")) == 0
+  }
+}
+
+fn with_another_race() -> Text {
+  var sheet = sample.squad()
+  _ = sheet.add_race(swap(4, 5, 500))
+  json.encode(sheet)
+}
+
+type Change = move | add | undo | places | arrange
+
+test "after a failed save, no kind of change erases a race that this tab hasn't heard of" {
+  set_time_limit(3m)
+  tab = open_tab("/")
+  add_unsaved(tab, "Ann")
+  tab.store(:unsent, "sheet", with_another_race(), is_heard: false)
+  match Change.all[each(0..Change.all.size)] {
+    :move => tab.press_in(css("#rower-1"), "down")
+    :add => add_rower(tab, "Bea")
+    :undo => tab.click("Undo")
+    :places => tab.type("Places in the boat", "2")
+    :arrange => pick(tab, "Arrange boxes")
+  }
+
+  expect json.decode<Sheet>(tab.stored(:unsent, "sheet") else "").races.size == 14
+  expect tab.count(css(".arrow")) == 14 and tab.count(css(".unsaved")) == 1
 }
