@@ -51,6 +51,10 @@ The browser asks before leaving while anything is unsaved. Undo goes back 1,000 
 reloaded or another tab changes the sheet. A form won't save over a race or a rower that has changed since
 it was opened.
 
+If a save fails, the page says so, and the next change saves everything. But if another tab saves first, the
+saved sheet wins. The first tab takes it up, says that its own changes weren't saved, and offers its version as
+a file until you discard that or leave.
+
 A race form remembers the names that its rowers were chosen by. If another tab renames, removes or replaces
 one, the form says so, keeps what's typed, and won't save until she's chosen afresh. That goes for a rerun and
 Edit race too. An arrow's end is refused in the same way, if the box that was lit is now someone else's.
@@ -103,7 +107,7 @@ On a sweep sheet:
 
 ## The rules that it keeps
 
-Each rule is partly proved, and the rest of it is only tested. These gaps are shared by several rules:
+Each rule but the one about tabs is partly proved, and the rest is only tested. These gaps are shared by several rules:
 
 - **The ranking's arithmetic is only tested.** The proofs about places, reserves and swaps show that those
   follow from the ranking. They don't show that it puts the faster rower first, or by the right margin.
@@ -124,6 +128,7 @@ Each rule is partly proved, and the rest of it is only tested. These gaps are sh
 | Removed rowers count for nothing. | They and their races make no difference to the ranking, the candidates or anyone's standing. | That they make none to the other results, as with moving boxes. |
 | A change keeps what wasn't touched. | Adding or editing a rower, and adding, editing, reconnecting or removing a race, alter nothing else. A rerun sets aside only the race that it replaces. A form won't overwrite a rower or a race that has changed since it opened, though the race may have been set aside. A change that's refused changes nothing. Edit race keeps every part that isn't retyped, except for spaces at the ends of a note. | That a form which is filled in properly is read as a race. |
 | Times are saved only for the rowers who were chosen. | A race from a form is saved only under the two names that its rowers were chosen by, and an arrow's end moves only to a rower who still has hers. While two different rowers keep those names, a form is refused only if the race that it would alter has changed or gone, or the sheet is full. | That a form takes each name as it was shown, says when one is lost, and keeps what's typed. |
+| A tab never erases what another has saved, unless you change that very thing or replace the sheet. | | All of it, against a model of two tabs whose saves fail at random. |
 | A sheet makes sense. | Every race is between two different rowers on the sheet. Every rower has a box, and a name of at most 24 characters that isn't blank or anyone else's. Capitals don't make a name different, but an extra space inside it or an invisible character does. Removed rowers and their races keep the same rules, except that their names are free. Rowers and races are numbered from 1 to 999,999,999. A sweep boat has 2, 4, 6 or 8 places. The sheet refuses a change only if it would break one of these, names a rower or a race that isn't there, or would overwrite one that has changed. | A file or a saved sheet is checked against these rules whenever it's read. |
 | The right rowers are in a sculling boat. | No more are seated than there are places. A candidate is seated exactly when she'd keep her place after losing every tie, and losing to everyone whom no chain reaches. She's never seated over a candidate who's ahead of her or level with her. | Each rower's rank, and whether her box and her row say In the boat, Out or Undecided. |
 | The right rowers are in a sweep boat. | No more than half the places go to one side, and none to a rower who has no side or isn't up for selection. A candidate is seated exactly when she'd keep her place against her own side and every candidate with none. She's never seated over one of her own side who's ahead of her or level with her. | Ranks and standings, as in a sculling boat, and how short a side is. |

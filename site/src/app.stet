@@ -22,7 +22,7 @@ import ./views/rower_form { RowerForm }
 import ./views/rower_slip { RowerSlip }
 import ./views/toolbar { Toolbar }
 import ./views/unread_notice { UnreadNotice }
-import ./views/unsaved { AskBeforeLeaving }
+import ./views/unsaved { AskBeforeLeaving, UnsavedNotice }
 
 type Shortcut = undo | redo | remove | cancel
 
@@ -55,6 +55,7 @@ view Page() {
   <main class="paper light" on.keydown={press_key(event)}>
     <Masthead/>
     for text in unread.texts { <UnreadNotice text={text}/> }
+    for text in desk.given_up { <UnsavedNotice text={text}/> }
     <div class="spread">
       <section>
         <header><h2>"Who beat whom"</h2><Toolbar/></header>
@@ -74,7 +75,7 @@ view Page() {
       <Notebook/>
     </div>
     <OpenForm/>
-    if desk.has_save_failed { <AskBeforeLeaving/> }
+    if desk.has_unsaved_work { <AskBeforeLeaving/> }
     <dialog.ConfirmDialog/>
     <toasts.ToastList/>
   </main>

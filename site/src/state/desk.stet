@@ -1,4 +1,5 @@
 // The sheet that's open. Every change to it is saved in the browser, and can be undone.
+import json
 import storage
 import widgets/toasts
 import ../rules/sample
@@ -22,9 +23,18 @@ live earlier = storage.slot(
 
 live is_moved = @saved.found is not none or @saved.is_unreadable
 
-pub live current = if @is_moved { @saved.value } else { @earlier.value }
+// From a failed save until one succeeds, the slot ignores other tabs, so the desk follows them. It
+// notes the text that it last found in the browser, and any sheet that it has since taken up.
+live other_tabs = storage.watch("sheet", on.outside_change: follow_other_tabs())
+var known_text: Text? = none
+var taken_up: Sheet? = none
+
+// This tab's unsaved sheets that gave way to another tab's, each as the text of a file.
+pub var given_up: List<Text> = []
+
+pub live current = @taken_up else (if @is_moved { @saved.value } else { @earlier.value })
 pub live is_unreadable = if @is_moved { @saved.is_unreadable } else { @earlier.is_unreadable }
-pub live has_save_failed = @saved.has_failed
+pub live has_unsaved_work = (@saved.has_failed and @taken_up is none) or not @given_up.is_empty()
 pub live can_undo = @history.can_undo()
 pub live can_redo = @history.can_redo()
 
@@ -69,6 +79,8 @@ pub action offer_undo(notice: Text) {
 fn save(version: Version) {
   if version.edition != @last_seen.edition { choice.clear() }
   @last_seen = version
+  @known_text = Storage.get(:unsent, "sheet")
+  @taken_up = none
   @saved.set(version.sheet)
   offer_undo.stop()
 }
@@ -81,11 +93,30 @@ fn take_outside_change() {
   @last_seen.sheet = @current
 }
 
+// What's saved wins over what isn't. A text that's gone or damaged is nobody's save.
+fn follow_other_tabs() {
+  if not @saved.has_failed { return }
+  text = Storage.get(:unsent, "sheet") else return
+  if text == @known_text { return }
+  @known_text = text
+  theirs = json.try_decode<Sheet>(text) else return
+  if @taken_up is none and theirs != @current {
+    ours = json.encode(@current)
+    if not @given_up.has(ours) { @given_up.push(ours) }
+  }
+
+  @taken_up = theirs
+  take_outside_change()
+}
+
+pub fn discard_given_up(text: Str) { @given_up.retain(other => other != text) }
+
 // A tab that has been asleep may not have heard of another's changes.
 pub fn catch_up() {
   @saved.read_again()
   @earlier.read_again()
-  if @is_unreadable { unread.look_again() }
+  follow_other_tabs()
+  if @is_unreadable or @saved.has_failed { unread.look_again() }
 }
 
 fn latest() -> Version {

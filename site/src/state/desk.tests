@@ -1,7 +1,9 @@
 import json
 import random
 import test_tabs { BrowserTab, css, open_tab }
-import ../page_helpers { add_rower, five_second_win, open_with, pick, rowers_and_races, type_times }
+import ../page_helpers {
+  add_rower, five_second_win, open_file, open_with, pick, rowers_and_races, type_times,
+}
 import ../rules/helpers { swap }
 import ../rules/sample
 import ../rules/sheet { Sheet }
@@ -113,4 +115,62 @@ test "after a failed save, no kind of change erases a race that this tab hasn't 
 
   expect json.decode<Sheet>(tab.stored(:unsent, "sheet") else "").races.size == 14
   expect tab.count(css(".arrow")) == 14 and tab.count(css(".unsaved")) == 1
+}
+
+test "a version that was given up outlasts other changes, and leaving asks until it's discarded" {
+  set_time_limit(2m)
+  tab = open_tab("/")
+  add_unsaved(tab, "Ann")
+  tab.store(:unsent, "sheet", with_another_race())
+  expect tab.is_disabled("Undo")
+  if each(false, true) { tab.type("Places in the boat", "2") }
+  is_discarded = each(false, true)
+  tab.click("Discard it…")
+  tab.click(if is_discarded { "Discard" } else { "Cancel" })
+  expect tab.is_visible(css(".unsaved")) == not is_discarded
+  tab.reload()
+  expect tab.browser_messages().has("Leave site?") == not is_discarded
+}
+
+test "the file of a version that was given up can replace the saved sheet" {
+  set_time_limit(2m)
+  tab = open_tab("/")
+  add_unsaved(tab, "Ann")
+  tab.store(:unsent, "sheet", with_another_race())
+  tab.click("Save that version to a file")
+  open_file(tab, tab.downloads()[0].text())
+  tab.click("Replace")
+  expect rowers_and_races(open_tab("/")) == (11, 13)
+  tab.click("Undo")
+  expect tab.stored(:unsent, "sheet") == with_another_race()
+}
+
+test "a change that puts a taken-up sheet back as it was before the failed save is saved too" {
+  set_time_limit(2m)
+  (tab, other) = (open_with(sample.squad()), open_tab("/"))
+  add_unsaved(tab, "Ann")
+  other.type("Places in the boat", "2")
+  tab.type("Places in the boat", "4")
+  expect other.value("Places in the boat") == "4"
+}
+
+test "unsaved changes don't give way to a saved text that's gone or damaged" {
+  set_time_limit(2m)
+  tab = open_with(sample.squad())
+  add_unsaved(tab, "Ann")
+  text: Str? = each(none, some("damaged"))
+  tab.store(:unsent, "sheet", text, is_heard: each(true, false))
+  tab.type("Places in the boat", "2")
+  expect tab.count(css(".unsaved")) == 0 and rowers_and_races(open_tab("/")) == (11, 13)
+  expect tab.stored(:unsent, "sheet.unread") == text
+  expect tab.is_visible(css(".unread")) == (text is not none)
+}
+
+test "the notice of a version that wasn't saved isn't printed" {
+  tab = open_tab("/")
+  add_unsaved(tab, "Ann")
+  tab.store(:unsent, "sheet", with_another_race())
+  expect tab.is_visible(css(".unsaved"))
+  tab.set_printing(true)
+  expect not tab.is_visible(css(".unsaved"))
 }
