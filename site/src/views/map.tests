@@ -191,6 +191,34 @@ fn open_in_window(width: Int, height: Int) -> BrowserTab {
   tab
 }
 
+test "on a phone, an arrow's end lands on a box that shows, but not on one behind the slip" {
+  set_time_limit(2m)
+  tab = open_in_window(390, 800)
+  tab.click(css("#race-2"))
+  expect tab.bounding_box(css("#rower-6")).y > tab.bounding_box(css("#slip")).y
+  carry(tab, "#tip", 430.0, 490.0)
+  tab.pointer_up()
+  expect result_of(tab, 2) == "Race 2: Priya Nair beat Maeve Doyle by 1.3 s"
+  expect tab.is_disabled("Undo")
+  carry(tab, "#tip", 630.0, 240.0)
+  tab.pointer_up()
+  expect result_of(tab, 2) == "Race 2: Priya Nair beat Freya Lind by 1.3 s"
+}
+
+test "an arrow's end that's let go below a zoomed map changes nothing" {
+  set_time_limit(2m)
+  tab = open_in_window(1400, 1000)
+  tab.click(css("#race-5"))
+  tab.click("Zoom in")
+  wait(1s)
+  frame = tab.bounding_box(css(".frame"))
+  expect tab.bounding_box(css("#rower-7")).y > frame.y + frame.height
+  carry(tab, "#tip", 810.0, 570.0)
+  tab.pointer_up()
+  expect result_of(tab, 5) == "Race 5: Priya Nair beat Freya Lind by 2.6 s"
+  expect tab.is_disabled("Undo")
+}
+
 test "on a phone, each box is in the frame while it has the focus" {
   set_time_limit(2m)
   tab = open_in_window(390, 800)
