@@ -22,6 +22,7 @@ To begin your own, choose **Sheet → Start a blank sheet**.
 - **Compare two rowers** by choosing both. The chains between them are listed six at a time, shortest
   first, each with its margin. Choose a chain to trace it on the map.
 - **Choose an arrow** to see or correct its times, set it aside or rerun it. Drag either end to reconnect it.
+  An end, or a ⊕, lights up a box and lands on it only where that box shows. Anywhere else, nothing changes.
 - **Reserves,** after Race next, lists the candidates who are Out, each with how far she is behind the last
   place. Those who are Undecided are named in a line under the crew. Both are printed, and neither is saved.
 - **With a keyboard,** Enter chooses, the arrow keys move a box, Delete removes, Escape cancels and Ctrl+Z

@@ -1,5 +1,6 @@
 // A drag on the map. The sheet doesn't change until the drag ends, so one that's interrupted leaves
 // no trace.
+import browser
 import page
 import widgets/toasts
 import ../drawing/geometry { Point, point_at }
@@ -22,8 +23,8 @@ pub type Grip =
 // `at` is in the window's pixels.
 type Press { grip: Grip, pointer: Int, at: Point }
 
-// These points are on the map.
-type Drag { grip: Grip, start: Point, at: Point }
+// These points are on the map, which may be covered or outside its frame at the second.
+type Drag { grip: Grip, start: Point, at: Point, is_in_sight: Bool }
 
 // A press that moves less than this many pixels is a click.
 const slack = 5.0
@@ -60,13 +61,18 @@ live anchor: RowerId? = match @grip {
 pub live loose_arrow = loose_ends()
 
 // The rower whom it would join if it were let go now.
-pub live target = if @loose_arrow is some((_, end)) { rower_under(end) } else { none }
+pub live target = if @loose_arrow is some((_, end)) and @drag?.is_in_sight == true {
+  rower_under(end)
+} else {
+  none
+}
 
 fn loose_ends() -> (Point, Point)? { (point_at(try @spots.get(try @anchor)), (try @drag).at) }
 
+// Later boxes are drawn over earlier ones, and the anchor's hides them as any other does.
 fn rower_under(point: Point) -> RowerId? {
-  others = desk.current.rowers.keys().filter(id => id != @anchor)
-  others.last_where(id => box_at(@spots[id]).padded(slack).has(point))
+  topmost = desk.current.rowers.keys().last_where(id => box_at(@spots[id]).has(point))
+  if topmost == @anchor { none } else { topmost }
 }
 
 pub fn press(held: Grip, event: PointerEvent) {
@@ -84,7 +90,8 @@ pub fn move(event: PointerEvent) {
   is_dragging = @drag is not none or on_screen(event).distance(down.at) > slack
   if down.pointer != event.id or not @is_holding or not is_dragging { return }
   start = @drag?.start else on_map(down.at)
-  @drag = Drag { grip: down.grip, start, at: on_map(on_screen(event)) }
+  pixel = on_screen(event)
+  @drag = Drag { grip: down.grip, start, at: on_map(pixel), is_in_sight: shows_map(pixel) }
   @has_dragged = true
 }
 
@@ -92,6 +99,9 @@ pub fn release(event: PointerEvent) {
   down = @pressed else return
   if down.pointer != event.id { return }
   if down.grip == :paper and on_screen(event).distance(down.at) <= slack { choice.clear() }
+
+  // The page may have scrolled, or a notice come up, since the pointer last moved.
+  if @loose_arrow is not none { move(event) }
   (held, landed, dropped_on) = copy (@grip, @spots, @target)
   cancel()
   match (held, dropped_on) {
@@ -123,6 +133,10 @@ fn reconnect(number: RaceNumber, from: RowerId, to: Chosen) {
 }
 
 fn on_screen(event: PointerEvent) -> Point { Point { x: event.client_x, y: event.client_y } }
+
+fn shows_map(pixel: Point) -> Bool {
+  document.element_from_point(pixel.x, pixel.y)?.closest("#map") is not none
+}
 
 // The map is measured each time, since it may have been zoomed or scrolled.
 fn on_map(pixel: Point) -> Point {

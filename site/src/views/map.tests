@@ -1,9 +1,10 @@
 import json
 import test_tabs { BoundingBox, BrowserTab, css, open_blank_tab, open_tab, wait }
+import ../drawing/extent
 import ../page_helpers { choose, is_in_frame, open_with, pick, result_of, slip_lines, type_times }
 import ../rules/helpers { sheet_of }
 import ../rules/sample
-import ../rules/sheet { Spot }
+import ../rules/sheet { Sheet, Spot }
 
 with test_tabs
 
@@ -219,11 +220,14 @@ test "an arrow's end that's let go below a zoomed map changes nothing" {
   expect tab.is_disabled("Undo")
 }
 
-// The name that's in sight at a point of the map, going by where the browser has drawn things.
-fn name_seen_at(tab: BrowserTab, x: F64, y: F64) -> Text? {
+fn pixel_at(tab: BrowserTab, sheet: Sheet, x: F64, y: F64) -> BoundingBox {
   map = tab.bounding_box(css("#map"))
-  scale = map.width / 1000.0
-  pixel = BoundingBox { x: map.x + x * scale, y: map.y + y * scale, width: 0.1, height: 0.1 }
+  scale = map.width / F64(extent.of(sheet).width)
+  BoundingBox { x: map.x + x * scale, y: map.y + y * scale, width: 0.1, height: 0.1 }
+}
+
+// The name that's in sight there, going by where the browser has drawn things.
+fn name_seen_at(tab: BrowserTab, pixel: BoundingBox) -> Text? {
   is_covered = tab.bounding_boxes(css("#slip, .frame button")).any(it => it.overlaps(pixel))
   if is_covered or not tab.bounding_box(css(".frame")).overlaps(pixel) { return none }
   topmost = try tab.bounding_boxes(css(".box .outline")).find_last_where(it => it.overlaps(pixel))
@@ -233,32 +237,49 @@ fn name_seen_at(tab: BrowserTab, x: F64, y: F64) -> Text? {
 test "wherever an arrow's end or a ⊕ is carried, the box that lights up is the one in sight" {
   set_time_limit(3m)
 
-  // Imogen is partly under Priya, who holds the arrow's other end, and Zofia is under the buttons.
+  // Imogen is partly under Priya, who holds the arrow's other end, and Zofia is under the
+  // buttons once the map is zoomed.
   var sheet = sample.squad()
-  sheet.move_box(1, Spot { x: 530, y: 80 })
-  sheet.move_box(10, Spot { x: 900, y: 637 })
+  sheet.move_box(1, Spot { x: 530, y: 50 })
+  sheet.move_box(10, Spot { x: 697, y: 467 })
   (width, is_zoomed, handle) = each(
     (390, false, "#tip"),
-    (390, false, "#handle-2"),
+    (900, false, "#handle-2"),
     (1400, true, "#tip"),
     (1400, false, "#tip"),
   )
   tab = open_in_window(width, 1000)
+  window = BoundingBox { x: 0.0, y: 0.0, width: F64(width), height: 1000.0 }
   tab.store(:unsent, "sheet", json.encode(sheet))
   tab.press_in(css("#race-5"), "enter")
   if is_zoomed { tab.click("Zoom in") }
   wait(1s)
   carry(tab, handle, 500.0, 300.0)
   for _, spot in sheet.spots {
-    // Inside the box, and just above it.
-    for up in [15.0, 27.0] {
-      (x, y) = (F64(spot.x) + 20.0, F64(spot.y) - up)
+    // Inside the box, and just below it.
+    for down in [15.0, 27.0] {
+      (x, y) = (F64(spot.x) + 20.0, F64(spot.y) + down)
+      pixel = pixel_at(tab, sheet, x, y)
+      if not pixel.overlaps(window) { continue }
       tab.point_at(css("#map"), x, y)
-      seen = name_seen_at(tab, x, y)
+      seen = name_seen_at(tab, pixel)
       expect tab.texts(css(".target .name")).first()
         == if seen == "Priya Nair" { none } else { seen }
     }
   }
+}
+
+test "an arrow's end doesn't land on a box that has been covered since it lit up" {
+  set_time_limit(2m)
+  tab = open_in_window(390, 1000)
+  tab.click(css("#race-2"))
+  carry(tab, "#tip", 630.0, 255.0)
+  expect tab.texts(css(".target .name")) == ["Freya Lind"]
+
+  // This brings the slip up over her.
+  tab.resize(390, 700)
+  tab.pointer_up()
+  expect tab.is_disabled("Undo")
 }
 
 test "on a phone, each box is in the frame while it has the focus" {
