@@ -1,6 +1,7 @@
 import json
 import test_tabs { BrowserTab, css, open_tab }
-import ../page_helpers { choose, crew, set_side }
+import ../page_helpers { choose, crew, open_file, open_with_text, result_of, set_side }
+import ../rules/helpers { sheet_named }
 import ../rules/sample
 
 with test_tabs
@@ -30,6 +31,49 @@ test "a name that's blank or taken is refused, and nothing changes" {
     and tab.value("Name") == "hana sato"
   tab.click("Cancel")
   expect tab.count(css(".box")) == 10 and tab.is_disabled("Undo")
+}
+
+test "a name that only differs by its spaces or by something invisible is taken" {
+  set_time_limit(2m)
+  tab = open_tab("/")
+  if each(true, false) {
+    tab.click("Add rower")
+  } else {
+    choose(tab, "Priya Nair")
+    tab.click("Edit rower")
+  }
+
+  for name in ["Imogen  Hale", "Imogen\u{a0}Hale", "Imogen H\u{200b}ale"] {
+    tab.type("Name", name)
+    tab.click("Save")
+    expect tab.is_visible("There's already a rower with that name.")
+  }
+
+  tab.type("Name", "\u{200b}")
+  tab.click("Save")
+  expect tab.is_visible("Give the rower a name.")
+  tab.type("Name", "ImogenHale")
+  tab.click("Save")
+  expect tab.texts(css(".box .name")).has("ImogenHale")
+}
+
+test "a sheet that already shows one name twice opens whole, and either rower can be edited" {
+  set_time_limit(2m)
+  twins =
+    json.encode(sheet_named(["Imogen Hale", "Twin"], [(1, 2, 100)])).replace("Twin", "Imogen  Hale")
+  is_file = each(true, false)
+  tab = if is_file { open_tab("/") } else { open_with_text(:unsent, twins) }
+  if is_file { open_file(tab, twins) }
+  expect tab.count(css(".box")) == 2 and tab.count(css(".arrow")) == 1
+  tab.click(css("#rower-2"))
+  tab.click("Edit rower")
+  tab.click("Up for selection")
+  tab.click("Save")
+  expect crew(tab)[..2] == ["Imogen Hale", "Open place"]
+  tab.click("Edit rower")
+  tab.type("Name", "Imogen Hall")
+  tab.click("Save")
+  expect result_of(tab, 1) == "Race 1: Imogen Hale beat Imogen Hall by 1.0 s"
 }
 
 test "renaming a spare doesn't put her up for selection, and changes nothing else" {
