@@ -1,6 +1,7 @@
 // Everything that the coach has written down. All that the page shows is worked out from this.
 import json { Json }
 import unicode
+import ./names
 import ./race { Race, RaceNumber, RowerId }
 
 pub const longest_name = 24
@@ -92,9 +93,28 @@ pub type Sheet {
   claim every id, _ in @spots { @rowers.has(id) }
   claim every number, _ in @races { 1 <= number < @next_race }
   claim 1 <= @next_rower <= number_limit and 1 <= @next_race <= number_limit
-  // Every rower has a name, and it's nobody else's.
+  // Every rower has a name, and it's nobody else's. Older sheets have names that only look blank or
+  // alike, so these two let those by.
   claim every _, rower in @rowers { fits_a_box(rower.name) }
   claim are_all_different(@rowers.values().map(rower => unicode.name_key(rower.name)))
+  // But no change makes two rowers look alike, or gives anyone a name that looks blank.
+  claim every method {
+    every one, rower in @rowers {
+      every two, other in @rowers {
+        one == two
+          or not look_alike(rower.name, other.name)
+          or ((old @rowers).get(one)?.name == rower.name
+            and (old @rowers).get(two)?.name == other.name)
+      }
+    }
+  }
+  claim every method {
+    every id, rower in @rowers {
+      not names.is_blank(rower.name)
+        or (old @rowers).get(id)?.name == rower.name
+        or (old @removed).get(id)?.rower.name == rower.name
+    }
+  }
   // Nothing but her name being taken can keep a removed rower or her races from coming back.
   claim every id, entry in @removed {
     not @rowers.has(id) and 1 <= id < @next_rower and fits_a_box(entry.rower.name)
@@ -135,6 +155,8 @@ spec fn are_all_different(keys: [Text]) -> Bool {
 spec fn is_same_name(one: Str, other: Str) -> Bool {
   unicode.name_key(one) == unicode.name_key(other)
 }
+
+spec fn look_alike(one: Str, other: Str) -> Bool { names.key(one) == names.key(other) }
 
 spec fn have_own_names(rowers: Map<RowerId, Rower>) -> Bool {
   every one, rower in rowers {

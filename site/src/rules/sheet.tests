@@ -16,6 +16,67 @@ test "a name has to be there, fit its box and be nobody else's" {
   expect sheet.name(1) == "ROWER 1"
 }
 
+type Letter = a | e_acute | cyrillic_a
+type Pick = Int where 0 <= it < 8
+data Keystroke { letter: Letter, is_new_word: Bool, form: Pick, gap: Pick, unseen: Pick }
+
+const gaps = [" ", "  ", "\u{a0}", "\t", "\u{2009}", "\u{3000}", "\u{2800}", " \u{200b} "]
+const unseen = ["", "\u{200b}", "\u{ad}", "\u{200e}", "\u{2060}", "\u{feff}", "\u{fe0f}", "\u{1}"]
+
+// What a reader would see, and one of the many ways of typing that.
+fn seen_and_typed(keystrokes: [Keystroke]) -> (Text, Text) {
+  var seen = "", typed = ""
+  for at, key in keystrokes[..min(keystrokes.size, 3)] {
+    if key.is_new_word { typed.add(gaps[key.gap]) }
+    if key.is_new_word and at > 0 { seen.add(" ") }
+    forms = match key.letter {
+      :a => ["a", "A", "a"]
+      :e_acute => ["é", "É", "e{unseen[key.gap]}\u{301}"]
+      :cyrillic_a => ["\u{430}", "\u{410}", "\u{430}"]
+    }
+
+    seen.add("{key.letter.name}.")
+    typed.add("{forms[key.form % 3]}{unseen[key.unseen]}")
+  }
+
+  (seen, typed)
+}
+
+test "however it's typed, a name is refused just when a reader would take it for another's" (
+  first: List<Keystroke>,
+  second: List<Keystroke>,
+) {
+  if first.is_empty() or second.is_empty() { return }
+  retyped =
+    first.map(key => Keystroke { ..second[0], letter: key.letter, is_new_word: key.is_new_word })
+  (taken, wanted) =
+    (seen_and_typed(first), seen_and_typed(if each(true, false) { retyped } else { second }))
+  (rower, spot) = (Rower { name: wanted.1 }, Spot { x: 0, y: 0 })
+  var sheet = sheet_of(2, [])
+  away = sheet.add_rower(rower, spot)
+  sheet.remove_rower(away)
+  sheet.amend_rower(1, Rower { name: "Rower 1" }, Rower { name: taken.1 })
+  var refusal: Refusal? = none
+  {
+    match each("add", "rename", "bring back") {
+      "add" => _ = sheet.add_rower(rower, spot)
+      "rename" => sheet.amend_rower(2, Rower { name: "Rower 2" }, rower)
+      else => sheet.bring_back(away, Removed { rower, spot })
+    }
+  } catch found {
+    refusal = found
+  }
+
+  expect refusal == if taken.0 == wanted.0 { Refusal.name_taken } else { none }
+}
+
+test "a name of nothing but spaces and invisible characters is blank" {
+  rower = Rower { name: "{unseen[each(0..8)]}{gaps[each(0..8)].repeat(each(0, 1))}" }
+  var sheet = sheet_of(1, [])
+  expect sheet.add_rower(rower, Spot { x: 0, y: 0 }) fails Refusal.blank_name
+  expect sheet.amend_rower(1, Rower { name: "Rower 1" }, rower) fails Refusal.blank_name
+}
+
 test "a race needs two different rowers who are on the sheet" {
   var sheet = sheet_of(2, [(1, 2, 100)])
   expect sheet.add_race(swap(1, 1, 100)) fails Refusal.same_rower
