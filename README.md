@@ -63,6 +63,12 @@ Edit race too. An arrow's end is refused in the same way, if the box that was li
 A choice never passes to another rower or race. It ends when the sheet is replaced, even by Undo or Redo,
 and when another tab changes its names or its times, which can't be told from putting another in its place.
 
+When a rower is added, renamed or brought back, her name is compared as it shows. Case makes no difference, a
+run of spaces of any kind counts as one, and invisible characters count as nothing. Look-alike letters of
+different alphabets stay different. A name with nothing visible is blank. An older sheet with names that look
+alike or blank still opens, and those rowers can be edited as they are. One whose name looks blank can even be
+brought back, since that's the only way to rename her and keep her races.
+
 A file from before there were sides opens as Sculling. One that breaks a rule of the sheet, as with two
 rowers of one name or a sweep boat of 3 places, isn't opened. If the sheet in the
 browser breaks one, the page says so and shows the sample. It offers the old text as a file, exactly as it
@@ -130,7 +136,8 @@ Each rule but the one about tabs is partly proved, and the rest is only tested. 
 | A change keeps what wasn't touched. | Adding or editing a rower, and adding, editing, reconnecting or removing a race, alter nothing else. A rerun sets aside only the race that it replaces. A form won't overwrite a rower or a race that has changed since it opened, though the race may have been set aside. A change that's refused changes nothing. Edit race keeps every part that isn't retyped, except for spaces at the ends of a note. | That a form which is filled in properly is read as a race. |
 | Times are saved only for the rowers who were chosen. | A race from a form is saved only under the two names that its rowers were chosen by, and an arrow's end moves only to a rower who still has hers. While two different rowers keep those names, a form is refused only if the race that it would alter has changed or gone, or the sheet is full. | That a form takes each name as it was shown, says when one is lost, and keeps what's typed. |
 | A tab never erases what another has saved, unless you change that very thing or replace the sheet. | | All of it, against a model of two tabs whose saves fail at random. |
-| A sheet makes sense. | Every race is between two different rowers on the sheet. Every rower has a box, and a name of at most 24 characters that isn't blank or anyone else's. Capitals don't make a name different, but an extra space inside it or an invisible character does. Removed rowers and their races keep the same rules, except that their names are free. Rowers and races are numbered from 1 to 999,999,999. A sweep boat has 2, 4, 6 or 8 places. The sheet refuses a change only if it would break one of these, names a rower or a race that isn't there, or would overwrite one that has changed. | A file or a saved sheet is checked against these rules whenever it's read. |
+| A sheet makes sense. | Every race is between two different rowers on the sheet. Every rower has a box, and a name of at most 24 characters that isn't blank or anyone else's, whatever its capitals. Removed rowers and their races keep the same rules, except that their names are free. Rowers and races are numbered from 1 to 999,999,999. A sweep boat has 2, 4, 6 or 8 places. The sheet refuses a change only if it would break one of these or the next rule, names a rower or a race that isn't there, or would overwrite one that has changed. | A file or a saved sheet is checked against these rules whenever it's read. |
+| No two rowers come to show one name. | No change makes two rowers' names look alike, or gives a rower a new name that looks blank. | Which names look alike or blank. That's compared with what a reader would see, for names typed in many ways. |
 | The right rowers are in a sculling boat. | No more are seated than there are places. A candidate is seated exactly when she'd keep her place after losing every tie, and losing to everyone whom no chain reaches. She's never seated over a candidate who's ahead of her or level with her. | Each rower's rank, and whether her box and her row say In the boat, Out or Undecided. |
 | The right rowers are in a sweep boat. | No more than half the places go to one side, and none to a rower who has no side or isn't up for selection. A candidate is seated exactly when she'd keep her place against her own side and every candidate with none. She's never seated over one of her own side who's ahead of her or level with her. | Ranks and standings, as in a sculling boat, and how short a side is. |
 | Every candidate is named once. | Each is in exactly one of the crew, the undecided and the reserves, and nobody else is in any. | That everyone who's out is among the reserves and not the undecided, and that the undecided go alphabetically. |

@@ -8,10 +8,15 @@ pub fn key(name: Str) -> Text {
   unicode.name_key(visible_words(unicode.name_key(name)))
 }
 
-pub fn is_blank(name: Str) -> Bool { visible_words(name).is_empty() }
+// The first test adds nothing to the second, but shows the prover that such a name can be read
+// back.
+pub fn is_blank(name: Str) -> Bool {
+  unicode.trim(name).is_empty() or visible_words(name).is_empty()
+}
 
 fn visible_words(name: Str) -> Text {
-  words = unicode.split_where(name, is_gap).map(word => unicode.split_where(word, is_invisible).join(""))
+  words =
+    unicode.split_where(name, is_gap).map(word => unicode.split_where(word, is_invisible).join(""))
   words.filter(word => not word.is_empty()).join(" ")
 }
 

@@ -145,6 +145,8 @@ pub Sheet is Json
 
 spec fn fits_a_box(name: Str) -> Bool { unicode.trim(name).size > 0 and name.char_count() <= 24 }
 
+spec fn is_fit_name(name: Str) -> Bool { not names.is_blank(name) and name.char_count() <= 24 }
+
 // A reader runs this, so it takes keys that have been made once each.
 spec fn are_all_different(keys: [Text]) -> Bool {
   every later in 0..keys.size {
@@ -262,8 +264,8 @@ pub fn Sheet.set_places(edit self, places: Places) {
 }
 
 pub fn Sheet.add_rower(edit self, rower: Rower, spot: Spot) -> RowerId {
-  spec is_free = every _, other in old @rowers { not is_same_name(other.name, rower.name) }
-  claim succeeds == (fits_a_box(rower.name) and is_free and old @next_rower < number_limit)
+  spec is_free = every _, other in old @rowers { not look_alike(other.name, rower.name) }
+  claim succeeds == (is_fit_name(rower.name) and is_free and old @next_rower < number_limit)
   claim if fails { identical(self, old self) } else { @rowers.get(result) == rower }
   claim identical(self, Sheet {
     ..old self,
@@ -280,7 +282,7 @@ pub fn Sheet.add_rower(edit self, rower: Rower, spot: Spot) -> RowerId {
   }
 
   id = @next_rower
-  @check_name(id, rower.name)
+  @check_new_name(id, rower.name)
   if id == number_limit { fail Refusal.out_of_numbers }
   @next_rower += 1
   @spots[id] = spot
@@ -291,10 +293,12 @@ pub fn Sheet.add_rower(edit self, rower: Rower, spot: Spot) -> RowerId {
 // `seen` is the rower as she was when the edit began. Another tab may have changed her since.
 pub fn Sheet.amend_rower(edit self, id: RowerId, seen: Rower, rower: Rower) {
   spec is_free = every other_id, other in old @rowers {
-    other_id == id or not is_same_name(other.name, rower.name)
+    other_id == id or not look_alike(other.name, rower.name)
   }
 
-  claim succeeds == ((old @rowers).get(id) == seen and fits_a_box(rower.name) and is_free)
+  claim succeeds
+    == ((old @rowers).get(id) == seen
+      and (rower.name == seen.name or (is_fit_name(rower.name) and is_free)))
   claim if fails { identical(self, old self) } else { @rowers.get(id) == rower }
   claim identical(self, Sheet { ..old self, rowers: @rowers })
   claim agree_except(@rowers, old @rowers, id)
@@ -308,15 +312,19 @@ pub fn Sheet.amend_rower(edit self, id: RowerId, seen: Rower, rower: Rower) {
 
   current = @rowers.get(id) else fail Refusal.unknown_rower
   if current != seen { fail Refusal.rower_changed }
-  @check_name(id, rower.name)
+  if rower.name != current.name { @check_new_name(id, rower.name) }
   @rowers[id] = rower
 }
 
-fn Sheet.check_name(self, id: RowerId, name: Str) {
-  if unicode.trim(name).is_empty() { fail Refusal.blank_name }
+fn Sheet.check_new_name(self, id: RowerId, name: Str) {
+  if names.is_blank(name) { fail Refusal.blank_name }
   if name.char_count() > longest_name { fail Refusal.long_name }
-  key = unicode.name_key(name)
-  if @rowers.any((other, rower) => other != id and unicode.name_key(rower.name) == key) {
+  @check_name_is_free(id, name)
+}
+
+fn Sheet.check_name_is_free(self, id: RowerId, name: Str) {
+  key = names.key(name)
+  if @rowers.any((other, rower) => other != id and names.key(rower.name) == key) {
     fail Refusal.name_taken
   }
 }
@@ -376,7 +384,7 @@ pub fn Sheet.remove_rower(edit self, id: RowerId) {
 
 // `seen` is her entry as the coach saw it listed. Another tab may have changed the list since.
 pub fn Sheet.bring_back(edit self, id: RowerId, seen: Removed) {
-  spec is_free = every _, other in old @rowers { not is_same_name(other.name, seen.rower.name) }
+  spec is_free = every _, other in old @rowers { not look_alike(other.name, seen.rower.name) }
   claim succeeds == ((old @removed).get(id) == seen and is_free)
   claim if fails { identical(self, old self) } else { have_same_particulars(self, old self) }
   claim if succeeds {
@@ -400,7 +408,10 @@ pub fn Sheet.bring_back(edit self, id: RowerId, seen: Removed) {
   claim every number, _ in @waiting { (old @waiting).has(number) }
 
   if @removed.get(id) != seen { fail Refusal.not_removed }
-  @check_name(id, seen.rower.name)
+
+  // An older sheet's name that looks blank is let by, since she can't be renamed until she's back.
+  @check_name_is_free(id, seen.rower.name)
+  prove every _, other in @rowers { not is_same_name(other.name, seen.rower.name) }
   @removed.retain((other, _) => other != id)
   @rowers = merged(@rowers, Map.of_pairs([(id, seen.rower)]))
   @spots = merged(@spots, Map.of_pairs([(id, seen.spot)]))

@@ -198,6 +198,17 @@ test "a rower isn't brought back while someone else has her name" {
   expect sheet.name(2) == "Rower 2" and sheet.races_of(2) == [1]
 }
 
+test "an older sheet's rower whose name looks blank can be edited, brought back and given one" {
+  var sheet =
+    json.decode<Sheet>(json.encode(sheet_of(2, [(1, 2, 100)])).replace("Rower 2", "\u{200b}"))
+  spare = Rower { name: "\u{200b}", is_candidate: false }
+  sheet.amend_rower(2, Rower { name: "\u{200b}" }, spare)
+  sheet.remove_rower(2)
+  sheet.bring_back(2, copy sheet.removed[2])
+  sheet.amend_rower(2, spare, Rower { name: "Bo" })
+  expect sheet.name(2) == "Bo" and sheet.races_of(2) == [1]
+}
+
 test "a rower is brought back or forgotten only if she's listed as she was seen" {
   var sheet = sheet_of(3, [])
   sheet.remove_rower(2)
