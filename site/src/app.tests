@@ -279,6 +279,43 @@ test "a printout from a phone has the whole map" {
   expect shows_whole_map(tab)
 }
 
+// Upright A4, less the browser's usual margins. It shrinks whatever is any wider.
+fn print_on_a4(sheet: Sheet) -> BrowserTab {
+  tab = open_with(sheet)
+  tab.resize(718, 1046)
+  tab.set_printing(true)
+  tab
+}
+
+const long_notes: List<Text> = [
+  "https://video.example.com/alder_lock_rowing_club/senior_women/seat_races/2026/november/02/imogen_hale_and_priya_nair/second_piece_from_the_launch.mp4 wash in lane 2",
+  "Strong cross headwind in the second piece, and boat B steered wide of the buoy line for the last 200 metres, so do not count this one unless the rerun agrees with it.",
+]
+
+test "a long link and a long note are printed whole, and the rest is as large as without them" {
+  set_time_limit(2m)
+  var sheet = sample.squad()
+  for at, note in long_notes {
+    sheet.amend_race(at + 1, Race { ..sheet.races[at + 1], note })
+  }
+
+  tab = print_on_a4(sample.squad())
+  rest = css("#boat li, #merit td")
+  plain = tab.bounding_boxes(rest)
+  tab.store(:unsent, "sheet", json.encode(sheet))
+  expect tab.texts(css(".remarks"))[..2] == long_notes
+  expect tab.bounding_boxes(css(".remarks")).all(it => it.x + it.width <= 718.0)
+  expect tables_fit(tab) and tab.bounding_boxes(rest) == plain
+}
+
+test "a long title is printed whole" {
+  var sheet = sample.squad()
+  sheet.title = "Alder Lock Rowing Club, senior women's quad, second boat"
+  tab = print_on_a4(sheet)
+  expect not tab.overflows_horizontally(css(".crew, .crew *"))
+  expect tab.has_text(css(".crew"), sheet.title)
+}
+
 type Browsing = zooming | searching | paging
 
 test "a printout has the whole sheet, however it was being looked at" {
