@@ -2,7 +2,7 @@ import json
 import test_tabs { BrowserTab, TabStorageArea, css, open_blank_tab, open_tab, wait }
 import time { Date }
 import ./page_helpers { choose, crew, is_in_frame, open_with, open_with_text, slip_lines }
-import ./rules/helpers { sheet_named, sheet_of }
+import ./rules/helpers { put_on, sheet_named, sheet_of }
 import ./rules/race { Piece, Race }
 import ./rules/sample
 import ./rules/sheet { Rower, Sheet }
@@ -313,6 +313,45 @@ test "a long title is printed whole" {
   sheet.title = "Alder Lock Rowing Club, senior women's quad, second boat"
   tab = print_on_a4(sheet)
   expect not tab.overflows_horizontally(css(".crew, .crew *"))
+  expect tab.has_text(css(".crew"), sheet.title)
+}
+
+test "nothing runs off the paper or out of its place, with every text as long as it can be" {
+  set_time_limit(3m)
+  letter = each("W", "漕")
+  names = List.filled_by(7, at => "{letter.repeat(23)}{at}")
+
+  // There's a stamped loop, a reserve, a second group, and a rower who hasn't raced.
+  var sheet = sheet_named(names.map(name => name[..]), [
+    (1, 2, 900), (2, 3, 900), (1, 3, 100), (3, 4, 500), (5, 6, 100),
+  ])
+
+  sheet.title = letter.repeat(60)
+  sheet.set_places(2)
+  sheet.amend_race(5, Race {
+    ..sheet.races[5],
+    before: Piece { boat_a: 60_001, boat_b: 599_999 },
+    after: Piece { boat_a: 599_999, boat_b: 60_001 },
+    day: Date.of(2026, 11, 30),
+    note: letter.repeat(200),
+  })
+
+  if each(false, true) {
+    sheet.set_boat(:sweep)
+    for id in 1..=6 {
+      put_on(edit sheet, id, if id <= 4 { :stroke } else { :bow })
+    }
+  }
+
+  tab = print_on_a4(sheet)
+  places = ["html", ".crew", ".crew *", "section", "p", "li", "li > *", ".ruled", ".ruled td"]
+
+  // A printer may have wider margins.
+  for width in [718, 680] {
+    tab.resize(width, 1046)
+    expect places.filter(place => tab.overflows_horizontally(css(place))) == []
+  }
+
   expect tab.has_text(css(".crew"), sheet.title)
 }
 
