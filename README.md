@@ -38,7 +38,8 @@ To begin your own, choose **Sheet → Start a blank sheet**.
 The map grows with the number of rowers and races, and is always large enough for every box. It's printed on
 one page, with a key to the boxes' colors. On a phone it opens zoomed in, and **Show all** shows the rest.
 The order of merit and the notebook fit any window from 768 pixels wide, with no scrolling sideways. Names
-and remarks wrap, and the lanes narrow or go.
+and remarks wrap, and the lanes narrow or go. On upright A4, the title, names and notes all print whole,
+wrapping as needed, and nothing shrinks to make room for them.
 
 **Arranging keeps a sheet readable up to 24 rowers and 48 races,** with no more than about three races for each
 rower. In 4,000 random sheets of up to that size, no box, margin, stamp or Race next label covered another.

@@ -118,8 +118,8 @@ section h3 { margin: 0; font: italic 700 1rem/1.5 var(--font-heading); }
 dialog { color: var(--ink); background: var(--paper); }
 dialog h2 { font: 700 1.5rem var(--font-heading); }
 
-/* From a tablet up, names and remarks wrap, so that no table has to scroll sideways. */
-@media screen and (min-width: 48rem) {
+/* From a tablet up and on paper, names and remarks wrap, so that no table is too wide. */
+@media print, (min-width: 48rem) {
   .ruled td:is(.typed, .rowers) { min-width: 7rem; white-space: normal; overflow-wrap: anywhere; }
   #notebook td.notes { width: 28%; min-width: 6rem; }
   #notebook .remarks { overflow-wrap: anywhere; }
@@ -152,6 +152,10 @@ dialog h2 { font: 700 1.5rem var(--font-heading); }
   #merit :is(th, td):nth-child(4) { display: none; }
 }
 
+@media screen {
+  .paper .paper-only { display: none; }
+}
+
 @media print {
   html { font-size: 75%; print-color-adjust: exact; }
   html, body { background: none; }
@@ -160,6 +164,12 @@ dialog h2 { font: 700 1.5rem var(--font-heading); }
   .paper aside { grid-template: auto 1fr / repeat(3, 1fr); align-items: start; break-inside: avoid; }
   #reserves { grid-row: span 2; }
   #reruns { grid-column: span 2; }
+
+  /* The browser would shrink every page to fit whatever ran off one, and cut off the rest. */
+  .paper :is(p, li, .crew) { overflow-wrap: anywhere; }
+  .paper .ruled { margin-inline: 0; padding-inline: 0; }
+  #notebook td.notes { width: 22%; }
+  #notebook td:is(:nth-child(4), :nth-child(5)) { white-space: normal; }
   .frame .zoomable-picture { scale: none !important; translate: none !important; transition: none; }
-  .buttons, .unread, .unsaved, #slip, .frame button, #notebook header > :not(h2) { display: none; }
+  .paper .screen-only, .buttons, .unread, .unsaved, #slip, .frame button, #notebook header > :not(h2) { display: none; }
 }

@@ -38,7 +38,7 @@ label {
 
 .crew { flex: 1 1 10rem; max-width: 21rem; }
 
-input, select {
+input, select, .paper-only {
   padding-left: 0;
   border: 0;
   box-shadow: none;
@@ -46,6 +46,8 @@ input, select {
   background-color: transparent;
   font: 700 1rem var(--typewriter);
 }
+
+.paper-only { padding-block: 0.55rem; letter-spacing: normal; text-transform: none; }
 
 @media (max-width: 72rem) {
   hgroup { width: 100%; justify-content: start; }

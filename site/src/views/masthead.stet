@@ -23,6 +23,7 @@ pub view Masthead() {
     <label class="crew">
       "Club and crew"
       <input
+        class="screen-only"
         maxlength="60"
         value={@new_title else desk.current.title}
         on.input={@new_title = if value == desk.current.title { none } else { value }}
@@ -31,6 +32,8 @@ pub view Masthead() {
           @new_title = none
         }
       />
+      // A field can't wrap.
+      <strong class="paper-only">{@new_title else desk.current.title}</strong>
     </label>
     <label class="rig">
       "Boat"
