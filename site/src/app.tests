@@ -39,6 +39,19 @@ test "the boat and the next swap follow the number of places" {
   expect tab.has_text(css("#next-swap"), "There's nothing to settle")
 }
 
+test "the crew and the unranked go by name, whatever their case and accents" {
+  text = json.encode(sample.squad())
+    .replace("Imogen Hale", "Zoe")
+    .replace("Priya Nair", "Émilie")
+    .replace("Maeve Doyle", "de Vries")
+  expect crew(open_with_text(:unsent, text)) == ["de Vries", "Émilie", "Tess Okafor", "Zoe"]
+
+  tab = open_with(sheet_named(["Zoe", "Émilie", "de Vries"], []))
+  expect tab.texts(css(".unranked")) == ["Linked to nobody, so not ranked: de Vries, Émilie, Zoe"]
+  tab.type("Boat", "Sweep")
+  expect tab.texts(css("#unsided")) == ["No side, so not ranked: de Vries, Émilie, Zoe"]
+}
+
 test "no part of the page gives a dead heat a winner" {
   var level = sheet_of(3, [(2, 3, 0), (2, 1, 300)])
   level.set_places(1)
