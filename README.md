@@ -84,7 +84,8 @@ was, until you discard it.
   chain reaches. So a rower who hasn't raced holds a place open, unless she isn't up for selection.
 - **The reserves** go fastest first, numbered from 1. Those who are level share a number and go by name, and
   the next number skips, as in 1, 1, 3. In a boat of four, each is measured from the fourth fastest candidate,
-  even while that place is open. Here and among the undecided, the order of names ignores case and accents.
+  even while that place is open. Here, and in the crew, the undecided and the unranked, the order of names
+  ignores case and accents.
 - **A reserve is compared only with those whom a chain links her to.** So if the candidates are in several
   groups, she's measured from the fourth fastest of her own, and linking them may put her further behind. If
   several groups have reserves, each is listed apart and numbered with its letter, as in A1, A2 and B1.

@@ -2,6 +2,7 @@
 import ../rules/pools { Pool }
 import ../rules/race { RowerId }
 import ../rules/sheet { Side }
+import ../rules/wording
 import ../state/desk
 import ../state/results
 
@@ -23,7 +24,7 @@ pub view Boat() {
 
 view CrewList(pool: Pool) {
   // The order is by name, since two rowers can both be sure of a place without being linked.
-  names = seated_in(pool).map(rower => Text(desk.current.name(rower))).sorted()
+  names = wording.names_in_order(desk.current, seated_in(pool))
 
   <div>
     if pool.side is some(side) { <h3>{side.label}</h3> }

@@ -6,6 +6,7 @@ import ../rules/pools { Pool }
 import ../rules/race { RowerId }
 import ../rules/standing { group_letter }
 import ../rules/stopwatch { seconds }
+import ../rules/wording
 import ../state/desk
 import ../state/results
 
@@ -66,7 +67,7 @@ view PoolTables(pool: Pool) {
 }
 
 fn names_of(rowers: [RowerId]) -> Text {
-  rowers.map(id => Text(desk.current.name(id))).sorted().join(", ")
+  wording.names_in_order(desk.current, rowers).join(", ")
 }
 
 view GroupTable(label: Str, rows: List<Row>) {
