@@ -134,6 +134,14 @@ test "a saved sheet that can't be read isn't passed off as the sample" {
   expect tab.has_text(css("[role=alert]"), "couldn't be read")
 }
 
+test "if the saved text is damaged under an open sheet, the notice doesn't call that the sample" {
+  tab = open_with_text(:unsent, json.encode(sample.squad()).replace("Imogen Hale", "Zoe"))
+  tab.store(:unsent, "sheet", "damaged")
+  expect crew(tab).has("Zoe") and not tab.has_text(css(".unread"), "sample squad")
+  tab.click("Save the old text to a file")
+  expect tab.downloads()[0].text() == "damaged"
+}
+
 test "a saved sheet that breaks a rule is refused, and its text is kept once work goes on" {
   (good, bad) =
     each((`"next_rower":11`, `"next_rower":9223372036854775807`), ("Priya Nair", "Imogen Hale"))
