@@ -142,6 +142,20 @@ test "if the saved text is damaged under an open sheet, the notice doesn't call 
   expect tab.downloads()[0].text() == "damaged"
 }
 
+test "whenever and wherever a text is damaged, the notice says it's the sample just when it is" {
+  set_time_limit(3m)
+  area = each(TabStorageArea.unsent, :local)
+  tab = open_with_text(area, json.encode(sheet_of(3, [])))
+  tab.store(area, "sheet", "damaged")
+  if each(false, true) { tab.reload() }
+  tab.set_storage_full(true)
+  for places in ["4", "2"] {
+    tab.type("Places in the boat", places)
+    is_sample = tab.count(css(".box")) == 10 and places == "4"
+    expect tab.has_text(css(".unread"), "this is the sample squad") == is_sample
+  }
+}
+
 test "a saved sheet that breaks a rule is refused, and its text is kept once work goes on" {
   (good, bad) =
     each((`"next_rower":11`, `"next_rower":9223372036854775807`), ("Priya Nair", "Imogen Hale"))
