@@ -73,7 +73,8 @@ brought back, since that's the only way to rename her and keep her races.
 A file from before there were sides opens as Sculling. One that breaks a rule of the sheet, as with two
 rowers of one name or a sweep boat of 3 places, isn't opened. If the sheet in the
 browser breaks one, the page says so and shows the sample. It offers the old text as a file, exactly as it
-was, until you discard it.
+was, until you discard it. If the text is damaged while a sheet is open, that tab keeps its sheet, and saves it
+again at the next change.
 
 ## How it decides
 

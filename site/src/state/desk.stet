@@ -33,7 +33,10 @@ var taken_up: Sheet? = none
 pub var given_up: List<Text> = []
 
 pub live current = @taken_up else (if @is_moved { @saved.value } else { @earlier.value })
-pub live is_unreadable = if @is_moved { @saved.is_unreadable } else { @earlier.is_unreadable }
+
+pub live is_unreadable =
+  @taken_up is none and (if @is_moved { @saved.is_unreadable } else { @earlier.is_unreadable })
+
 pub live has_unsaved_work = (@saved.has_failed and @taken_up is none) or not @given_up.is_empty()
 pub live can_undo = @history.can_undo()
 pub live can_redo = @history.can_redo()

@@ -66,9 +66,7 @@ view PoolTables(pool: Pool) {
   }
 }
 
-fn names_of(rowers: [RowerId]) -> Text {
-  wording.names_in_order(desk.current, rowers).join(", ")
-}
+fn names_of(rowers: [RowerId]) -> Text { wording.names_in_order(desk.current, rowers).join(", ") }
 
 view GroupTable(label: Str, rows: List<Row>) {
   live table = data_table.table(rows, row => "{row.id}", columns, Query { page_size: rows.size })

@@ -2,14 +2,17 @@
 import browser
 import widgets/dialog
 import widgets/toasts
+import ../rules/sample
 import ../state/desk
 import ../state/unread
 
 pub view UnreadNotice(text: Str) {
   <div class="unread alert danger" role="alert">
     <p>
-      if desk.is_unreadable {
+      if desk.is_unreadable and desk.current == sample.squad() {
         "The sheet that was saved in this browser couldn't be read, so this is the sample squad."
+      } else if desk.is_unreadable {
+        "The sheet that was saved in this browser couldn't be read. This tab has kept the one that's open, and will save it at the next change."
       } else {
         "An earlier sheet that was saved in this browser couldn't be read. Its text is still here."
       }
