@@ -27,13 +27,13 @@ To begin your own, choose **Sheet → Start a blank sheet**.
   place. Those who are Undecided are named in a line under the crew. Both are printed, and neither is saved.
 - **With a keyboard,** Enter chooses, the arrow keys move a box, Delete removes, Escape cancels and Ctrl+Z
   undoes. Record race and Edit race do what dragging an arrow does. The map pans, at the same zoom, to show
-  whatever the keyboard reaches or moves.
+  whatever the keyboard reaches or moves, though the slip may cover it.
 - **Sheet → Arrange boxes** spreads the boxes so that none overlap, and their arrows seldom cross. On a sweep
   sheet, stroke side goes on the left, bow side on the right, and rowers with no side between them.
 - **Sheet → Removed rowers…** lists those who were removed, latest first. The sheet keeps them and their
   races, in the browser and in a file, and new boxes keep off their spots. **Bring back** restores a rower
   with each race whose other rower is on the sheet, unless someone else now has her name. **Forget** asks,
-  and then erases her and all her races. Undo reverses either. A race that's removed by itself isn't kept.
+  and then erases her and all her races. Undo reverses either.
 
 The map grows with the number of rowers and races, and is always large enough for every box. It's printed on
 one page, with a key to the boxes' colors. On a phone it opens zoomed in, and **Show all** shows the rest.
@@ -76,6 +76,27 @@ browser breaks one, the page says so and shows the sample. It offers the old tex
 was, until you discard it. If the text is damaged while a sheet is open, that tab keeps its sheet, and saves it
 again at the next change.
 
+## Limits
+
+The owner has ruled that these stand:
+
+- **A race that's removed by itself isn't kept.** Nothing asks first, and once Undo has ended its times are gone.
+- **A time that's a minute out may get no warning** in a piece of over five minutes. If the race is on no loop,
+  no stamp catches it either.
+- **A box that's brought back returns to its old spot,** even if arranging has put another there, which may hide it.
+- **A replaced sheet can be got back only by Undo,** which ends as soon as another tab changes anything. The
+  question before replacing doesn't say so. Save the sheet to a file first.
+- **What's chosen is printed as it shows.** Chosen boxes are a yellow that's close to the key's for Undecided,
+  and the stamps may be faint. Press Escape before printing.
+
+These bugs have been reported, and are left. REVIEWS.md has the steps for each.
+
+- **The notebook's search doesn't find a margin as it's shown.** 4.9 s is found by 490, and not by 4.9 (bug 5).
+- **In a window 960 pixels wide or less, Tab can reach boxes that stay hidden behind the slip** (bug 8).
+- **With two right-to-left names, the notebook's "Started in A / B" shows them in each other's boats.** The
+  winner and the margin are right (bug 9).
+- **Names with commas in them run together** among the undecided.
+
 ## How it decides
 
 - **A margin** is the whole swing in the gap between the two boats. It isn't halved, or scaled by distance.
@@ -117,7 +138,7 @@ On a sweep sheet:
 
 ## The rules that it keeps
 
-Each rule but the one about tabs is partly proved, and the rest is only tested. These gaps are shared by several rules:
+Each rule but the one about two tabs is partly proved, and the rest is only tested. These gaps are shared by several rules:
 
 - **The ranking's arithmetic is only tested.** The proofs about places, reserves and swaps show that those
   follow from the ranking. They don't show that it puts the faster rower first, or by the right margin.
@@ -143,7 +164,7 @@ Each rule but the one about tabs is partly proved, and the rest is only tested. 
 | No two rowers come to show one name. | No change makes two rowers' names look alike, or gives a rower a new name that looks blank. | Which names look alike or blank. That's compared with what a reader would see, for names typed in many ways. |
 | The right rowers are in a sculling boat. | No more are seated than there are places. A candidate is seated exactly when she'd keep her place after losing every tie, and losing to everyone whom no chain reaches. She's never seated over a candidate who's ahead of her or level with her. | Each rower's rank, and whether her box and her row say In the boat, Out or Undecided. |
 | The right rowers are in a sweep boat. | No more than half the places go to one side, and none to a rower who has no side or isn't up for selection. A candidate is seated exactly when she'd keep her place against her own side and every candidate with none. She's never seated over one of her own side who's ahead of her or level with her. | Ranks and standings, as in a sculling boat, and how short a side is. |
-| Every candidate is named once. | Each is in exactly one of the crew, the undecided and the reserves, and nobody else is in any. | That everyone who's out is among the reserves and not the undecided, and that the undecided go alphabetically. |
+| Every candidate is named once. | Each is in exactly one of the crew, the undecided and the reserves, and nobody else is in any. | That everyone who's out is among the reserves and not the undecided, and that the crew and the undecided go by name. |
 | A reserve is told how close she came. | She's behind the last place in the boat, or on her side, by just the margin that's given. Only candidates whom a chain links her to count for that. Two reserves of a boat or a side share a list exactly when a chain links them. The faster comes first, and each one's number is one more than the reserves ahead of her. | That level reserves go by name, that stroke side comes first, and the groups' letters. |
 | The next swap bears on the last place. | In a sculling boat, one is suggested exactly when candidates outnumber places, and it's between two different candidates. If it links two groups, it's between the two rowers that "How it decides" names, and neither has a place yet. Otherwise one of them is no slower than the last rower in, and the other no faster than the first rower out. | That a swap which links two groups has nobody who's out already, that any other is the likeliest to be overturned, and how safe a lead is called. |
 | A sweep sheet's swaps stay within a side. | Each is between two different candidates of that side. None is suggested while a candidate has no side. Otherwise a side has one exactly when its candidates outnumber its places, and stroke side comes first. | That it bears on that side's last place, and the warning of a race across the sides. |
@@ -153,12 +174,12 @@ Each rule but the one about tabs is partly proved, and the rest is only tested. 
 | A likely slip gets a warning. | Times look mistyped exactly when the slowest is over a fifth longer than the fastest, or one is under 30 s, as 3.24 typed for 3:24 is. So a time that's a minute out in a piece of over five minutes may get no warning. | |
 
 The searches for chains and loops are tested against a slow model that tries every route. Outlasting a crash
-was tried by hand. REVIEWS.md lists the bugs that have been found.
+was tried by hand. REVIEWS.md lists the bugs that have been found, and "Limits" those that are left.
 
 ## The code
 
 In site/src, `rules/` has plain functions and their claims, and `drawing/` has the map's size and geometry.
-`state/` has the open sheet, any unread texts, the choice and the drag, and `views/` has the markup with its
+`state/` has the open sheet, any unread or unsaved ones, the choice and the drag, and `views/` has the markup with its
 styles and page tests.
 
 It uses Stet's look, icons, data_table, zoomable, viewport, undo, uploads, dialog, menus, toasts, shortcuts
