@@ -161,7 +161,7 @@ Each rule but the one about two tabs is partly proved, and the rest is only test
 | Times are saved only for the rowers who were chosen. | A race from a form is saved only under the two names that its rowers were chosen by, and an arrow's end moves only to a rower who still has hers. While two different rowers keep those names, a form is refused only if the race that it would alter has changed or gone, or the sheet is full. | That a form takes each name as it was shown, says when one is lost, and keeps what's typed. |
 | A tab never erases what another has saved, unless you change that very thing or replace the sheet. | | All of it, against a model of two tabs whose saves fail at random. |
 | A sheet makes sense. | Every race is between two different rowers on the sheet. Every rower has a box, and a name of at most 24 characters that isn't blank or anyone else's, whatever its capitals. Removed rowers and their races keep the same rules, except that their names are free. Rowers and races are numbered from 1 to 999,999,999. A sweep boat has 2, 4, 6 or 8 places. The sheet refuses a change only if it would break one of these or the next rule, names a rower or a race that isn't there, or would overwrite one that has changed. | A file or a saved sheet is checked against these rules whenever it's read. |
-| No two rowers come to show one name. | No change makes two rowers' names look alike, or gives a rower a new name that looks blank. | Which names look alike or blank. That's compared with what a reader would see, for names typed in many ways. |
+| No two rowers come to show one name. | No change makes two rowers' names look alike, or gives a rower a new name that looks blank. Undo, or opening an older sheet, can still bring such names back. | Which names look alike or blank. That's compared with what a reader would see, for names typed in many ways. |
 | The right rowers are in a sculling boat. | No more are seated than there are places. A candidate is seated exactly when she'd keep her place after losing every tie, and losing to everyone whom no chain reaches. She's never seated over a candidate who's ahead of her or level with her. | Each rower's rank, and whether her box and her row say In the boat, Out or Undecided. |
 | The right rowers are in a sweep boat. | No more than half the places go to one side, and none to a rower who has no side or isn't up for selection. A candidate is seated exactly when she'd keep her place against her own side and every candidate with none. She's never seated over one of her own side who's ahead of her or level with her. | Ranks and standings, as in a sculling boat, and how short a side is. |
 | Every candidate is named once. | Each is in exactly one of the crew, the undecided and the reserves, and nobody else is in any. | That everyone who's out is among the reserves and not the undecided, and that the crew and the undecided go by name. |

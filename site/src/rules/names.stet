@@ -8,8 +8,7 @@ pub fn key(name: Str) -> Text {
   unicode.name_key(visible_words(unicode.name_key(name)))
 }
 
-// The first test adds nothing to the second, but shows the prover that such a name can be read
-// back.
+// The second test covers the first, which is there because a saved name has to pass that very one.
 pub fn is_blank(name: Str) -> Bool {
   unicode.trim(name).is_empty() or visible_words(name).is_empty()
 }

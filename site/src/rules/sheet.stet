@@ -411,6 +411,8 @@ pub fn Sheet.bring_back(edit self, id: RowerId, seen: Removed) {
 
   // An older sheet's name that looks blank is let by, since she can't be renamed until she's back.
   @check_name_is_free(id, seen.rower.name)
+
+  // Names that don't look alike also differ by the looser rule that every sheet keeps.
   prove every _, other in @rowers { not is_same_name(other.name, seen.rower.name) }
   @removed.retain((other, _) => other != id)
   @rowers = merged(@rowers, Map.of_pairs([(id, seen.rower)]))

@@ -23,7 +23,7 @@ pub type Grip =
 // `at` is in the window's pixels.
 type Press { grip: Grip, pointer: Int, at: Point }
 
-// These points are on the map, which may be covered or outside its frame at the second.
+// These points are on the map. `at` is out of sight where the map is covered, or outside its frame.
 type Drag { grip: Grip, start: Point, at: Point, is_in_sight: Bool }
 
 // A press that moves less than this many pixels is a click.
