@@ -88,6 +88,8 @@ The owner has ruled that these stand:
   question before replacing doesn't say so. Save the sheet to a file first.
 - **What's chosen is printed as it shows.** Chosen boxes are a yellow that's close to the key's for Undecided,
   and the stamps may be faint. Press Escape before printing.
+- **If the saved text is damaged under an open sheet, the browser doesn't ask before leaving,** though that tab
+  holds the only good copy until its next change.
 
 These bugs have been reported, and are left. REVIEWS.md has the steps for each.
 
