@@ -1,7 +1,9 @@
 import json
-import test_tabs { BrowserTab, TabStorageArea, css, open_blank_tab, open_tab, wait }
+import test_tabs { BrowserTab, TabStorageArea, css, open_tab, wait }
 import time { Date }
-import ./page_helpers { choose, crew, is_in_frame, open_with, open_with_text, slip_lines }
+import ./page_helpers {
+  add_rower, choose, crew, is_in_frame, open_in_window, open_with, open_with_text, slip_lines,
+}
 import ./rules/helpers { put_on, sheet_named, sheet_of }
 import ./rules/race { Piece, Race }
 import ./rules/sample
@@ -164,9 +166,7 @@ test "a saved sheet that breaks a rule is refused, and its text is kept once wor
   (area, kept_as) = each((TabStorageArea.unsent, "sheet.unread"), (TabStorageArea.local, "sheet"))
   tab = open_with_text(area, broken)
   expect tab.has_text(css("[role=alert]"), "couldn't be read")
-  tab.click("Add rower")
-  tab.type("Name", "Ada")
-  tab.click("Save")
+  add_rower(tab, "Ada")
   expect tab.texts(css("#rower-11 .name")) == ["Ada"]
   expect tab.stored(area, kept_as) == broken
 }
@@ -241,9 +241,7 @@ test "the notice of an unread text isn't printed" {
 }
 
 test "the page fits a phone" {
-  tab = open_blank_tab()
-  tab.resize(360, 740)
-  tab.visit("/")
+  tab = open_in_window(360, 740)
   tab.tap(css("#race-7"))
   slip = tab.bounding_box(css("#slip"))
   expect slip.y + slip.height <= 740.0
@@ -306,9 +304,7 @@ test "a printout has the map and the crew, but no buttons" {
 fn shows_whole_map(tab: BrowserTab) -> Bool { is_in_frame(tab, ".box, .label, .stamp") }
 
 test "a printout from a phone has the whole map" {
-  tab = open_blank_tab()
-  tab.resize(360, 740)
-  tab.visit("/")
+  tab = open_in_window(360, 740)
   expect not shows_whole_map(tab)
   tab.set_printing(true)
   expect shows_whole_map(tab)

@@ -1,5 +1,5 @@
 import json
-import test_tabs { BrowserTab, TabStorageArea, css, open_tab }
+import test_tabs { BrowserTab, TabStorageArea, css, open_blank_tab, open_tab }
 import ./rules/sheet { Sheet }
 
 pub fn open_with(saved: Sheet) -> BrowserTab { open_with_text(:unsent, json.encode(saved)) }
@@ -62,7 +62,7 @@ pub fn set_side(tab: BrowserTab, name: Str, side: Str) {
   tab.click("Close")
 }
 
-// This is for a sheet that's replaced without asking.
+// If the page asks before it replaces the sheet, the question is left open.
 pub fn open_file(tab: BrowserTab, text: Str) {
   tab.add_file("sheet.json", "application/json", text.bytes)
   pick(tab, "Open a file…")
@@ -71,3 +71,30 @@ pub fn open_file(tab: BrowserTab, text: Str) {
 
 // Whoever starts in boat A wins by 5.0 s.
 pub const five_second_win: List<Str> = ["3:30.0", "3:31.0", "3:34.0", "3:30.0"]
+
+pub fn open_in_window(width: Int, height: Int) -> BrowserTab {
+  tab = open_blank_tab()
+  tab.resize(width, height)
+  tab.visit("/")
+  tab
+}
+
+pub fn toggle_selection(tab: BrowserTab, name: Str) {
+  choose(tab, name)
+  for button in ["Edit rower", "Up for selection", "Save", "Close"] { tab.click(button) }
+}
+
+// Enters these times for the swap that the page suggests.
+pub fn record_race(tab: BrowserTab, times: [Str]) {
+  tab.click("Enter this swap's times")
+  type_times(tab, times)
+  tab.click("Save")
+}
+
+pub const sample_stroke_side: List<Text> = ["Imogen Hale", "Priya Nair", "Maeve Doyle", "Hana Sato"]
+pub const sample_bow_side: List<Text> = ["Tess Okafor", "Freya Lind", "Carys Bevan", "Lucía Vega"]
+
+pub fn give_the_sample_sides(tab: BrowserTab) {
+  for name in sample_stroke_side { set_side(tab, name, "Stroke side") }
+  for name in sample_bow_side { set_side(tab, name, "Bow side") }
+}

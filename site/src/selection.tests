@@ -1,19 +1,16 @@
 // Naming the crew, the undecided and the reserves, from end to end.
 import test_tabs { BrowserTab, css, open_tab }
-import ./page_helpers { choose, crew, open_with, pick, set_side }
+import ./page_helpers {
+  choose, crew, give_the_sample_sides, open_with, pick, set_side, toggle_selection,
+}
 import ./rules/helpers { sheet_named, sheet_of }
 
 with test_tabs
 
-fn undecided(tab: BrowserTab) -> List<Text> { tab.texts(css("#boat #undecided")) }
+fn undecided_line(tab: BrowserTab) -> List<Text> { tab.texts(css("#boat #undecided")) }
 
 fn reserves(tab: BrowserTab) -> List<Text> {
   tab.texts(css("#reserves h3, #reserves strong, #reserves > p, #reserves li"))
-}
-
-fn toggle_selection(tab: BrowserTab, name: Str) {
-  choose(tab, name)
-  for button in ["Edit rower", "Up for selection", "Save", "Close"] { tab.click(button) }
 }
 
 const sample_reserves: List<Text> = [
@@ -25,22 +22,22 @@ const sample_reserves: List<Text> = [
 
 test "the undecided are named under the crew, in print too, but only while there are any" {
   tab = open_tab("/")
-  expect undecided(tab).is_empty()
+  expect undecided_line(tab).is_empty()
   toggle_selection(tab, "Nell Ashby")
   expect crew(tab) == ["Imogen Hale", "Maeve Doyle", "Priya Nair", "Open place"]
-  expect undecided(tab) == ["Undecided: Nell Ashby, Tess Okafor"]
+  expect undecided_line(tab) == ["Undecided: Nell Ashby, Tess Okafor"]
   tab.set_printing(true)
-  expect undecided(tab) == ["Undecided: Nell Ashby, Tess Okafor"]
+  expect undecided_line(tab) == ["Undecided: Nell Ashby, Tess Okafor"]
   tab.set_printing(false)
   tab.click("Undo")
-  expect undecided(tab).is_empty()
+  expect undecided_line(tab).is_empty()
 }
 
 test "the sample's reserves come after Race next, on screen and in print" {
   tab = open_tab("/")
   tab.set_printing(each(false, true))
   expect tab.texts(css("aside h2"))[1..3] == ["Race next", "Reserves"]
-  expect reserves(tab) == sample_reserves and undecided(tab).is_empty()
+  expect reserves(tab) == sample_reserves and undecided_line(tab).is_empty()
   expect tab.texts(css("#reserves .heading")) == ["Behind the last place"]
 }
 
@@ -80,7 +77,7 @@ test "reserves are measured from a last place that's still open, and may be leve
   )
   sheet.set_places(2)
   tab = open_with(sheet)
-  expect crew(tab) == ["Ada", "Open place"] and undecided(tab) == ["Undecided: Bea, Cat"]
+  expect crew(tab) == ["Ada", "Open place"] and undecided_line(tab) == ["Undecided: Bea, Cat"]
   expect reserves(tab) == ["1 Dot 2.0 s", "1 Eve 2.0 s", "3 Fay 2.5 s"]
 }
 
@@ -88,25 +85,18 @@ test "each side has its own reserves, and a candidate with no side is undecided"
   set_time_limit(3m)
   tab = open_tab("/")
   tab.type("Boat", "Sweep")
-  expect undecided(tab) == [
+  expect undecided_line(tab) == [
     "Undecided: Carys Bevan, Freya Lind, Hana Sato, Imogen Hale, Lucía Vega, Maeve Doyle, Priya Nair, Tess Okafor",
   ]
 
   expect reserves(tab) == ["Stroke side", "None.", "Bow side", "None."]
-  for name in ["Imogen Hale", "Priya Nair", "Maeve Doyle", "Hana Sato"] {
-    set_side(tab, name, "Stroke side")
-  }
-
-  for name in ["Tess Okafor", "Freya Lind", "Carys Bevan", "Lucía Vega"] {
-    set_side(tab, name, "Bow side")
-  }
-
+  give_the_sample_sides(tab)
   stroke: List<Text> = ["Stroke side", "1 Maeve Doyle 1.22 s", "2 Hana Sato 4.28 s"]
   expect reserves(tab) == stroke + ["Bow side", "1 Carys Bevan 1.36 s", "2 Lucía Vega 3.88 s"]
-  expect undecided(tab).is_empty()
+  expect undecided_line(tab).is_empty()
   set_side(tab, "Tess Okafor", "Not set")
   expect crew(tab) == ["Imogen Hale", "Priya Nair", "Freya Lind", "Open place"]
-  expect undecided(tab) == ["Undecided: Carys Bevan, Tess Okafor"]
+  expect undecided_line(tab) == ["Undecided: Carys Bevan, Tess Okafor"]
   expect reserves(tab) == stroke + ["Bow side", "1 Lucía Vega 2.52 s"]
 }
 

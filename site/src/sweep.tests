@@ -1,6 +1,9 @@
 // Picking a sweep crew, from end to end.
 import test_tabs { BrowserTab, css, open_tab }
-import ./page_helpers { add_rower, choose, crew, open_file, open_with, pick, set_side, type_times }
+import ./page_helpers {
+  add_rower, choose, crew, give_the_sample_sides, open_file, open_with, pick, sample_bow_side,
+  sample_stroke_side, set_side, type_times,
+}
 import ./rules/helpers { the_six }
 
 with test_tabs
@@ -10,7 +13,7 @@ const swaps_of_six: List<Text> = ["Bea ⇄ Cat", "Eve ⇄ Fay"]
 
 fn swaps(tab: BrowserTab) -> List<Text> { tab.texts(css(".pairing")) }
 
-fn undecided(tab: BrowserTab) -> List<Text> { tab.texts(css(".box.undecided .name")) }
+fn undecided_boxes(tab: BrowserTab) -> List<Text> { tab.texts(css(".box.undecided .name")) }
 
 fn left_out(tab: BrowserTab) -> List<Text> {
   tab.texts(css(".box:not(.seated, .undecided, .spare) .name"))
@@ -79,14 +82,14 @@ test "a candidate with no side keeps places open on both, until she has one or w
   tab = open_with(the_six())
   add_rower(tab, "Gia")
   expect crew(tab) == ["Ada", "Open place", "Dot", "Open place"]
-  expect undecided(tab) == ["Bea", "Eve", "Gia"] and left_out(tab) == ["Cat", "Fay"]
+  expect undecided_boxes(tab) == ["Bea", "Eve", "Gia"] and left_out(tab) == ["Cat", "Fay"]
   expect tab.texts(css("#next-swap li span")) == ["Gia"]
     and tab.count(css(".pairing, .proposed")) == 0
   expect merit(tab).last() == "No side, so not ranked: Gia"
   tab.click("Set side for Gia")
   tab.type("Side", "Bow side")
   tab.click("Save")
-  expect crew(tab) == ["Ada", "Bea", "Dot", "Open place"] and undecided(tab) == ["Eve", "Gia"]
+  expect crew(tab) == ["Ada", "Bea", "Dot", "Open place"] and undecided_boxes(tab) == ["Eve", "Gia"]
   expect swaps(tab) == ["Bea ⇄ Cat", "Eve ⇄ Gia"]
   expect tab.has_text(css("#next-swap"), "No chain of races links these two")
   expect merit(tab) == [
@@ -185,11 +188,9 @@ test "the sample squad is picked by side, with the same margins and stamps" {
   tab.type("Boat", "Sweep")
   expect crew(tab) == ["Open place"; 4]
   expect tab.texts(css(".short")) == ["Stroke side is two short.", "Bow side is two short."]
-  stroke: List<Text> = ["Imogen Hale", "Priya Nair", "Maeve Doyle", "Hana Sato"]
-  bow: List<Text> = ["Tess Okafor", "Freya Lind", "Carys Bevan", "Lucía Vega"]
-  expect tab.texts(css("#next-swap li span")).sorted() == (stroke + bow).sorted()
-  for name in stroke { set_side(tab, name, "Stroke side") }
-  for name in bow { set_side(tab, name, "Bow side") }
+  expect tab.texts(css("#next-swap li span")).sorted()
+    == (sample_stroke_side + sample_bow_side).sorted()
+  give_the_sample_sides(tab)
   expect crew(tab) == ["Imogen Hale", "Priya Nair", "Freya Lind", "Tess Okafor"]
   expect compare(tab, "Maeve Doyle", "Tess Okafor") == "Maeve Doyle by 1.13 s"
   expect merit(tab) == [

@@ -1,6 +1,6 @@
 import json
 import test_tabs { BrowserTab, css, open_tab }
-import ../page_helpers { add_rower, choose, open_with, rowers_and_races, type_times }
+import ../page_helpers { add_rower, choose, open_file, open_with, rowers_and_races, type_times }
 import ../rules/helpers { sheet_of, swap }
 import ../rules/sample
 import ../rules/sheet { Rower, Sheet }
@@ -74,9 +74,7 @@ test "no choice passes to another sheet when opening a file is undone or redone"
   set_time_limit(2m)
   kind = each(Kind.rower, :pair, :race, :stamp)
   tab = open_with(triangle())
-  tab.add_file("other.json", "application/json", lookalike(kind).bytes)
-  page_helpers.pick(tab, "Open a file…")
-  tab.type(css("[type=file]"), "other.json")
+  open_file(tab, lookalike(kind))
   tab.click("Replace")
   for step in ["Undo", "Redo"] {
     choose_third(tab, kind)

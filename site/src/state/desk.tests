@@ -2,7 +2,7 @@ import json
 import random
 import test_tabs { BrowserTab, css, open_tab }
 import ../page_helpers {
-  add_rower, five_second_win, open_file, open_with, pick, rowers_and_races, type_times,
+  add_rower, five_second_win, open_file, open_with, pick, record_race, rowers_and_races,
 }
 import ../rules/helpers { swap }
 import ../rules/sample
@@ -16,17 +16,11 @@ fn add_unsaved(tab: BrowserTab, name: Str) {
   tab.set_storage_full(false)
 }
 
-fn record_race(tab: BrowserTab) {
-  tab.click("Enter this swap's times")
-  type_times(tab, five_second_win)
-  tab.click("Save")
-}
-
 test "after a failed save, a tab takes up another's race, and offers its own version as a file" {
   set_time_limit(2m)
   (tab, other) = (open_tab("/"), open_tab("/"))
   add_unsaved(tab, "Ann")
-  record_race(other)
+  record_race(other, five_second_win)
   tab.press_in(css("#rower-1"), "down")
   expect rowers_and_races(other) == (10, 14) and rowers_and_races(tab) == (10, 14)
   expect other.attribute(css("#rower-1"), "transform") == "translate(120 90)"

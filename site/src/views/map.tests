@@ -1,7 +1,9 @@
 import json
-import test_tabs { BoundingBox, BrowserTab, css, open_blank_tab, open_tab, wait }
+import test_tabs { BoundingBox, BrowserTab, css, open_tab, wait }
 import ../drawing/extent
-import ../page_helpers { choose, is_in_frame, open_with, pick, result_of, slip_lines, type_times }
+import ../page_helpers {
+  choose, is_in_frame, open_in_window, open_with, pick, result_of, slip_lines, type_times,
+}
 import ../rules/helpers { sheet_of }
 import ../rules/sample
 import ../rules/sheet { Sheet, Spot }
@@ -183,13 +185,6 @@ test "a click on a box's handle starts a race for that rower" {
   tab = open_tab("/")
   tab.click(css("#handle-6"))
   expect tab.texts(css("dialog small"))[..2] == ["with Hana Sato", "with …"]
-}
-
-fn open_in_window(width: Int, height: Int) -> BrowserTab {
-  tab = open_blank_tab()
-  tab.resize(width, height)
-  tab.visit("/")
-  tab
 }
 
 test "on a phone, an arrow's end lands on a box that shows, but not on one behind the slip" {

@@ -1,4 +1,5 @@
 import test_tabs { css, open_tab }
+import ../page_helpers { toggle_selection }
 
 with test_tabs
 
@@ -25,10 +26,7 @@ test "the order of merit has each rower's gap within her own group" {
 
 test "candidates in two groups have two sets of ranks, and the last place waits for a link" {
   tab = open_tab("/")
-  tab.click(css("#rower-9"))
-  tab.click("Edit rower")
-  tab.click("Up for selection")
-  tab.click("Save")
+  toggle_selection(tab, "Nell Ashby")
   expect tab.texts(css(".box .rank")).join(" ") == "A1 A2 A3 A4 A5 A7 A6 A8 B1 –"
   expect tab.texts(css(".box.undecided .name")) == ["Tess Okafor", "Nell Ashby"]
   expect tab.texts(css(".pairing")) == ["Tess Okafor ⇄ Nell Ashby"]

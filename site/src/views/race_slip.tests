@@ -1,5 +1,5 @@
 import test_tabs { css, open_tab }
-import ../page_helpers { crew, result_of, slip_lines, type_times }
+import ../page_helpers { crew, record_race, result_of, slip_lines, type_times }
 
 with test_tabs
 
@@ -77,9 +77,7 @@ test "a notice's Undo goes once something else has changed" {
 
 test "a rerun still counts if another tab has undone the race that it repeats" {
   (tab, other) = (open_tab("/"), open_tab("/"))
-  other.click("Enter this swap's times")
-  type_times(other, ["3:33", "3:30", "3:31", "3:31"])
-  other.click("Save")
+  record_race(other, ["3:33", "3:30", "3:31", "3:31"])
   tab.click(css("#race-14"))
   tab.click("Rerun")
   type_times(tab, ["3:30", "3:31", "3:31", "3:31"])
@@ -104,17 +102,13 @@ test "a form that was left open doesn't put back a time that another tab has cor
 
 test "a rerun doesn't set aside another race that has taken the earlier one's number" {
   (tab, other) = (open_tab("/"), open_tab("/"))
-  other.click("Enter this swap's times")
-  type_times(other, ["3:33", "3:30", "3:31", "3:31"])
-  other.click("Save")
+  record_race(other, ["3:33", "3:30", "3:31", "3:31"])
   tab.click(css("#race-14"))
   tab.click("Rerun")
   type_times(tab, ["3:30", "3:31", "3:31", "3:31"])
   other.press("ctrl+z")
   other.type("Places in the boat", "1")
-  other.click("Enter this swap's times")
-  type_times(other, ["3:30", "3:32", "3:31", "3:31"])
-  other.click("Save")
+  record_race(other, ["3:30", "3:32", "3:31", "3:31"])
   tab.click("Save")
   expect result_of(other, 14) == "Race 14: Imogen Hale beat Priya Nair by 2.0 s"
   expect tab.has_text(css("#preview"), "has changed")

@@ -1,6 +1,8 @@
 import json
 import test_tabs { BrowserTab, css, open_tab }
-import ../page_helpers { add_rower, choose, crew, pick, result_of, rowers_and_races, type_times }
+import ../page_helpers {
+  add_rower, choose, crew, open_file, pick, result_of, rowers_and_races, type_times,
+}
 import ../rules/sample
 
 with test_tabs
@@ -102,12 +104,10 @@ test "a saved file keeps a removed rower, and bringing her back keeps what was d
   type_times(tab, ["3:30", "3:32", "3:31", "3:31.5"])
   tab.click("Save")
   pick(tab, "Save to a file")
-  tab.add_file("sheet.json", "application/json", tab.downloads()[0].body)
   pick(tab, "Start a blank sheet")
   tab.click("Replace")
   expect listed(tab).is_empty()
-  pick(tab, "Open a file…")
-  tab.type(css("[type=file]"), "sheet.json")
+  open_file(tab, tab.downloads()[0].text())
   bring_back(tab, "Tess Okafor")
   expect rowers_and_races(tab) == (10, 14)
   expect result_of(tab, 14) == "Race 14: Maeve Doyle beat Freya Lind by 1.5 s"

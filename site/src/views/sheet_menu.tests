@@ -1,6 +1,6 @@
 import json
 import test_tabs { BrowserTab, css, open_tab }
-import ../page_helpers { crew, is_in_frame, open_with, pick, type_times }
+import ../page_helpers { add_rower, crew, is_in_frame, open_with, pick, record_race }
 import ../rules/helpers { sheet_of, the_sixteen }
 
 with test_tabs
@@ -11,16 +11,9 @@ test "a coach can pick a single from a blank sheet" {
   expect tab.count(css(".box")) == 0 and tab.is_disabled("Record race")
   expect tab.is_visible("No races have been recorded yet.")
   tab.type("Places in the boat", "1")
-  for name in ["Ada", "Bo"] {
-    tab.click("Add rower")
-    tab.type("Name", name)
-    tab.click("Save")
-  }
-
+  for name in ["Ada", "Bo"] { add_rower(tab, name) }
   expect crew(tab) == ["Open place"]
-  tab.click("Enter this swap's times")
-  type_times(tab, ["1:41", "1:40", "1:40", "1:42"])
-  tab.click("Save")
+  record_race(tab, ["1:41", "1:40", "1:40", "1:42"])
   expect crew(tab) == ["Bo"]
 }
 
