@@ -2,7 +2,8 @@ import json
 import test_tabs { BrowserTab, TabStorageArea, css, open_tab, wait }
 import time { Date }
 import ./page_helpers {
-  add_rower, choose, crew, is_in_frame, open_in_window, open_with, open_with_text, slip_lines,
+  add_rower, choose, crew, is_in_frame, open_in_window, open_with, open_with_text, press_on_notice,
+  slip_lines,
 }
 import ./rules/helpers { put_on, sheet_named, sheet_of }
 import ./rules/race { Piece, Race }
@@ -212,10 +213,9 @@ test "each of two unread texts is offered exactly as it was, and discarded by it
 
   for at, text in texts {
     expect tab.count(css(".unread")) == 2 - at
-    first = ".unread:not(.unread + *) button"
-    tab.click(css(first, text: "Save the old text to a file"))
+    press_on_notice(tab, ".unread", "Save the old text to a file")
     expect tab.downloads()[at].body == text.bytes
-    tab.click(css(first, text: "Discard it…"))
+    press_on_notice(tab, ".unread", "Discard it…")
     tab.click("Discard")
   }
 }

@@ -98,3 +98,24 @@ pub fn give_the_sample_sides(tab: BrowserTab) {
   for name in sample_stroke_side { set_side(tab, name, "Stroke side") }
   for name in sample_bow_side { set_side(tab, name, "Bow side") }
 }
+
+// Adds a rower whom the browser has no room to save.
+pub fn add_unsaved(tab: BrowserTab, name: Str) {
+  tab.set_storage_full(true)
+  add_rower(tab, name)
+  tab.set_storage_full(false)
+}
+
+// Presses a button on the first notice that matches `notice`.
+pub fn press_on_notice(tab: BrowserTab, notice: Str, button: Str) {
+  tab.click(css("{notice}:not({notice} + *) button", text: button))
+}
+
+// Starts a blank sheet with one place, and adds these rowers.
+pub fn open_blank_single(names: [Str]) -> BrowserTab {
+  tab = open_tab("/")
+  pick(tab, "Start a blank sheet")
+  tab.type("Places in the boat", "1")
+  for name in names { add_rower(tab, name) }
+  tab
+}

@@ -1,7 +1,8 @@
 // Naming the crew, the undecided and the reserves, from end to end.
 import test_tabs { BrowserTab, css, open_tab }
 import ./page_helpers {
-  choose, crew, give_the_sample_sides, open_with, pick, set_side, toggle_selection,
+  choose, crew, give_the_sample_sides, open_blank_single, open_with, pick, set_side,
+  toggle_selection,
 }
 import ./rules/helpers { sheet_named, sheet_of }
 
@@ -114,4 +115,15 @@ test "reserves with no chain between them are listed apart, by the order of meri
   expect reserves(tab)
     == ["Group A", "A1 Rower 6 2.0 s", "A2 Rower 7 6.0 s", "Group B", "B1 Rower 3 0.3 s"]
   expect tab.texts(css("#rower-6 .rank, #rower-3 .rank")) == ["B3", "A3"]
+}
+
+test "the undecided, the unranked and the race form put names in the same order" {
+  set_time_limit(2m)
+  tab = open_blank_single(["Zoe", "Rower 10", "Émilie", "Rower 2", "de Vries"])
+  in_order = "de Vries, Émilie, Rower 2, Rower 10, Zoe"
+  expect undecided_line(tab) == ["Undecided: {in_order}"]
+  expect tab.texts(css(".unranked")) == ["Linked to nobody, so not ranked: {in_order}"]
+  tab.click("Record race")
+  expect tab.texts(css("dialog label:first-child option")).join(", ")
+    == "Choose a rower, {in_order}"
 }

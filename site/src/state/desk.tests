@@ -1,20 +1,15 @@
 import json
 import random
-import test_tabs { BrowserTab, css, open_tab }
+import test_tabs { css, open_tab }
 import ../page_helpers {
-  add_rower, five_second_win, open_file, open_with, pick, record_race, rowers_and_races,
+  add_rower, add_unsaved, five_second_win, open_file, open_with, pick, press_on_notice, record_race,
+  rowers_and_races,
 }
 import ../rules/helpers { swap }
 import ../rules/sample
 import ../rules/sheet { Sheet }
 
 with test_tabs
-
-fn add_unsaved(tab: BrowserTab, name: Str) {
-  tab.set_storage_full(true)
-  add_rower(tab, name)
-  tab.set_storage_full(false)
-}
 
 test "after a failed save, a tab takes up another's race, and offers its own version as a file" {
   set_time_limit(2m)
@@ -75,10 +70,9 @@ test "whichever saves fail in two tabs, no saved rower is erased and no other go
 
   for which, tab in tabs {
     for version in models[which].given_up {
-      first = ".unsaved:not(.unsaved + *) button"
-      tab.click(css(first, text: "Save that version to a file"))
+      press_on_notice(tab, ".unsaved", "Save that version to a file")
       expect names_in(tab.downloads().last()?.text() else "") == version
-      tab.click(css(first, text: "Discard it…"))
+      press_on_notice(tab, ".unsaved", "Discard it…")
       tab.click("Discard")
     }
 

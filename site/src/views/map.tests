@@ -2,7 +2,8 @@ import json
 import test_tabs { BoundingBox, BrowserTab, css, open_tab, wait }
 import ../drawing/extent
 import ../page_helpers {
-  choose, is_in_frame, open_in_window, open_with, pick, result_of, slip_lines, type_times,
+  choose, is_in_frame, open_in_window, open_with, pick, result_of, rowers_and_races, slip_lines,
+  type_times,
 }
 import ../rules/helpers { sheet_of }
 import ../rules/sample
@@ -131,6 +132,33 @@ test "a reconnected arrow keeps its times" {
   expect result_of(tab, 4) == "Race 4: Priya Nair beat Hana Sato by 1.4 s"
   expect slip_lines(tab)[1..3]
     == ["Boat A, with Priya Nair 3:33.1", "Boat B, with Hana Sato 3:34.9"]
+}
+
+test "the page says how to reconnect an arrow, tells of the new result, and offers to undo it" {
+  tab = open_tab("/")
+  tab.click(css("#race-4"))
+  expect tab.texts(css("#hint"))[0].starts_with("To reconnect this arrow,")
+  carry(tab, "#tip", 430.0, 490.0)
+  tab.pointer_up()
+  expect tab.is_visible("Race 4 now says that Maeve Doyle beat Hana Sato by 1.4 s.")
+  tab.click(css(".toast button", text: "Undo"))
+  expect result_of(tab, 4) == "Race 4: Maeve Doyle beat Tess Okafor by 1.4 s"
+}
+
+test "Space chooses a box or a margin, Delete removes, and Ctrl+Z and Ctrl+Y undo and redo" {
+  tab = open_tab("/")
+  tab.press_in(css("#rower-4"), "space")
+  expect tab.texts(css(".box[aria-pressed=true] .name")) == ["Tess Okafor"]
+  tab.press("delete")
+  expect rowers_and_races(tab) == (9, 10)
+  tab.press_in(css("#rower-1"), "ctrl+z")
+  expect rowers_and_races(tab) == (10, 13)
+  tab.press("ctrl+y")
+  expect rowers_and_races(tab) == (9, 10)
+  tab.press_in(css("#race-1"), "space")
+  expect tab.texts(css("#slip .headline")) == ["Imogen Hale beat Priya Nair by 1.5 s"]
+  tab.press("space")
+  expect not tab.is_visible(css("#slip"))
 }
 
 test "a click on bare paper lets go of what was chosen, but zooming and panning don't" {

@@ -45,3 +45,13 @@ test "“Behind by” is over its figures" {
   // Both are aligned to the right, so only the cell's padding is between their ends.
   expect 0.0 <= heading.x + heading.width - (figure.x + figure.width) <= 16.0
 }
+
+test "a group with no candidates has a heading, but gives no rank or reserve a letter" {
+  tab = open_tab("/")
+  expect tab.texts(css("#merit > p"))
+    == ["Group A", "Group B has no chain to anyone above, so it's ranked by itself."]
+  expect tab.texts(css(".box .rank")).join(" ") == "1 2 3 4 5 7 6 8 – –"
+  expect tab.texts(css("#merit td:first-child")).join(" ") == "1 2 3 4 5 6 7 8 – –"
+  expect tab.texts(css("#reserves .rank")) == ["1", "2", "3", "4"]
+  expect tab.texts(css("#reserves .heading")) == ["Behind the last place"]
+}

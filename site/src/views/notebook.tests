@@ -1,4 +1,4 @@
-import test_tabs { css, open_tab, wait }
+import test_tabs { BrowserTab, css, open_tab, wait }
 import ../page_helpers { open_with }
 import ../rules/helpers { sheet_of }
 
@@ -25,4 +25,18 @@ test "a notebook with no races can be printed" {
   wait(1s)
   tab.set_printing(true)
   expect tab.is_visible("No races have been recorded yet.")
+}
+
+fn races_shown(tab: BrowserTab) -> List<Int> {
+  tab.texts(css("#notebook td .link")).filter_map(it => it.replace("No. ", "").to_int())
+}
+
+test "a printout keeps the notebook's order, and has the races that a search has hidden" {
+  tab = open_tab("/")
+  tab.click(css("#notebook th button", showing: "Margin"))
+  tab.type("Search the races", "imogen")
+  wait(1s)
+  expect races_shown(tab) == [1, 3, 12]
+  tab.set_printing(true)
+  expect races_shown(tab) == [9, 8, 2, 4, 1, 10, 13, 6, 7, 5, 3, 11, 12]
 }
