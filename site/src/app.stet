@@ -5,6 +5,7 @@ import ./state/choice
 import ./state/desk
 import ./state/forms
 import ./state/gesture
+import ./state/saving
 import ./state/unread
 import ./views/boat { Boat }
 import ./views/map { RaceMap }
@@ -55,7 +56,7 @@ view Page() {
   <main class="paper light" on.keydown={press_key(event)}>
     <Masthead/>
     for text in unread.texts { <UnreadNotice text={text}/> }
-    for text in desk.given_up { <UnsavedNotice text={text}/> }
+    for text in saving.given_up { <UnsavedNotice text={text}/> }
     <div class="spread">
       <section>
         <header><h2>"Who beat whom"</h2><Toolbar/></header>
@@ -75,7 +76,7 @@ view Page() {
       <Notebook/>
     </div>
     <OpenForm/>
-    if desk.has_unsaved_work { <AskBeforeLeaving/> }
+    if saving.has_unsaved_work { <AskBeforeLeaving/> }
     <dialog.ConfirmDialog/>
     <toasts.ToastList/>
   </main>

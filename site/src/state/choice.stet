@@ -4,6 +4,7 @@ import ../rules/race { RaceNumber, RowerId }
 import ../rules/sheet { Sheet }
 import ./desk
 import ./results
+import ./saving
 
 pub type Choice =
   | nothing
@@ -17,6 +18,9 @@ const chains_at_a_time = 6
 var picked = Choice.nothing
 var traced_position = 0
 pub var most_chains = chains_at_a_time
+
+// The sheet that `picked` refers to, which is compared with the one that another tab has saved.
+var picked_on = desk.current
 
 // What was picked may since have gone, and Undo or Redo may yet bring it back.
 pub live current = if is_on_sheet(@picked) { @picked } else { Choice.nothing }
@@ -65,9 +69,13 @@ fn is_on_sheet(choice: Choice) -> Bool {
 // This comes before each change, which could give an undone rower's or race's number to another.
 pub fn drop_if_gone() { @picked = @current }
 
+// This comes after each change, from any tab, so that the choice refers to the sheet as it is now.
+pub fn carry_over() { @picked_on = desk.current }
+
 // There's no telling another tab's edit from its undoing one rower or race and adding another, so a
 // choice only outlasts its change if the names and the times are as they were.
-pub fn drop_unless_same(before: Sheet, after: Sheet) {
+pub fn drop_unless_same() {
+  (before, after) = (@picked_on, desk.current)
   is_same = match @picked {
     :nothing => true
     :rower(id) => is_same_rower(before, after, id)
@@ -77,6 +85,7 @@ pub fn drop_unless_same(before: Sheet, after: Sheet) {
   }
 
   if not is_same { clear() }
+  carry_over()
 }
 
 fn is_same_rower(before: Sheet, after: Sheet, id: RowerId) -> Bool {
@@ -118,7 +127,7 @@ pub fn toggle_rower(id: RowerId) {
 
 // Whether a race is still the chosen one, or one of the chosen stamp's, on the newest sheet.
 pub fn still_has(race: RaceNumber) -> Bool {
-  desk.catch_up()
+  saving.catch_up()
   @marked_races.has(race)
 }
 
@@ -127,7 +136,7 @@ pub fn set_aside(race: RaceNumber, is_set_aside: Bool) {
 }
 
 pub fn remove_chosen() {
-  desk.catch_up()
+  saving.catch_up()
   match copy @current {
     :rower(id) => {
       races = desk.current.races_of(id).size.with_noun("race", "races")

@@ -3,28 +3,30 @@ import json
 import page { StorageArea }
 import storage
 import ../rules/sheet { Sheet }
-import ./desk
+import ./saving { sheet_key }
 
 data Kept { area: StorageArea, key: Text, text: Text }
 
 pub var texts = find_texts()
 
-live other_tabs = storage.watch("sheet", on.outside_change: look_again())
+live other_tabs = storage.watch(sheet_key, on.outside_change: look_again())
 
 pub fn look_again() { @texts = find_texts() }
 
 fn find_texts() -> List<Text> { Set.of(find_all().map(it => it.text)).keys() }
 
 // Such a text is under the sheet's own key until the next save, when the slot copies it to
-// "sheet.unread", "sheet.unread.2" and so on. Earlier versions left theirs in `:local`.
+// "sheet.unread", "sheet.unread.2" and so on. Earlier versions left theirs in their own area.
 fn find_all() -> List<Kept> {
   var found = List<Kept>()
-  for area in [StorageArea.local, :unsent] {
+  for area in [saving.earlier_area, saving.area] {
     // The newest goes last, so that two notices don't change places when it's copied.
-    for key in Storage.keys(area).sorted_by(it => it == "sheet") {
+    for key in Storage.keys(area).sorted_by(it => it == sheet_key) {
       text = Storage.get(area, key) else continue
-      is_in_place = key == "sheet" and json.try_decode<Sheet>(text) is none
-      if is_in_place or key.starts_with("sheet.unread") { found.push(Kept { area, key, text }) }
+      is_in_place = key == sheet_key and json.try_decode<Sheet>(text) is none
+      if is_in_place or key.starts_with("{sheet_key}.unread") {
+        found.push(Kept { area, key, text })
+      }
     }
   }
 
@@ -33,13 +35,7 @@ fn find_all() -> List<Kept> {
 
 // Returns false if the browser refused.
 pub fn discard(text: Str) -> Bool {
-  for place in find_all().filter(it => it.text == text) {
-    // If the sheet's own key were left empty, an earlier version's sheet would stand in for it.
-    is_open_sheet = place.area == :unsent and place.key == "sheet"
-    replacement = if is_open_sheet { json.encode(desk.current) } else { none }
-    _ = Storage.set(place.area, place.key, replacement)
-  }
-
+  for place in find_all().filter(it => it.text == text) { saving.erase_text(place.area, place.key) }
   look_again()
   not @texts.has(text)
 }

@@ -4,14 +4,15 @@ import widgets/dialog
 import widgets/toasts
 import ../rules/sample
 import ../state/desk
+import ../state/saving
 import ../state/unread
 
 pub view UnreadNotice(text: Str) {
   <div class="unread alert danger" role="alert">
     <p>
-      if desk.is_unreadable and desk.current == sample.squad() {
+      if saving.open.is_text_unreadable and desk.current == sample.squad() {
         "The sheet that was saved in this browser couldn't be read, so this is the sample squad."
-      } else if desk.is_unreadable {
+      } else if saving.open.is_text_unreadable {
         "The sheet that was saved in this browser couldn't be read. This tab has kept the one that's open, and will save it at the next change."
       } else {
         "An earlier sheet that was saved in this browser couldn't be read. Its text is still here."

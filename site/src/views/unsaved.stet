@@ -2,7 +2,7 @@
 import browser
 import router
 import widgets/dialog
-import ../state/desk
+import ../state/saving
 
 // For as long as this is drawn, the browser asks before the page is reloaded or closed.
 pub view AskBeforeLeaving() {
@@ -34,6 +34,6 @@ action discard(text: Text) {
     accept: "Discard",
     is_destructive: true,
   ) {
-    desk.discard_given_up(text)
+    saving.discard_given_up(text)
   }
 }
