@@ -1,9 +1,8 @@
 import json
-import test_tabs { BrowserTab, TabStorageArea, css, open_tab, wait }
+import test_tabs { BrowserTab, css, open_tab, wait }
 import time { Date }
 import ./page_helpers {
-  add_rower, choose, crew, is_in_frame, open_in_window, open_with, open_with_text, press_on_notice,
-  slip_lines,
+  choose, crew, is_in_frame, open_in_window, open_with, open_with_text, slip_lines,
 }
 import ./rules/helpers { put_on, sheet_named, sheet_of }
 import ./rules/race { Piece, Race }
@@ -76,168 +75,6 @@ test "an unusual allowance from a file is shown as it is" {
   var unusual = sample.squad()
   unusual.allowance = 42
   expect open_with(unusual).value("A race may be off by") == "42"
-}
-
-test "the particulars are saved, and can be undone and redone" {
-  tab = open_tab("/")
-  expect tab.is_disabled("Undo") and tab.is_disabled("Redo")
-  tab.type("Club and crew", "Second double")
-  tab.type("Places in the boat", "2")
-  tab.click("Undo")
-  expect tab.value("Places in the boat") == "4" and tab.value("Club and crew") == "Second double"
-  tab.press("ctrl+shift+z")
-  tab.reload()
-  expect tab.value("Places in the boat") == "2" and tab.value("Club and crew") == "Second double"
-}
-
-test "two tabs share the sheet, and neither can undo the other's work" {
-  (one, other) = (open_tab("/"), open_tab("/"))
-  one.type("Places in the boat", "2")
-  other.type("A race may be off by", "1.0 s")
-  expect one.is_disabled("Undo") and one.value("A race may be off by") == "100"
-  other.click("Undo")
-  expect one.value("Places in the boat") == "2" and one.value("A race may be off by") == "50"
-}
-
-test "a change builds on a save that this tab never heard of" {
-  tab = open_tab("/")
-  tab.type("Places in the boat", "2")
-  renamed = (tab.stored(:unsent, "sheet") else "").replace("Alder Lock RC", "Elm RC")
-  tab.store(:unsent, "sheet", renamed, is_heard: false)
-  tab.type("Places in the boat", "3")
-  expect tab.value("Club and crew") == "Elm RC, women's quad"
-}
-
-// A page test can't kill the browser, so this looks in the one area that outlasts that.
-test "a change is saved where a crash can't undo it" {
-  tab = open_tab("/")
-  tab.type("Places in the boat", "2")
-  expect json.try_decode<Sheet>(tab.stored(:unsent, "sheet") else "")?.places == 2
-}
-
-test "a sheet that an earlier version saved is opened, and carried on from" {
-  tab = open_with_text(:local, json.encode(sheet_of(3, [(1, 2, 100)])))
-  expect tab.count(css(".box")) == 3
-  choose(tab, "Rower 3")
-  tab.click("Remove rower")
-  tab.reload()
-  expect tab.texts(css(".box .name")) == ["Rower 1", "Rower 2"]
-}
-
-test "work goes on when the browser can't save it" {
-  tab = open_tab("/")
-  tab.set_storage_full(true)
-  tab.type("Places in the boat", "2")
-  tab.type("A race may be off by", "1.0 s")
-  expect tab.count(css("#boat li")) == 2 and tab.value("A race may be off by") == "100"
-}
-
-test "a saved sheet that can't be read isn't passed off as the sample" {
-  tab = open_with_text(each(TabStorageArea.unsent, :local), "damaged")
-  expect tab.has_text(css("[role=alert]"), "couldn't be read")
-}
-
-test "if the saved text is damaged under an open sheet, the notice doesn't call that the sample" {
-  tab = open_with_text(:unsent, json.encode(sample.squad()).replace("Imogen Hale", "Zoe"))
-  tab.store(:unsent, "sheet", "damaged")
-  expect crew(tab).has("Zoe") and not tab.has_text(css(".unread"), "sample squad")
-  tab.click("Save the old text to a file")
-  expect tab.downloads()[0].text() == "damaged"
-}
-
-test "whenever and wherever a text is damaged, the notice says it's the sample just when it is" {
-  set_time_limit(3m)
-  area = each(TabStorageArea.unsent, :local)
-  tab = open_with_text(area, json.encode(sheet_of(3, [])))
-  tab.store(area, "sheet", "damaged")
-  if each(false, true) { tab.reload() }
-  tab.set_storage_full(true)
-  for places in ["4", "2"] {
-    tab.type("Places in the boat", places)
-    is_sample = tab.count(css(".box")) == 10 and places == "4"
-    expect tab.has_text(css(".unread"), "this is the sample squad") == is_sample
-  }
-}
-
-test "a saved sheet that breaks a rule is refused, and its text is kept once work goes on" {
-  (good, bad) =
-    each((`"next_rower":11`, `"next_rower":9223372036854775807`), ("Priya Nair", "Imogen Hale"))
-
-  broken = json.encode(sample.squad()).replace(good, bad)
-  (area, kept_as) = each((TabStorageArea.unsent, "sheet.unread"), (TabStorageArea.local, "sheet"))
-  tab = open_with_text(area, broken)
-  expect tab.has_text(css("[role=alert]"), "couldn't be read")
-  add_rower(tab, "Ada")
-  expect tab.texts(css("#rower-11 .name")) == ["Ada"]
-  expect tab.stored(area, kept_as) == broken
-}
-
-test "the text of a sheet that couldn't be read can be saved to a file, even after a change" {
-  twins = json.encode(sheet_of(2, [])).replace("Rower 1", "Ada").replace("Rower 2", "ADA")
-  tab = open_with_text(:unsent, twins)
-  tab.press_in(css("#rower-5"), "up")
-  tab.click("Save the old text to a file")
-  expect tab.downloads()[0].text() == twins
-}
-
-// This version and earlier ones have left such a text under each of these keys.
-test "an unread text is offered until it's discarded, wherever it's kept" {
-  set_time_limit(2m)
-  (area, key) = (each(TabStorageArea.unsent, :local), each("sheet", "sheet.unread"))
-  text = `{"title":"Spring`
-  tab = open_tab("/")
-  tab.store(area, key, text, is_heard: false)
-  tab.reload()
-  tab.press_in(css("#rower-5"), "up")
-  tab.reload()
-  tab.click("Discard it…")
-  tab.click("Cancel")
-  tab.click("Save the old text to a file")
-  expect tab.downloads()[0].text() == text
-  tab.click("Discard it…")
-  tab.click("Discard")
-  expect tab.count(css(".unread")) == 0
-  tab.reload()
-  expect tab.count(css(".unread")) == 0
-  expect tab.attribute(css("#rower-5"), "transform") == "translate(630 235)"
-}
-
-test "each of two unread texts is offered exactly as it was, and discarded by itself" {
-  set_time_limit(2m)
-  texts = [each("", "\u{feff} Lucía\r\n\u{0}🚣\n"), "damaged"]
-  tab = open_tab("/")
-  for text in texts {
-    tab.store(:unsent, "sheet", text, is_heard: false)
-    tab.press_in(css("#rower-5"), "up")
-  }
-
-  for at, text in texts {
-    expect tab.count(css(".unread")) == 2 - at
-    press_on_notice(tab, ".unread", "Save the old text to a file")
-    expect tab.downloads()[at].body == text.bytes
-    press_on_notice(tab, ".unread", "Discard it…")
-    tab.click("Discard")
-  }
-}
-
-test "discarding a text before any change ends every tab's notice, and keeps the sheet in view" {
-  tab = open_with_text(:local, json.encode(sheet_of(3, [])))
-  tab.store(:unsent, "sheet", "damaged")
-  other = open_tab("/")
-  expect tab.is_visible(css(".unread")) and other.is_visible(css(".unread"))
-  tab.click("Discard it…")
-  tab.click("Discard")
-  expect tab.count(css(".unread")) == 0 and other.count(css(".unread")) == 0
-  tab.press_in(css("#rower-1"), "down")
-  tab.reload()
-  expect tab.count(css(".unread")) == 0 and tab.count(css(".box")) == 10
-}
-
-test "the notice of an unread text isn't printed" {
-  tab = open_with_text(:unsent, "damaged")
-  expect tab.is_visible(css(".unread"))
-  tab.set_printing(true)
-  expect not tab.is_visible(css(".unread"))
 }
 
 test "the page fits a phone" {

@@ -1,5 +1,7 @@
 import json
 import test_tabs { BrowserTab, TabStorageArea, css, open_blank_tab, open_tab }
+import ./rules/helpers { swap }
+import ./rules/sample
 import ./rules/sheet { Sheet }
 
 pub fn open_with(saved: Sheet) -> BrowserTab { open_with_text(:unsent, json.encode(saved)) }
@@ -118,4 +120,11 @@ pub fn open_blank_single(names: [Str]) -> BrowserTab {
   tab.type("Places in the boat", "1")
   for name in names { add_rower(tab, name) }
   tab
+}
+
+// The text of the sample, as another tab would save it with a fourteenth race.
+pub fn with_another_race() -> Text {
+  var sheet = sample.squad()
+  _ = sheet.add_race(swap(4, 5, 500))
+  json.encode(sheet)
 }

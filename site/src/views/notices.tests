@@ -1,8 +1,11 @@
 import json
-import test_tabs { BrowserTab, css, open_tab }
+import test_tabs { BrowserTab, TabStorageArea, css, open_tab }
 import ../page_helpers {
-  add_unsaved, five_second_win, pick, press_on_notice, record_race, rowers_and_races,
+  add_unsaved, crew, five_second_win, open_file, open_with_text, pick, press_on_notice, record_race,
+  rowers_and_races, with_another_race,
 }
+import ../rules/helpers { sheet_of }
+import ../rules/sample
 import ../rules/sheet { Sheet }
 
 with test_tabs
@@ -53,4 +56,75 @@ test "each of the two notices asks its own question, and discarding both keeps t
   expect tab.count(css(".alert")) == 0
   tab.reload()
   expect tab.browser_messages().is_empty() and rowers_and_races(tab) == (10, 14)
+}
+
+test "a saved sheet that can't be read isn't passed off as the sample" {
+  tab = open_with_text(each(TabStorageArea.unsent, :local), "damaged")
+  expect tab.has_text(css("[role=alert]"), "couldn't be read")
+}
+
+test "if the saved text is damaged under an open sheet, the notice doesn't call that the sample" {
+  tab = open_with_text(:unsent, json.encode(sample.squad()).replace("Imogen Hale", "Zoe"))
+  tab.store(:unsent, "sheet", "damaged")
+  expect crew(tab).has("Zoe") and not tab.has_text(css(".unread"), "sample squad")
+  tab.click("Save the old text to a file")
+  expect tab.downloads()[0].text() == "damaged"
+}
+
+test "whenever and wherever a text is damaged, the notice says it's the sample just when it is" {
+  set_time_limit(3m)
+  area = each(TabStorageArea.unsent, :local)
+  tab = open_with_text(area, json.encode(sheet_of(3, [])))
+  tab.store(area, "sheet", "damaged")
+  if each(false, true) { tab.reload() }
+  tab.set_storage_full(true)
+  for places in ["4", "2"] {
+    tab.type("Places in the boat", places)
+    is_sample = tab.count(css(".box")) == 10 and places == "4"
+    expect tab.has_text(css(".unread"), "this is the sample squad") == is_sample
+  }
+}
+
+test "the notice of an unread text isn't printed" {
+  tab = open_with_text(:unsent, "damaged")
+  expect tab.is_visible(css(".unread"))
+  tab.set_printing(true)
+  expect not tab.is_visible(css(".unread"))
+}
+
+test "a version that was given up outlasts other changes, and leaving asks until it's discarded" {
+  set_time_limit(2m)
+  tab = open_tab("/")
+  add_unsaved(tab, "Ann")
+  tab.store(:unsent, "sheet", with_another_race())
+  expect tab.is_disabled("Undo")
+  if each(false, true) { tab.type("Places in the boat", "2") }
+  is_discarded = each(false, true)
+  tab.click("Discard it…")
+  tab.click(if is_discarded { "Discard" } else { "Cancel" })
+  expect tab.is_visible(css(".unsaved")) == not is_discarded
+  tab.reload()
+  expect tab.browser_messages().has("Leave site?") == not is_discarded
+}
+
+test "the file of a version that was given up can replace the saved sheet" {
+  set_time_limit(2m)
+  tab = open_tab("/")
+  add_unsaved(tab, "Ann")
+  tab.store(:unsent, "sheet", with_another_race())
+  tab.click("Save that version to a file")
+  open_file(tab, tab.downloads()[0].text())
+  tab.click("Replace")
+  expect rowers_and_races(open_tab("/")) == (11, 13)
+  tab.click("Undo")
+  expect tab.stored(:unsent, "sheet") == with_another_race()
+}
+
+test "the notice of a version that wasn't saved isn't printed" {
+  tab = open_tab("/")
+  add_unsaved(tab, "Ann")
+  tab.store(:unsent, "sheet", with_another_race())
+  expect tab.is_visible(css(".unsaved"))
+  tab.set_printing(true)
+  expect not tab.is_visible(css(".unsaved"))
 }
