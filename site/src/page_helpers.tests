@@ -128,3 +128,10 @@ pub fn with_another_race() -> Text {
   _ = sheet.add_race(swap(4, 5, 500))
   json.encode(sheet)
 }
+
+pub fn undecided_line(tab: BrowserTab) -> List<Text> { tab.texts(css("#boat #undecided")) }
+
+// Whether every cell of both tables is whole, and in view without scrolling sideways.
+pub fn tables_fit(tab: BrowserTab) -> Bool {
+  not tab.overflows_horizontally(css("html, .ruled, .ruled td"))
+}

@@ -1,6 +1,6 @@
 import json
 import test_tabs { css, open_tab }
-import ../page_helpers { crew, open_file, pick }
+import ../page_helpers { crew, open_file, open_with, pick }
 import ../rules/sample
 
 with test_tabs
@@ -53,4 +53,10 @@ test "a file from before there were sides opens as sculling, and a sweep boat of
   open_file(tab, older)
   expect tab.value("Boat") == "sculling"
   expect crew(tab) == ["Imogen Hale", "Maeve Doyle", "Priya Nair"]
+}
+
+test "an unusual allowance from a file is shown as it is" {
+  var unusual = sample.squad()
+  unusual.allowance = 42
+  expect open_with(unusual).value("A race may be off by") == "42"
 }

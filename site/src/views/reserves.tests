@@ -1,14 +1,10 @@
-// Naming the crew, the undecided and the reserves, from end to end.
 import test_tabs { BrowserTab, css, open_tab }
-import ./page_helpers {
-  choose, crew, give_the_sample_sides, open_blank_single, open_with, pick, set_side,
-  toggle_selection,
+import ../page_helpers {
+  choose, crew, give_the_sample_sides, open_with, pick, set_side, toggle_selection, undecided_line,
 }
-import ./rules/helpers { sheet_named, sheet_of }
+import ../rules/helpers { sheet_named, sheet_of }
 
 with test_tabs
-
-fn undecided_line(tab: BrowserTab) -> List<Text> { tab.texts(css("#boat #undecided")) }
 
 fn reserves(tab: BrowserTab) -> List<Text> {
   tab.texts(css("#reserves h3, #reserves strong, #reserves > p, #reserves li"))
@@ -20,19 +16,6 @@ const sample_reserves: List<Text> = [
   "3 Hana Sato 1.93 s",
   "4 Lucía Vega 4.4 s",
 ]
-
-test "the undecided are named under the crew, in print too, but only while there are any" {
-  tab = open_tab("/")
-  expect undecided_line(tab).is_empty()
-  toggle_selection(tab, "Nell Ashby")
-  expect crew(tab) == ["Imogen Hale", "Maeve Doyle", "Priya Nair", "Open place"]
-  expect undecided_line(tab) == ["Undecided: Nell Ashby, Tess Okafor"]
-  tab.set_printing(true)
-  expect undecided_line(tab) == ["Undecided: Nell Ashby, Tess Okafor"]
-  tab.set_printing(false)
-  tab.click("Undo")
-  expect undecided_line(tab).is_empty()
-}
 
 test "the sample's reserves come after Race next, on screen and in print" {
   tab = open_tab("/")
@@ -115,15 +98,4 @@ test "reserves with no chain between them are listed apart, by the order of meri
   expect reserves(tab)
     == ["Group A", "A1 Rower 6 2.0 s", "A2 Rower 7 6.0 s", "Group B", "B1 Rower 3 0.3 s"]
   expect tab.texts(css("#rower-6 .rank, #rower-3 .rank")) == ["B3", "A3"]
-}
-
-test "the undecided, the unranked and the race form put names in the same order" {
-  set_time_limit(2m)
-  tab = open_blank_single(["Zoe", "Rower 10", "Émilie", "Rower 2", "de Vries"])
-  in_order = "de Vries, Émilie, Rower 2, Rower 10, Zoe"
-  expect undecided_line(tab) == ["Undecided: {in_order}"]
-  expect tab.texts(css(".unranked")) == ["Linked to nobody, so not ranked: {in_order}"]
-  tab.click("Record race")
-  expect tab.texts(css("dialog label:first-child option")).join(", ")
-    == "Choose a rower, {in_order}"
 }
