@@ -1,15 +1,16 @@
-// Names as they show on the page.
+// Names as they show on the page, which is what the rule for new names in sheet.stet goes by.
 import unicode
 
 // Two names look the same if they have the same key. Case makes no difference, a run of spaces
 // counts as one, and invisible characters count as nothing.
-pub fn key(name: Str) -> Text {
+pub fn shown_key(name: Str) -> Text {
   // Taking a character out may bring a letter and its accent together, so it's keyed again.
   unicode.name_key(visible_words(unicode.name_key(name)))
 }
 
-// The second test covers the first, which is there because a saved name has to pass that very one.
-pub fn is_blank(name: Str) -> Bool {
+// Whether nothing in the name is visible.
+pub fn looks_blank(name: Str) -> Bool {
+  // `trim` changes no answer. It lets the prover see that a valid new name is a valid saved one.
   unicode.trim(name).is_empty() or visible_words(name).is_empty()
 }
 

@@ -93,16 +93,15 @@ pub type Sheet {
   claim every id, _ in @spots { @rowers.has(id) }
   claim every number, _ in @races { 1 <= number < @next_race }
   claim 1 <= @next_rower <= number_limit and 1 <= @next_race <= number_limit
-  // Every rower has a name, and it's nobody else's. Older sheets have names that only look blank or
-  // alike, so these two let those by.
-  claim every _, rower in @rowers { fits_a_box(rower.name) }
+  // Every rower has a name, and it's nobody else's, by the rule for saved names.
+  claim every _, rower in @rowers { is_valid_saved_name(rower.name) }
   claim are_all_different(@rowers.values().map(rower => unicode.name_key(rower.name)))
-  // But no change makes two rowers look alike, or gives anyone a name that looks blank.
+  // By the rule for new names, no change makes two clash, or gives anyone a blank one.
   claim every method {
     every one, rower in @rowers {
       every two, other in @rowers {
         one == two
-          or not look_alike(rower.name, other.name)
+          or not new_names_clash(rower.name, other.name)
           or ((old @rowers).get(one)?.name == rower.name
             and (old @rowers).get(two)?.name == other.name)
       }
@@ -110,14 +109,14 @@ pub type Sheet {
   }
   claim every method {
     every id, rower in @rowers {
-      not names.is_blank(rower.name)
+      not names.looks_blank(rower.name)
         or (old @rowers).get(id)?.name == rower.name
         or (old @removed).get(id)?.rower.name == rower.name
     }
   }
   // Nothing but her name being taken can keep a removed rower or her races from coming back.
   claim every id, entry in @removed {
-    not @rowers.has(id) and 1 <= id < @next_rower and fits_a_box(entry.rower.name)
+    not @rowers.has(id) and 1 <= id < @next_rower and is_valid_saved_name(entry.rower.name)
   }
   claim every number, _ in @waiting { not @races.has(number) and 1 <= number < @next_race }
   claim every _, race in @waiting {
@@ -143,9 +142,28 @@ pub type Sheet {
 
 pub Sheet is Json
 
-spec fn fits_a_box(name: Str) -> Bool { unicode.trim(name).size > 0 and name.char_count() <= 24 }
+// There are two rules for names. Each says that a name isn't blank, is at most 24 characters long
+// and clashes with nobody else's. They differ in what counts as blank, and as a clash.
+//
+// A sheet that breaks the rule for saved names doesn't open. It's the looser, and can't be made
+// stricter, since older sheets have names that look blank or alike and those must still open.
+spec fn is_valid_saved_name(name: Str) -> Bool {
+  unicode.trim(name).size > 0 and name.char_count() <= 24
+}
 
-spec fn is_fit_name(name: Str) -> Bool { not names.is_blank(name) and name.char_count() <= 24 }
+spec fn saved_names_clash(one: Str, other: Str) -> Bool {
+  unicode.name_key(one) == unicode.name_key(other)
+}
+
+// The rule for new names goes by how they show, so that no more such names are made. It's for a
+// rower who's added or renamed. One who's brought back just mustn't clash.
+spec fn is_valid_new_name(name: Str) -> Bool {
+  not names.looks_blank(name) and name.char_count() <= 24
+}
+
+spec fn new_names_clash(one: Str, other: Str) -> Bool {
+  names.shown_key(one) == names.shown_key(other)
+}
 
 // A reader runs this, so it takes keys that have been made once each.
 spec fn are_all_different(keys: [Text]) -> Bool {
@@ -154,19 +172,13 @@ spec fn are_all_different(keys: [Text]) -> Bool {
   }
 }
 
-spec fn is_same_name(one: Str, other: Str) -> Bool {
-  unicode.name_key(one) == unicode.name_key(other)
-}
-
-spec fn look_alike(one: Str, other: Str) -> Bool { names.key(one) == names.key(other) }
-
 spec fn have_own_names(rowers: Map<RowerId, Rower>) -> Bool {
   every one, rower in rowers {
-    every two, other in rowers { one == two or not is_same_name(rower.name, other.name) }
+    every two, other in rowers { one == two or not saved_names_clash(rower.name, other.name) }
   }
 }
 
-// The rule for names doesn't depend on the order that the rowers are in.
+// The rule for saved names doesn't depend on the order that the rowers are in.
 proof fn names_differ_in_any_order(rowers: Map<RowerId, Rower>) {
   claim have_own_names(rowers)
     == are_all_different(rowers.values().map(rower => unicode.name_key(rower.name)))
@@ -264,8 +276,8 @@ pub fn Sheet.set_places(edit self, places: Places) {
 }
 
 pub fn Sheet.add_rower(edit self, rower: Rower, spot: Spot) -> RowerId {
-  spec is_free = every _, other in old @rowers { not look_alike(other.name, rower.name) }
-  claim succeeds == (is_fit_name(rower.name) and is_free and old @next_rower < number_limit)
+  spec is_free = every _, other in old @rowers { not new_names_clash(other.name, rower.name) }
+  claim succeeds == (is_valid_new_name(rower.name) and is_free and old @next_rower < number_limit)
   claim if fails { identical(self, old self) } else { @rowers.get(result) == rower }
   claim identical(self, Sheet {
     ..old self,
@@ -293,12 +305,12 @@ pub fn Sheet.add_rower(edit self, rower: Rower, spot: Spot) -> RowerId {
 // `seen` is the rower as she was when the edit began. Another tab may have changed her since.
 pub fn Sheet.amend_rower(edit self, id: RowerId, seen: Rower, rower: Rower) {
   spec is_free = every other_id, other in old @rowers {
-    other_id == id or not look_alike(other.name, rower.name)
+    other_id == id or not new_names_clash(other.name, rower.name)
   }
 
   claim succeeds
     == ((old @rowers).get(id) == seen
-      and (rower.name == seen.name or (is_fit_name(rower.name) and is_free)))
+      and (rower.name == seen.name or (is_valid_new_name(rower.name) and is_free)))
   claim if fails { identical(self, old self) } else { @rowers.get(id) == rower }
   claim identical(self, Sheet { ..old self, rowers: @rowers })
   claim agree_except(@rowers, old @rowers, id)
@@ -317,14 +329,14 @@ pub fn Sheet.amend_rower(edit self, id: RowerId, seen: Rower, rower: Rower) {
 }
 
 fn Sheet.check_new_name(self, id: RowerId, name: Str) {
-  if names.is_blank(name) { fail Refusal.blank_name }
+  if names.looks_blank(name) { fail Refusal.blank_name }
   if name.char_count() > longest_name { fail Refusal.long_name }
   @check_name_is_free(id, name)
 }
 
 fn Sheet.check_name_is_free(self, id: RowerId, name: Str) {
-  key = names.key(name)
-  if @rowers.any((other, rower) => other != id and names.key(rower.name) == key) {
+  key = names.shown_key(name)
+  if @rowers.any((other, rower) => other != id and names.shown_key(rower.name) == key) {
     fail Refusal.name_taken
   }
 }
@@ -384,7 +396,7 @@ pub fn Sheet.remove_rower(edit self, id: RowerId) {
 
 // `seen` is her entry as the coach saw it listed. Another tab may have changed the list since.
 pub fn Sheet.bring_back(edit self, id: RowerId, seen: Removed) {
-  spec is_free = every _, other in old @rowers { not look_alike(other.name, seen.rower.name) }
+  spec is_free = every _, other in old @rowers { not new_names_clash(other.name, seen.rower.name) }
   claim succeeds == ((old @removed).get(id) == seen and is_free)
   claim if fails { identical(self, old self) } else { have_same_particulars(self, old self) }
   claim if succeeds {
@@ -409,11 +421,11 @@ pub fn Sheet.bring_back(edit self, id: RowerId, seen: Removed) {
 
   if @removed.get(id) != seen { fail Refusal.not_removed }
 
-  // An older sheet's name that looks blank is let by, since she can't be renamed until she's back.
+  // Her name isn't refused for looking blank, since she can't be renamed until she's back.
   @check_name_is_free(id, seen.rower.name)
 
-  // Names that don't look alike also differ by the looser rule that every sheet keeps.
-  prove every _, other in @rowers { not is_same_name(other.name, seen.rower.name) }
+  // Names that don't clash as new ones don't clash as saved ones either.
+  prove every _, other in @rowers { not saved_names_clash(other.name, seen.rower.name) }
   @removed.retain((other, _) => other != id)
   @rowers = merged(@rowers, Map.of_pairs([(id, seen.rower)]))
   @spots = merged(@spots, Map.of_pairs([(id, seen.spot)]))
