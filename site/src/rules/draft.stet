@@ -125,8 +125,8 @@ pub fn RaceDraft.enter(self, race: Race, edit sheet: Sheet) -> RaceNumber {
   spec has_pair = @first is some(first)
     and @second is some(second)
     and first.id != second.id
-    and (old sheet).still_has(first)
-    and (old sheet).still_has(second)
+    and (old sheet).has_by_name(first)
+    and (old sheet).has_by_name(second)
 
   claim if @purpose is :amend(number, _) and (old sheet).races.get(number) is some(was) {
     succeeds == (has_pair and @purpose.has_seen(number, was))

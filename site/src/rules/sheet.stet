@@ -201,11 +201,12 @@ pub fn Sheet.name(self, id: RowerId) -> Str { @rowers[id].name }
 
 pub fn Sheet.chosen(self, id: RowerId) -> Chosen { Chosen { id, name: @name(id) } }
 
-pub fn Sheet.still_has(self, rower: Chosen) -> Bool { @rowers.get(rower.id)?.name == rower.name }
+// Whether she's on the sheet, under the name that she was chosen by.
+pub fn Sheet.has_by_name(self, rower: Chosen) -> Bool { @rowers.get(rower.id)?.name == rower.name }
 
 pub fn Sheet.check_chosen(self, rower: Chosen) {
   if not @rowers.has(rower.id) { fail Refusal.unknown_rower }
-  if not @still_has(rower) { fail Refusal.rower_renamed }
+  if not @has_by_name(rower) { fail Refusal.rower_renamed }
 }
 
 // The side that counts and shows, which is none while the boat is sculling.
@@ -522,7 +523,7 @@ pub fn Sheet.reconnect(edit self, number: RaceNumber, from: RowerId, to: Chosen)
   claim succeeds
     == ((old @races).get(number) is some(was)
       and was.involves(from)
-      and (old self).still_has(to)
+      and (old self).has_by_name(to)
       and (old self).can_swap(to.id, if was.first == from { was.second } else { was.first }))
   claim if fails { identical(self, old self) }
   claim differ_only_in_race(self, old self, number)

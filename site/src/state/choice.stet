@@ -89,7 +89,7 @@ pub fn drop_unless_same() {
 }
 
 fn is_same_rower(before: Sheet, after: Sheet, id: RowerId) -> Bool {
-  before.rowers.has(id) and after.rowers.has(id) and before.name(id) == after.name(id)
+  before.rowers.has(id) and after.has_by_name(before.chosen(id))
 }
 
 fn is_same_race(before: Sheet, after: Sheet, number: RaceNumber) -> Bool {
@@ -125,14 +125,10 @@ pub fn toggle_rower(id: RowerId) {
   })
 }
 
-// Whether a race is still the chosen one, or one of the chosen stamp's, on the newest sheet.
-pub fn still_has(race: RaceNumber) -> Bool {
-  saving.catch_up()
-  @marked_races.has(race)
-}
-
 pub fn set_aside(race: RaceNumber, is_set_aside: Bool) {
-  if still_has(race) { desk.change(it => it.set_aside(race, is_set_aside)) }
+  // Catching up ends the choice if another tab has put a different race under this number.
+  saving.catch_up()
+  if @marked_races.has(race) { desk.change(it => it.set_aside(race, is_set_aside)) }
 }
 
 pub fn remove_chosen() {

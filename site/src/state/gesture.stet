@@ -13,6 +13,7 @@ import ./choice
 import ./desk
 import ./forms
 import ./results
+import ./saving
 
 pub type Grip =
   | paper
@@ -122,7 +123,9 @@ pub fn cancel() {
 pub fn take_click() -> Bool { not replace(edit @has_dragged, false) }
 
 fn reconnect(number: RaceNumber, from: RowerId, to: Chosen) {
-  if not choice.still_has(number) { return }
+  // Catching up ends the choice if another tab has put a different race under this number.
+  saving.catch_up()
+  if not choice.marked_races.has(number) { return }
   desk.change(it => it.reconnect(number, from, to)) catch refusal {
     toasts.show(refusal.message, kind: :error)
     return

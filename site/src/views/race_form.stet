@@ -128,12 +128,12 @@ view TimeField(label: Str, rower: Chosen?, edit typed: Text, is_refused: Bool, .
 
 // The name that a rower was chosen by, if another tab has since renamed, removed or replaced her.
 fn lost_name(rower: Chosen?) -> Text? {
-  if rower is some(chosen) and not desk.current.still_has(chosen) { chosen.name } else { none }
+  if rower is some(chosen) and not desk.current.has_by_name(chosen) { chosen.name } else { none }
 }
 
 fn are_on_opposite_sides(entry: RaceDraft) -> Bool {
   (some(first), some(second)) = (entry.first, entry.second) else return false
-  if not desk.current.still_has(first) or not desk.current.still_has(second) { return false }
+  if not desk.current.has_by_name(first) or not desk.current.has_by_name(second) { return false }
   (desk.current.side_of(first.id), desk.current.side_of(second.id)) is (some(one), some(other))
     and one != other
 }
