@@ -131,15 +131,14 @@ pub fn advise(ranking: Ranking, candidates: [RowerId], places: Places) -> Advice
   // A link joins two groups. With the boat filled from the first and then the second, it tries the
   // first's last rower in against the second's first rower out, or its slowest if they all fit.
   claim if result is :link(one, other) { ranking.lead(one, other) is none }
-  claim if result is :link(one, other) and candidates_by_group(ranking, candidates) returns groups {
+  claim if result is :link(one, other) and by_group(ranking, candidates) returns groups {
     groups is [first, second, ..]
       and one == (first.get(places - 1) else first[first.size - 1])
       and other == (second.get(max(places - first.size, 0)) else second[second.size - 1])
   }
 
   // Otherwise the swap reaches across the cut, so that it could change the crew.
-  claim if result is :settle(last_place, _)
-      and candidates_by_group(ranking, candidates) returns groups {
+  claim if result is :settle(last_place, _) and by_group(ranking, candidates) returns groups {
     groups is [only]
       and only.get(places - 1) == last_place.holder
       and only.get(places) == last_place.challenger
@@ -151,7 +150,7 @@ pub fn advise(ranking: Ranking, candidates: [RowerId], places: Places) -> Advice
   }
 
   if candidates.size <= places { return :room_for_all }
-  orders = candidates_by_group(ranking, candidates)
+  orders = by_group(ranking, candidates)
   order = orders[0]
   if orders.get(1) is some(apart) {
     (one, other) = pair_to_link(ranking, candidates, places, order, apart)
@@ -211,15 +210,15 @@ proof fn slowest_may_come_last(ranking: Ranking, candidates: [RowerId], order: [
   prove every rival in candidates { not ranking.is_ahead(order[order.size - 1], rival) }
 }
 
-// Each group's candidates, fastest first. The group that has the most of them comes first.
-pub fn candidates_by_group(ranking: Ranking, candidates: [RowerId]) -> List<List<RowerId>> {
+// Sorts these rowers into their linked groups, fastest first in each. The group that has the most
+// of them comes first.
+pub fn by_group(ranking: Ranking, rowers: [RowerId]) -> List<List<RowerId>> {
   claim every at in 1..result.size { result[at - 1].size >= result[at].size }
   claim every order in result {
-    order.size > 0
-      and any group in ranking.groups { is_order_of(ranking, candidates, group, order) }
+    order.size > 0 and any group in ranking.groups { is_order_of(ranking, rowers, group, order) }
   }
 
-  claim every rower in candidates {
+  claim every rower in rowers {
     if ranking.groups.any(group => group.members.has(rower)) {
       any order in result { order.has(rower) }
     }
@@ -227,26 +226,21 @@ pub fn candidates_by_group(ranking: Ranking, candidates: [RowerId]) -> List<List
 
   claim are_apart(result)
 
-  orders = ranking.groups.map(group => order_of(ranking, candidates, group))
+  orders = ranking.groups.map(group => order_of(ranking, rowers, group))
   prove are_apart(orders)
   orders.filter(order => not order.is_empty()).sorted_by(order => -order.size)
 }
 
-fn order_of(ranking: Ranking, candidates: [RowerId], group: Group) -> List<RowerId> {
-  claim is_order_of(ranking, candidates, group, result)
+fn order_of(ranking: Ranking, rowers: [RowerId], group: Group) -> List<RowerId> {
+  claim is_order_of(ranking, rowers, group, result)
 
-  ranking.fastest_first(group).filter(it => candidates.has(it))
+  ranking.fastest_first(group).filter(it => rowers.has(it))
 }
 
-// Whether `order` has each of a group's candidates once, and none of them after a slower one.
-spec fn is_order_of(
-  ranking: Ranking,
-  candidates: [RowerId],
-  group: Group,
-  order: [RowerId],
-) -> Bool {
+// Whether `order` has each of `rowers` who's in the group once, and none after a slower one.
+spec fn is_order_of(ranking: Ranking, rowers: [RowerId], group: Group, order: [RowerId]) -> Bool {
   is_complete = every rower: RowerId {
-    order.has(rower) == (group.members.has(rower) and candidates.has(rower))
+    order.has(rower) == (group.members.has(rower) and rowers.has(rower))
   }
 
   is_complete and every later in 0..order.size {

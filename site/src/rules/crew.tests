@@ -54,8 +54,7 @@ fn three_groups() -> Sheet {
 
 test "groups are taken by how many candidates they have, and not by their size" {
   sheet = three_groups()
-  expect candidates_by_group(Ranking(sheet), candidates_on(sheet))
-    == [[9, 7, 8, 6], [11, 12, 10], [1]]
+  expect by_group(Ranking(sheet), candidates_on(sheet)) == [[9, 7, 8, 6], [11, 12, 10], [1]]
 }
 
 test "a link is from the first group's last rower in to the second's first rower out" {

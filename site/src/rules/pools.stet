@@ -105,7 +105,8 @@ fn Pool.seated(self, ranking: Ranking) -> List<RowerId> {
 // How many more candidates it would take to fill the places.
 pub fn Pool.shortfall(self) -> Int { max(@places - @candidates.size, 0) }
 
-// The rowers of each linked group, fastest first. The group that has the most of them comes first.
+// The pool's rowers by linked group, whether or not they're candidates. A group's position here
+// gives it its letter.
 pub fn Pool.groups(self, ranking: Ranking) -> List<List<RowerId>> {
   claim every at, group in result {
     every other_at, other_group in result {
@@ -115,7 +116,12 @@ pub fn Pool.groups(self, ranking: Ranking) -> List<List<RowerId>> {
     }
   }
 
-  crew.candidates_by_group(ranking, @rowers)
+  crew.by_group(ranking, @rowers)
+}
+
+// Whether the candidates are in several groups. Rowers who aren't up for selection split nothing.
+pub fn Pool.is_split(self, ranking: Ranking) -> Bool {
+  crew.by_group(ranking, @candidates).size > 1
 }
 
 // Everyone who has a place.

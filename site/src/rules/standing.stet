@@ -32,7 +32,7 @@ fn of_pools(
   var standings = Map.of(rowers, rower => (rower, Standing {}))
   for rower in without_side { standings[rower].verdict = :undecided }
   for pool in each_pool {
-    is_split = crew.candidates_by_group(ranking, pool.candidates).size > 1
+    is_split = pool.is_split(ranking)
     for at, group in pool.groups(ranking) {
       letter = if is_split { group_letter(at) } else { "" }
       for rower in pool.candidates.filter(rower => group.has(rower)) {
@@ -48,8 +48,9 @@ fn of_pools(
   standings
 }
 
-// These results are worked out from a whole sheet. The crew, the advice, the chains and the stamps
-// come from them, the races and the settings, and so never see a box or a removed rower.
+// This covers the ranking, the candidates, the pools and the standings. `pools.seated`,
+// `pools.advise` and the lists in reserves.stet take the whole sheet too. That they go by no box
+// or removed rower is only tested.
 pub proof fn boxes_and_removed_rowers_change_no_result(one: Sheet, other: Sheet, ranking: Ranking) {
   require differ_only_in_boxes(one, other) or differ_only_in_removed(one, other)
   claim if Ranking(one) returns ranked and Ranking(other) returns again { identical(ranked, again) }
@@ -80,7 +81,11 @@ pub proof fn sides_change_nothing_in_a_sculling_boat(one: Sheet, other: Sheet, r
   )
 }
 
-// A to Z, and then AA, BB and so on.
+// A to Z, and then AA, BB and so on. A group has the same letter everywhere, but each list shows it
+// only if a reader could otherwise compare two of that list's entries across groups:
+// - Only candidates have ranks, so those show it if the pool's candidates are split.
+// - The order of merit has every rower, so it shows it if the pool has several groups of any kind.
+// - The reserves are only those who are out, so they show it if several groups have reserves.
 pub fn group_letter(position: Int) -> Text {
   "{Char(u8(position % 26) + 'A')}".repeat(position / 26 + 1)
 }

@@ -44,12 +44,15 @@ view PoolTables(pool: Pool) {
     ("", "")
   }
 
+  // `group_letter` says why the ranks in a table may have no letter, though its heading has.
+  has_letters = groups.size > 1
+
   if pool.side is some(side) { <h3>{side.label}</h3> }
   if linked == 0 {
     <p>"Rowers{on_side} are ranked here once a race links them."</p>
   }
   for at, group in groups[..linked] key at {
-    if groups.size > 1 {
+    if has_letters {
       <p>
         <strong>"Group {group_letter(at)}"</strong>
         if at > 0 {

@@ -1,5 +1,4 @@
 // The candidates who are out, and how close each came.
-import ../rules/crew
 import ../rules/pools { Pool }
 import ../rules/reserves { Reserve }
 import ../rules/standing { group_letter }
@@ -17,16 +16,18 @@ pub view Reserves() {
 view PoolReserves(pool: Pool) {
   listed = reserves.of_pool(desk.current, results.ranked, pool)
   groups = Set.of(listed.map(reserve => reserve.group)).keys()
-  is_split = crew.candidates_by_group(results.ranked, pool.candidates).size > 1
+  is_split = pool.is_split(results.ranked)
+
+  // `group_letter` says why this isn't the same as being split.
+  has_letters = groups.size > 1
 
   if pool.side is some(side) { <h3>{side.label}</h3> }
   if listed.is_empty() { <p>"None."</p> }
   for group in groups {
-    // As with ranks, a letter keeps anyone from reading across the groups.
-    letter = if groups.size > 1 { group_letter(group) } else { "" }
+    letter = if has_letters { group_letter(group) } else { "" }
     <div>
       <p class="heading">
-        if groups.size > 1 { <strong>"Group {letter}"</strong> }
+        if has_letters { <strong>"Group {letter}"</strong> }
         <span>
           "Behind the last place" if is_split { " in her group" }
         </span>
