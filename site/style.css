@@ -87,16 +87,6 @@ section h3 { margin: 0; font: italic 700 1rem/1.5 var(--font-heading); }
 
 .buttons > button:not(.primary, .ghost, :disabled):hover { border-color: var(--ink); }
 
-/* Notices that offer a sheet as a file. */
-.unread, .unsaved {
-  display: flex;
-  flex-wrap: wrap;
-  justify-content: space-between;
-  align-items: center;
-  gap: 0.5rem 1rem;
-  margin-top: 0.6rem;
-}
-
 /* Data tables are ruled as on a printed form. */
 .ruled {
   --row-background: var(--paper);
@@ -171,5 +161,5 @@ dialog h2 { font: 700 1.5rem var(--font-heading); }
   #notebook td.notes { width: 22%; }
   #notebook td:is(:nth-child(4), :nth-child(5)) { white-space: normal; }
   .frame .zoomable-picture { scale: none !important; translate: none !important; transition: none; }
-  .paper .screen-only, .buttons, .unread, .unsaved, #slip, .frame button, #notebook header > :not(h2) { display: none; }
+  .paper .screen-only, .buttons, #slip, .frame button, #notebook header > :not(h2) { display: none; }
 }

@@ -6,7 +6,7 @@ import ./state/desk
 import ./state/forms
 import ./state/gesture
 import ./state/saving
-import ./state/unread
+import ./views/ask_before_leaving { AskBeforeLeaving }
 import ./views/boat { Boat }
 import ./views/map { RaceMap }
 import ./views/masthead { Masthead }
@@ -14,6 +14,7 @@ import ./views/merit { OrderOfMerit }
 import ./views/next_swap { NextSwap }
 import ./views/notebook { Notebook }
 import ./views/notes { MapHint, MapKey, SmallPrint }
+import ./views/notices { Notices }
 import ./views/pair_slip { PairSlip }
 import ./views/race_form { RaceForm }
 import ./views/race_slip { RaceSlip }
@@ -22,8 +23,6 @@ import ./views/reserves { Reserves }
 import ./views/rower_form { RowerForm }
 import ./views/rower_slip { RowerSlip }
 import ./views/toolbar { Toolbar }
-import ./views/unread_notice { UnreadNotice }
-import ./views/unsaved { AskBeforeLeaving, UnsavedNotice }
 
 type Shortcut = undo | redo | remove | cancel
 
@@ -55,8 +54,7 @@ fn press_key(event: KeyEvent) {
 view Page() {
   <main class="paper light" on.keydown={press_key(event)}>
     <Masthead/>
-    for text in unread.texts { <UnreadNotice text={text}/> }
-    for text in saving.given_up { <UnsavedNotice text={text}/> }
+    <Notices/>
     <div class="spread">
       <section>
         <header><h2>"Who beat whom"</h2><Toolbar/></header>

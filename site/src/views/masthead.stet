@@ -3,7 +3,7 @@ import widgets/toasts
 import ../rules/sheet { Allowance, Places, Refusal, Rig, Sheet }
 import ../rules/stopwatch { seconds }
 import ../state/desk
-import ./unsaved { AskBeforeLeaving }
+import ./ask_before_leaving { AskBeforeLeaving }
 
 const usual_allowances: List<Int> = [0, 10, 20, 30, 50, 70, 100, 150, 200, 300]
 

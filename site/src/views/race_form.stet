@@ -8,7 +8,7 @@ import ../rules/stopwatch
 import ../rules/wording
 import ../state/desk
 import ../state/forms
-import ./unsaved { AskBeforeLeaving }
+import ./ask_before_leaving { AskBeforeLeaving }
 
 pub view RaceForm(start: RaceDraft) {
   var entry = start

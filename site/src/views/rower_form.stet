@@ -6,7 +6,7 @@ import ../rules/race { RowerId }
 import ../rules/sheet { Rower, Side }
 import ../state/desk
 import ../state/forms
-import ./unsaved { AskBeforeLeaving }
+import ./ask_before_leaving { AskBeforeLeaving }
 
 // `id` is none for a new rower.
 pub view RowerForm(id: RowerId?) {
