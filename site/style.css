@@ -1,4 +1,5 @@
 @import "stet/look";
+@import "./ruled.css";
 
 @palette { color: #1c2f55; gray: warm }
 
@@ -87,45 +88,12 @@ section h3 { margin: 0; font: italic 700 1rem/1.5 var(--font-heading); }
 
 .buttons > button:not(.primary, .ghost, :disabled):hover { border-color: var(--ink); }
 
-/* Data tables are ruled as on a printed form. */
-.ruled {
-  --row-background: var(--paper);
-  border: 0;
-  border-radius: 0;
-  color: var(--ink);
-  background: none;
-}
-
-.ruled :is(th, td) { height: auto; padding-block: 0.3rem; border-color: var(--rule); }
-.ruled th { font: 700 0.75rem var(--font-sans); background: var(--paper); }
-.ruled td.typed { font-family: var(--typewriter); font-weight: 700; }
-.ruled td::before { font: 0.8rem var(--font-sans); }
-
-/* The map keeps up with the keyboard, so that the focus is never out of sight. */
+/* The map pans at once to what the keyboard reaches. In a narrow window the slip may cover that. */
 .frame .zoomable-picture:has(:focus-visible) { transition: none; }
 #map [tabindex] { scroll-margin: 0.5rem; }
 
 dialog { color: var(--ink); background: var(--paper); }
 dialog h2 { font: 700 1.5rem var(--font-heading); }
-
-/* From a tablet up and on paper, names and remarks wrap, so that no table is too wide. */
-@media print, (min-width: 48rem) {
-  .ruled td:is(.typed, .rowers) { min-width: 7rem; white-space: normal; overflow-wrap: anywhere; }
-  #notebook td.notes { width: 28%; min-width: 6rem; }
-  #notebook .remarks { overflow-wrap: anywhere; }
-}
-
-@media screen and (48rem < width <= 80rem) {
-  .ruled :is(th, td) { padding-inline: 0.4rem; }
-  #notebook td.notes { width: 22%; }
-  #merit :is(th, td):nth-child(4), #notebook :is(th, td):last-child { padding-inline-start: 1rem; }
-}
-
-/* On an upright tablet the notebook's lettering is smaller, and boat B's time goes under boat A's. */
-@media screen and (48rem < width <= 60rem) {
-  #notebook td { font-size: 0.8rem; }
-  #notebook :is(th, td):is(:nth-child(4), :nth-child(5)) { min-width: 5.25rem; white-space: normal; }
-}
 
 @media screen and (max-width: 60rem) {
   .spread { grid-template: none / minmax(0, 1fr); }
@@ -135,11 +103,6 @@ dialog h2 { font: 700 1.5rem var(--font-heading); }
 @media (max-width: 40rem) {
   .paper { width: 100%; margin: 0; padding-inline: 0.75rem; }
   .buttons > button { padding-inline: 0.35rem; }
-  #notebook td { padding-block: 0; }
-
-  /* The order of merit does without its wins and losses. */
-  #merit :is(th, td) { padding-inline: 0.5rem; white-space: normal; }
-  #merit :is(th, td):nth-child(4) { display: none; }
 }
 
 @media screen {
@@ -157,9 +120,6 @@ dialog h2 { font: 700 1.5rem var(--font-heading); }
 
   /* The browser would shrink every page to fit whatever ran off one, and cut off the rest. */
   .paper :is(p, li, .crew) { overflow-wrap: anywhere; }
-  .paper .ruled { margin-inline: 0; padding-inline: 0; }
-  #notebook td.notes { width: 22%; }
-  #notebook td:is(:nth-child(4), :nth-child(5)) { white-space: normal; }
   .frame .zoomable-picture { scale: none !important; translate: none !important; transition: none; }
-  .paper .screen-only, .buttons, #slip, .frame button, #notebook header > :not(h2) { display: none; }
+  .paper .screen-only, .buttons, #slip, .frame button { display: none; }
 }

@@ -32,3 +32,16 @@
 }
 
 .scull.seated { background: var(--ink); }
+
+/* A data table puts a column's class on its cells alone, so its heading is found by its label. */
+
+/* Where the columns are close, this keeps the wins and losses clear of the figures before them. */
+@media screen and (48rem < width <= 80rem) {
+  #merit :global(:is(td.record, th[aria-label="Won–lost"])) { padding-inline-start: 1rem; }
+}
+
+/* A phone does without the wins and losses. */
+@media (max-width: 40rem) {
+  #merit :global(:is(th, td)) { padding-inline: 0.5rem; white-space: normal; }
+  #merit :global(:is(td.record, th[aria-label="Won–lost"])) { display: none; }
+}

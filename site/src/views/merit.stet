@@ -17,7 +17,7 @@ const columns = [
   column("rank", "Rank", sortable: false),
   column("name", "Rower", sortable: false, cell_class: "typed"),
   column("gap", "Behind by", sortable: false),
-  column("record", "Won–lost", sortable: false),
+  column("record", "Won–lost", sortable: false, cell_class: "record"),
   column("standing", "Standing", sortable: false),
 ]
 

@@ -27,8 +27,8 @@ const columns = [
   column("number", "Race"),
   column("day", "Date"),
   column("rowers", "Started in A / B", sortable: false, cell_class: "rowers"),
-  column("before", "First piece", sortable: false, cell_class: "figure"),
-  column("after", "Second piece", sortable: false, cell_class: "figure"),
+  column("before", "First piece", sortable: false, cell_class: "figure piece"),
+  column("after", "Second piece", sortable: false, cell_class: "figure piece"),
   column("winner", "Winner", cell_class: "typed"),
   column("margin", "Margin", numeric: true, cell_class: "figure"),
   column("status", "Remarks", cell_class: "notes", also_shows: ["note"]),
